@@ -1,0 +1,208 @@
+// The names to replace, compiled into a machine that finds them in a stream as it passes.
+//
+// The machine is a trie of the names. Its state is the node that spells the bytes which are still
+// undecided, so those bytes need no buffer, and can only ever be the start of a name. When the next
+// byte leads nowhere, the node says which matches that settles and where to carry on. No byte is
+// read again, so the time is linear in the stream however the names overlap.
+
+// A name has to fit in the largest window, since the sender hears nothing until it has sent it all.
+const max_total_size = 1 << 30
+
+pub data Rule { name: List<u8>, replacement: List<u8> }
+
+// The numbers are positions in the list of rules.
+pub type InvalidRules = empty_name(Int) | repeated_name(Int) | too_large
+
+pub InvalidRules is Shown {
+  fn text(self) -> Text {
+    match self {
+      :empty_name(rule) => "rule {rule} has an empty name"
+      :repeated_name(rule) => "rule {rule} has the same name as an earlier one"
+      :too_large => "the names and replacements add up to more than 1 GiB"
+    }
+  }
+}
+
+// Copies share one compiled machine, so any number of connections can use the same Rules.
+pub type Rules { machine: Frozen<Machine> }
+
+// How far a search has got. A new one is at the start of a stream.
+pub type Search { node: NodeId = root, pub readonly position: Int = 0 }
+
+type NodeId = u32
+const root: NodeId = 0
+
+// No edge leads to the root, so in a table of children it means that there's no child.
+const no_child: NodeId = root
+const no_byte: u16 = 256
+
+type Machine {
+  rules: List<Rule>,
+  nodes: List<Node> = [Node { rule: 0, depth: 0 }],
+  // Most nodes have one child, which is the next in the list. Any others are in one of these
+  // tables. The first table is empty, and is shared by all the nodes that have no others.
+  branches: List<[NodeId; 256]> = [[no_child; 256]],
+}
+
+type Node {
+  // The node spells the first `depth` bytes of this rule's name.
+  rule: u32,
+  depth: u32,
+  // The byte that leads to the next node in the list, if that's a child of this one.
+  next_byte: u16 = no_byte,
+  branch: u32 = 0,
+  // If the stream doesn't go on to a child, these matches are settled, and the bytes that are still
+  // undecided are those of the fallback.
+  settled: List<Match> = [],
+  fallback: NodeId = root,
+}
+
+// The start is counted from the first byte that the node spells.
+data Match { start: u32, rule: u32 }
+
+// Compiles pairs of a name and its replacement.
+pub fn Rules.new(pairs: [(Str, Str)]) -> Rules fails InvalidRules {
+  Rules.from_bytes(pairs.map(((name, replacement)) => {
+    Rule { name: copy name.bytes, replacement: copy replacement.bytes }
+  }))
+}
+
+// Compiles rules whose names and replacements needn't be text.
+pub fn Rules.from_bytes(take rules: List<Rule>) -> Rules fails InvalidRules {
+  if rules.sum(rule => rule.name.size + rule.replacement.size) > max_total_size { fail :too_large }
+
+  var machine = Machine { rules }
+  for rule in 0..machine.rules.size { machine.add_name(u32(rule)) }
+  machine.link_fallbacks()
+  Rules { machine: Frozen.of(machine) }
+}
+
+// Rules that change nothing.
+pub fn Rules.empty() -> Rules { Rules { machine: Frozen.of(Machine { rules: [] }) } }
+
+internal fn Rules.rule(self, index: u32) -> read Rule { @machine.rules[index] }
+
+// The bytes just before the search's position that may yet turn out to be part of a match.
+internal fn Rules.undecided(self, search: Search) -> [u8] {
+  from self
+
+  node = @machine.nodes[search.node]
+  if node.depth == 0 { [] } else { @rule(node.rule).name[..node.depth] }
+}
+
+// Reads the next piece of the stream, and calls `found` with the start and the rule of each match
+// that's now certain. Where names overlap, the one that starts first wins, and then the longest.
+internal fn Rules.scan(self, edit search: Search, piece: [u8], found: fn(Int, u32)) {
+  machine = @machine.value
+  var node = search.node, at = 0
+  while at < piece.size {
+    child = machine.child(node, piece[at])
+    if child != no_child or node == root {
+      node = child
+      at += 1
+    } else {
+      node = machine.fall_back(node, search.position + at, found)
+    }
+  }
+
+  search.position += piece.size
+
+  // A name that nothing could make longer is a match already, so it mustn't wait for more bytes.
+  while node != root and machine.nodes[node].is_leaf() {
+    node = machine.fall_back(node, search.position, found)
+  }
+
+  search.node = node
+}
+
+// Settles the undecided bytes, as the stream has ended.
+internal fn Rules.finish(self, edit search: Search, found: fn(Int, u32)) {
+  while search.node != root {
+    search.node = @machine.value.fall_back(search.node, search.position, found)
+  }
+}
+
+fn Node.is_leaf(self) -> Bool { @next_byte == no_byte and @branch == 0 }
+
+inline fn Machine.child(self, id: NodeId, byte: u8) -> NodeId {
+  node = @nodes[id]
+  if node.next_byte == byte { id + 1 } else { @branches[node.branch][byte] }
+}
+
+// Gives up on making a node's bytes, which end at the position `end`, any longer.
+inline fn Machine.fall_back(self, id: NodeId, end: Int, found: fn(Int, u32)) -> NodeId {
+  node = @nodes[id]
+  for each in node.settled { found(end - node.depth + each.start, each.rule) }
+  node.fallback
+}
+
+fn Machine.add_name(edit self, rule: u32) fails InvalidRules {
+  name = copy @rules[rule].name
+  if name.is_empty() { fail :empty_name(rule) }
+
+  var node = root
+  for byte in name {
+    child = @child(node, byte)
+    node = if child != no_child { child } else { @add_child(node, byte, rule) }
+  }
+
+  if not @nodes[node].settled.is_empty() { fail :repeated_name(rule) }
+  @nodes[node].settled.push(Match { start: 0, rule })
+}
+
+fn Machine.add_child(edit self, parent: NodeId, byte: u8, rule: u32) -> NodeId {
+  child = u32(@nodes.size)
+  @nodes.push(Node { rule, depth: @nodes[parent].depth + 1 })
+  if child == parent + 1 {
+    @nodes[parent].next_byte = byte
+    return child
+  }
+
+  if @nodes[parent].branch == 0 {
+    @nodes[parent].branch = u32(@branches.size)
+    @branches.push([no_child; 256])
+  }
+
+  @branches[@nodes[parent].branch][byte] = child
+  child
+}
+
+// Works breadth first, since a node's fallback comes from those of shallower nodes.
+fn Machine.link_fallbacks(edit self) {
+  var queue = Deque.of([root])
+  while queue.pop_front() is some(parent) {
+    for (byte, child) in @children(parent) {
+      // A whole name settles as itself, and a first byte as plain text. Both fall back to the root.
+      if parent != root and @nodes[child].settled.is_empty() { @link_fallback(parent, byte, child) }
+      queue.push_back(child)
+    }
+  }
+}
+
+fn Machine.children(self, id: NodeId) -> List<(u8, NodeId)> {
+  node = @nodes[id]
+  var children = List<(u8, NodeId)>()
+  if u8.of(node.next_byte) is some(byte) { children.push((byte, id + 1)) }
+  if node.branch == 0 { return children }
+
+  for byte, child in @branches[node.branch] {
+    if child != no_child { children.push((u8(byte), child)) }
+  }
+
+  children
+}
+
+// Giving up on a child is the same as giving up on its parent, and then reading the child's byte.
+fn Machine.link_fallback(edit self, parent: NodeId, byte: u8, child: NodeId) {
+  var settled = List<Match>(), node = parent
+  loop {
+    node = @fall_back(node, @nodes[parent].depth, (start, rule) => {
+      settled.push(Match { start: u32(start), rule })
+    })
+
+    if node == root or @child(node, byte) != no_child { break }
+  }
+
+  @nodes[child].fallback = @child(node, byte)
+  @nodes[child].settled = settled
+}

@@ -1,0 +1,60 @@
+import random
+import ./model
+
+// The start and the rule of each match in a whole stream.
+fn matches(rules: Rules, stream: [u8]) -> List<(Int, Int)> {
+  var search = Search {}, found = List<(Int, Int)>()
+  rules.scan(edit search, stream, (start, rule) => found.push((start, Int(rule))))
+  rules.finish(edit search, (start, rule) => found.push((start, Int(rule))))
+  found
+}
+
+test "the name that starts first wins, and then the longest" {
+  rules = Rules.new([("old.example", ""), ("old.example.net", ""), ("img.old.example", "")])
+  expect matches(rules, "old.example.net img.old.example.net") == [(0, 1), (16, 2)]
+  expect matches(rules, "img.old.exold.example.ne") == [(10, 0)]
+}
+
+test "names inside a longer one are found once it has failed" {
+  rules = Rules.new([("xabab!", ""), ("ab", "")])
+  expect matches(rules, "xabab?") == [(1, 1), (3, 1)]
+  expect matches(rules, "xabab") == [(1, 1), (3, 1)]
+  expect matches(rules, "xabab!") == [(0, 0)]
+}
+
+test "a name can have any bytes" {
+  rules = Rules.from_bytes([Rule { name: [0, 255], replacement: [] }])
+  expect matches(rules, [255, 0, 0, 255, 0]) == [(2, 0)]
+}
+
+test "empty rules find nothing" { expect matches(Rules.empty(), "old.example").is_empty() }
+
+test "a name can't be empty or have two replacements" {
+  expect Rules.new([("a", "b"), ("", "c")]) fails :empty_name(1)
+  expect Rules.new([("ab", "x"), ("a", "y"), ("ab", "z")]) fails :repeated_name(2)
+}
+
+test "after each piece, all is settled but a possible partial match" (seed: u64) {
+  var rng = random.new(seed)
+  for _ in 0..10 {
+    pairs = model.random_pairs(edit rng)
+    stream = model.random_stream(edit rng, pairs, 40)
+    names = model.tokens(pairs, stream).filter_map(token => (token.start, try token.rule))
+    rules = Rules.new(model.borrowed(pairs))
+    largest_piece = 1 + rng.below(stream.size + 1)
+
+    var search = Search {}, found = List<(Int, Int)>()
+    while search.position < stream.size {
+      end = min(search.position + rng.between(0, largest_piece), stream.size)
+      piece = stream[search.position..end]
+      rules.scan(edit search, piece, (start, rule) => found.push((start, Int(rule))))
+
+      settled = model.settled_size(pairs, stream[..end])
+      expect rules.undecided(search) == stream[settled..end]
+      expect found == names.filter(((start, _)) => start < settled)
+    }
+
+    rules.finish(edit search, (start, rule) => found.push((start, Int(rule))))
+    expect found == names and rules.undecided(search).is_empty()
+  }
+}
