@@ -74,3 +74,19 @@ pub fn borrowed(pairs: Pairs) -> List<(Str, Str)> {
   for (name, replacement) in pairs { all.push((name, replacement)) }
   all
 }
+
+// The edited form of every token that has a byte in start..end.
+pub fn output(all: [Token], start: Int, end: Int) -> List<u8> {
+  all.filter(token => token.end > start and token.start < end).flat_map(token => token.output)
+}
+
+// How much of the original stream has arrived, once this many edited bytes have.
+pub fn arrived(all: [Token], edited_size: Int) -> Int {
+  var total = 0, end = 0
+  for token in all {
+    total += token.output.size
+    if total <= edited_size { end = token.end }
+  }
+
+  end
+}

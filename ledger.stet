@@ -1,0 +1,80 @@
+// The record of how each edit shifted a stream's byte numbering.
+//
+// An offset counts bytes from the start of the stream, and never wraps. An original offset is in
+// the stream that the sender wrote, and an edited one is in the stream that the receiver reads.
+
+// The name at start..end became the replacement at new_start..new_end.
+pub data Edit { start: Int, end: Int, new_start: Int, new_end: Int, rule: u32 }
+
+pub type Ledger {
+  // These are in order. The ones before `first` are forgotten, and are removed in batches.
+  edits: List<Edit> = [],
+  first: Size = 0,
+  // What to add to an original offset that's past the last edit.
+  pub readonly shift: Int = 0,
+} where first <= edits.size
+
+pub fn Ledger.new() -> Ledger { Ledger {} }
+
+// The edits that haven't been forgotten.
+pub fn Ledger.pending(self) -> [Edit] { @edits[@first..] }
+
+// Adds an edit, which must come after all the others.
+pub fn Ledger.record(edit self, start: Int, name_size: Size, replacement_size: Size, rule: u32) {
+  end = start + name_size
+  new_start = start + @shift
+  new_end = new_start + replacement_size
+  @shift = new_end - end
+
+  // Deleted names take up none of the receiver's window, so nothing limits how many can be in
+  // flight. A run of them shares one entry.
+  if @pending().last() is some(last) and last.new_start == new_end {
+    @edits[@edits.size - 1].end = end
+  } else {
+    @edits.push(Edit { start, end, new_start, new_end, rule })
+  }
+}
+
+// The pending edits that end after an edited offset.
+pub fn Ledger.after(self, new_offset: Int) -> [Edit] {
+  edits = @pending()
+  edits[edits.partition_point(each => each.new_end <= new_offset)..]
+}
+
+// Where the bytes from an original offset onward start in the edited stream. Any part of a name
+// stands for its whole replacement.
+pub fn Ledger.edited_start(self, offset: Int) -> Int {
+  next = @first_ending_after(offset) else return offset + @shift
+  next.new_start - max(next.start - offset, 0)
+}
+
+// Where the bytes before an original offset end in the edited stream, in the same way.
+pub fn Ledger.edited_end(self, offset: Int) -> Int {
+  next = @first_ending_after(offset) else return offset + @shift
+  if offset > next.start { next.new_end } else { next.new_start - (next.start - offset) }
+}
+
+// How much of the original stream lies wholly before an edited offset. A name doesn't count until
+// all of its replacement does.
+pub fn Ledger.original(self, new_offset: Int) -> Int {
+  next = @after(new_offset).first() else return new_offset - @shift
+  next.start - max(next.new_start - new_offset, 0)
+}
+
+// Forgets the edits whose replacements lie wholly before an edited offset. Earlier offsets can't be
+// translated after that.
+pub fn Ledger.forget(edit self, new_offset: Int) {
+  @first = @edits.size - @after(new_offset).size
+
+  // Moving the rest down only when they're outnumbered takes constant time for each edit.
+  if @first >= @edits.size - @first {
+    count = @first
+    @first = 0
+    @edits.remove_range(0, count)
+  }
+}
+
+fn Ledger.first_ending_after(self, offset: Int) -> read Edit? {
+  edits = @pending()
+  edits.get(edits.partition_point(each => each.end <= offset))
+}
