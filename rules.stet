@@ -26,8 +26,10 @@ pub InvalidRules is Shown {
 // Copies share one compiled machine, so any number of connections can use the same Rules.
 pub type Rules { machine: Frozen<Machine> }
 
-// How far a search has got. A new one is at the start of a stream.
-pub type Search { node: NodeId = root, pub readonly position: Int = 0 }
+// How far the search of one stream has got.
+pub type Search { node: NodeId, pub readonly position: Int }
+
+pub fn Search.new() -> Search { Search { node: root, position: 0 } }
 
 type NodeId = u32
 const root: NodeId = 0

@@ -3,7 +3,7 @@ import ./model
 
 // The start and the rule of each match in a whole stream.
 fn matches(rules: Rules, stream: [u8]) -> List<(Int, Int)> {
-  var search = Search {}, found = List<(Int, Int)>()
+  var search = Search.new(), found = List<(Int, Int)>()
   rules.scan(edit search, stream, (start, rule) => found.push((start, Int(rule))))
   rules.finish(edit search, (start, rule) => found.push((start, Int(rule))))
   found
@@ -43,7 +43,7 @@ test "after each piece, all is settled but a possible partial match" (seed: u64)
     rules = Rules.new(model.borrowed(pairs))
     largest_piece = 1 + rng.below(stream.size + 1)
 
-    var search = Search {}, found = List<(Int, Int)>()
+    var search = Search.new(), found = List<(Int, Int)>()
     while search.position < stream.size {
       end = min(search.position + rng.between(0, largest_piece), stream.size)
       piece = stream[search.position..end]

@@ -1,0 +1,153 @@
+// One direction of a connection: the bytes that go from a sender to a receiver, and the
+// acknowledgments that come back.
+//
+// No payload is stored. A retransmission brings the plain text again, and the ledger says where the
+// replacements go. Positions are offsets from the start of the stream (see ledger.stet), and as in
+// TCP, the end of the stream takes up one.
+import ./ledger { Ledger }
+import ./rules { Rules, Search }
+
+pub type Stream {
+  rules: Rules,
+  search: Search = Search.new(),
+  ledger: Ledger = Ledger.new(),
+  has_ended: Bool = false,
+  // The edited offsets up to which the receiver has been sent bytes, and has acknowledged them.
+  pub readonly sent: Int = 0,
+  pub readonly acked: Int = 0,
+  // The original offset that `acked` stands for, which is what the sender is told.
+  pub readonly confirmed: Int = 0,
+  // Scratch space for the segment that's being sent.
+  buffer: List<u8> = [],
+}
+
+// Consecutive bytes of a stream, and whether it ends after them.
+pub data Segment { start: Int, bytes: [u8], is_last: Bool = false }
+
+pub fn Segment.end(self) -> Int { @start + @bytes.size }
+
+pub fn Stream.new(take rules: Rules) -> Stream { Stream { rules } }
+
+// The bytes that are held back because they may be part of a name.
+pub fn Stream.held(self) -> [u8] { @rules.undecided(@search) }
+
+pub fn Stream.pending_edits(self) -> Size { @ledger.pending().size }
+
+// Whether the receiver has acknowledged the end of the stream.
+pub fn Stream.is_finished(self) -> Bool { @acked > @produced() }
+
+// Calls `send` with what the receiver should get for one of the sender's segments. Returns false if
+// that's nothing.
+pub fn Stream.forward<E>(edit self, segment: Segment, send: fn(Segment) fails E) -> Bool fails E {
+  // The missing bytes may hold names, so nothing after a gap can be numbered.
+  if segment.start > @received() { return false }
+
+  before = @search
+  start = max(min(segment.start, @settled()), @confirmed)
+  @read(segment)
+  end = min(segment.end(), @settled())
+
+  new_end = @ledger.edited_end(end)
+  new_start = if start < end { max(@ledger.edited_start(start), @acked) } else { new_end }
+  is_last = segment.is_last and @has_ended and segment.end() == @received() and not @is_finished()
+  if new_start >= new_end and not is_last { return false }
+
+  @sent = max(@sent, new_end + Int(is_last))
+  source = Source { held: @rules.undecided(before), held_end: before.position, segment }
+  if source.unedited(@ledger, new_start, new_end) is some(bytes) {
+    send(Segment { start: new_start, bytes, is_last })
+  } else {
+    source.write_edited(edit @buffer, @ledger, @rules, new_start, new_end)
+    send(Segment { start: new_start, bytes: @buffer, is_last })
+  }
+
+  true
+}
+
+// Takes in the receiver's acknowledgment of all that comes before an edited offset.
+pub fn Stream.acknowledge(edit self, ack: Int) {
+  require ack <= @sent
+
+  if ack < @acked { return }  // A later one has overtaken it.
+  @acked = ack
+  @confirmed = @ledger.original(ack)
+  @ledger.forget(ack)
+}
+
+// The original bytes are known up to `received`, and their edited form is known up to `settled`.
+// That form ends at the edited offset `produced`.
+fn Stream.received(self) -> Int { @search.position }
+fn Stream.settled(self) -> Int { @received() - @held().size }
+fn Stream.produced(self) -> Int { @settled() + @ledger.shift }
+
+// Searches the bytes of a segment that haven't been seen before, and records their edits.
+fn Stream.read(edit self, segment: Segment) {
+  if @has_ended { return }
+
+  if segment.end() > @received() {
+    fresh = segment.bytes[@received() - segment.start..]
+    @rules.scan(edit @search, fresh, (start, rule) => record(edit @ledger, @rules, start, rule))
+  }
+
+  if segment.is_last and segment.end() == @received() {
+    @rules.finish(edit @search, (start, rule) => record(edit @ledger, @rules, start, rule))
+    @has_ended = true
+  }
+}
+
+fn record(edit ledger: Ledger, rules: Rules, start: Int, index: u32) {
+  rule = rules.rule(index)
+  ledger.record(start, rule.name.size, rule.replacement.size, index)
+}
+
+// The original bytes that are at hand: a segment, and those that were held back when it came.
+data Source { held: [u8], held_end: Int, segment: Segment }
+
+fn Source.copy_to(self, edit buffer: List<u8>, start: Int, end: Int) {
+  split = @segment.start.clamp(start, end)
+  held_start = @held_end - @held.size
+  if start < split { buffer.extend(@held[start - held_start..split - held_start]) }
+  if split < end {
+    buffer.extend(@segment.bytes[split - @segment.start..end - @segment.start])
+  }
+}
+
+// The bytes between two edited offsets, if they're simply a part of the segment. Most segments have
+// no name in them, and this saves copying those.
+fn Source.unedited(self, ledger: Ledger, new_start: Int, new_end: Int) -> [u8]? {
+  from self
+
+  if ledger.after(new_start).first() is some(next) and next.new_start < new_end { return none }
+  start = ledger.original(new_start) - @segment.start
+  @segment.bytes.slice(start, start + new_end - new_start)
+}
+
+// Fills the buffer with the bytes between two edited offsets.
+fn Source.write_edited(
+  self,
+  edit buffer: List<u8>,
+  ledger: Ledger,
+  rules: Rules,
+  new_start: Int,
+  new_end: Int,
+) {
+  buffer.clear()
+  var at = new_start, shift = ledger.shift
+  for next in ledger.after(new_start) {
+    if next.new_start >= new_end {
+      shift = next.new_start - next.start
+      break
+    }
+
+    if at < next.new_start {
+      @copy_to(edit buffer, next.start - (next.new_start - at), next.start)
+      at = next.new_start
+    }
+
+    stop = min(next.new_end, new_end)
+    buffer.extend(rules.rule(next.rule).replacement[at - next.new_start..stop - next.new_start])
+    at = stop
+  }
+
+  @copy_to(edit buffer, at - shift, new_end - shift)
+}
