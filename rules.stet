@@ -44,7 +44,11 @@ type Machine {
   // Most nodes have one child, which is the next in the list. Any others are in one of these
   // tables. The first table is empty, and is shared by all the nodes that have no others.
   branches: List<[NodeId; 256]> = [[no_child; 256]],
+  max_growth: Growth = Growth { from: 1, to: 1 },
 }
+
+// No text grows by a larger factor than to/from when it's edited.
+data Growth { from: Int, to: Int } where 0 < from <= to <= max_total_size
 
 type Node {
   // The node spells the first `depth` bytes of this rule's name.
@@ -83,6 +87,11 @@ pub fn Rules.from_bytes(take rules: List<Rule>) -> Rules fails InvalidRules {
 pub fn Rules.empty() -> Rules { Rules { machine: Frozen.of(Machine { rules: [] }) } }
 
 internal fn Rules.rule(self, index: u32) -> read Rule { @machine.rules[index] }
+
+// How many original bytes are sure to fit in this much room once they're edited, whatever they are.
+internal fn Rules.sure_to_fit(self, room: Size) -> Int {
+  room * @machine.max_growth.from / @machine.max_growth.to
+}
 
 // The bytes just before the search's position that may yet turn out to be part of a match.
 internal fn Rules.undecided(self, search: Search) -> [u8] {
@@ -150,6 +159,11 @@ fn Machine.add_name(edit self, rule: u32) fails InvalidRules {
 
   if not @nodes[node].settled.is_empty() { fail :repeated_name(rule) }
   @nodes[node].settled.push(Match { start: 0, rule })
+
+  replacement_size = @rules[rule].replacement.size
+  if replacement_size * @max_growth.from > @max_growth.to * name.size {
+    @max_growth = Growth { from: name.size, to: replacement_size }
+  }
 }
 
 fn Machine.add_child(edit self, parent: NodeId, byte: u8, rule: u32) -> NodeId {

@@ -7,6 +7,11 @@
 import ./ledger { Ledger }
 import ./rules { Rules, Search }
 
+// This is TCP's limit, which keeps 32-bit sequence numbers from being ambiguous.
+pub const max_window = 1 << 30
+
+pub type Window = Int where 0 <= it <= max_window
+
 pub type Stream {
   rules: Rules,
   search: Search = Search.new(),
@@ -17,6 +22,10 @@ pub type Stream {
   pub readonly acked: Int = 0,
   // The original offset that `acked` stands for, which is what the sender is told.
   pub readonly confirmed: Int = 0,
+  // Where the receiver's window ends, as an edited offset, and where the one that the sender is
+  // offered ends, as an original offset.
+  pub readonly window_end: Int = 0,
+  pub readonly offered_end: Int = 0,
   // Scratch space for the segment that's being sent.
   buffer: List<u8> = [],
 }
@@ -26,12 +35,16 @@ pub data Segment { start: Int, bytes: [u8], is_last: Bool = false }
 
 pub fn Segment.end(self) -> Int { @start + @bytes.size }
 
+// Nothing can pass until a call of `acknowledge` has opened the window.
 pub fn Stream.new(take rules: Rules) -> Stream { Stream { rules } }
 
 // The bytes that are held back because they may be part of a name.
 pub fn Stream.held(self) -> [u8] { @rules.undecided(@search) }
 
 pub fn Stream.pending_edits(self) -> Size { @ledger.pending().size }
+
+// The window that the sender is told, which counts from `confirmed`.
+pub fn Stream.offered_window(self) -> Window { @offered_end - @confirmed }
 
 // Whether the receiver has acknowledged the end of the stream.
 pub fn Stream.is_finished(self) -> Bool { @acked > @produced() }
@@ -47,9 +60,11 @@ pub fn Stream.forward<E>(edit self, segment: Segment, send: fn(Segment) fails E)
   @read(segment)
   end = min(segment.end(), @settled())
 
-  new_end = @ledger.edited_end(end)
+  // Whatever the receiver has no room for goes unacknowledged, so the sender will send it again.
+  full_end = @ledger.edited_end(end)
+  new_end = min(full_end, @window_end)
   new_start = if start < end { max(@ledger.edited_start(start), @acked) } else { new_end }
-  is_last = segment.is_last and @has_ended and segment.end() == @received() and not @is_finished()
+  is_last = @is_ended_by(segment) and new_end == full_end and not @is_finished()
   if new_start >= new_end and not is_last { return false }
 
   @sent = max(@sent, new_end + Int(is_last))
@@ -64,14 +79,34 @@ pub fn Stream.forward<E>(edit self, segment: Segment, send: fn(Segment) fails E)
   true
 }
 
-// Takes in the receiver's acknowledgment of all that comes before an edited offset.
-pub fn Stream.acknowledge(edit self, ack: Int) {
+// Takes in the receiver's acknowledgment of all that comes before an edited offset, and the window
+// that follows it.
+pub fn Stream.acknowledge(edit self, ack: Int, window: Window) {
   require ack <= @sent
 
   if ack < @acked { return }  // A later one has overtaken it.
   @acked = ack
   @confirmed = @ledger.original(ack)
   @ledger.forget(ack)
+
+  // An offer is only taken back if the receiver has taken back its own.
+  promised = if ack + window < @window_end { @confirmed } else { max(@offered_end, @confirmed) }
+  @window_end = ack + window
+  @offered_end = min(max(promised, max(@safe_end(), @end_for_progress())), @confirmed + max_window)
+}
+
+// The original offset up to which the edited bytes are sure to fit in the receiver's window. The
+// ledger has the answer for settled bytes, and any others might all be names.
+fn Stream.safe_end(self) -> Int {
+  room = @window_end - @produced()
+  if room < 0 { @ledger.original(@window_end) } else { @settled() + @rules.sure_to_fit(room) }
+}
+
+// The least that the sender has to be offered if the stream is to move. Without this, a name whose
+// replacement is larger than the receiver's window could never be sent.
+fn Stream.end_for_progress(self) -> Int {
+  if @window_end == @acked { return @confirmed }
+  if @acked < @produced() { @confirmed + 1 } else { @received() + 1 }
 }
 
 // The original bytes are known up to `received`, and their edited form is known up to `settled`.
@@ -80,12 +115,18 @@ fn Stream.received(self) -> Int { @search.position }
 fn Stream.settled(self) -> Int { @received() - @held().size }
 fn Stream.produced(self) -> Int { @settled() + @ledger.shift }
 
+fn Stream.is_ended_by(self, segment: Segment) -> Bool {
+  segment.is_last and @has_ended and segment.end() == @received()
+}
+
 // Searches the bytes of a segment that haven't been seen before, and records their edits.
 fn Stream.read(edit self, segment: Segment) {
   if @has_ended { return }
 
-  if segment.end() > @received() {
-    fresh = segment.bytes[@received() - segment.start..]
+  // A sender that ignored its window could otherwise make the ledger as large as it liked.
+  end = min(segment.end(), @offered_end)
+  if end > @received() {
+    fresh = segment.bytes[@received() - segment.start..end - segment.start]
     @rules.scan(edit @search, fresh, (start, rule) => record(edit @ledger, @rules, start, rule))
   }
 

@@ -1,8 +1,10 @@
 import random
 import ./model
 
-fn moving() -> Stream {
-  Stream.new(Rules.new([("old.example", "listings.new.example"), ("ads.example", "")]))
+fn moving(window: Window = 1000) -> Stream {
+  var stream = Stream.new(Rules.new([("old.example", "listings.new.example"), ("ads.example", "")]))
+  stream.acknowledge(0, window)
+  stream
 }
 
 // Forwards some text, and returns what comes out as "offset:text", with a $ for the stream's end.
@@ -28,7 +30,7 @@ test "held bytes are released when they turn out not to be a name, or the stream
   expect stream.send(0, "old.ex") == ""
   expect stream.send(6, "it old") == "0:old.exit "
   expect stream.send(12, "", is_last: true) == "9:old$"
-  stream.acknowledge(13)
+  stream.acknowledge(13, 1000)
   expect stream.confirmed == 13 and stream.is_finished()
 }
 
@@ -38,7 +40,7 @@ test "a retransmission may be cut anywhere, and may bring new bytes too" {
   expect stream.send(2, "e ol") == "2:e listings.new.example"
   expect stream.send(6, "d") == "4:listings.new.example"
   expect stream.send(14, "e/rome") == "4:listings.new.example/rome"
-  stream.acknowledge(13)
+  stream.acknowledge(13, 1000)
   expect stream.send(0, "see old.example/") == "13:new.example/"
 }
 
@@ -46,22 +48,22 @@ test "a name is acknowledged only with the last byte of its replacement" {
   var stream = moving()
   _ = stream.send(0, "see old.example")
   for ack in 4..24 {
-    stream.acknowledge(ack)
+    stream.acknowledge(ack, 1000)
     expect stream.confirmed == 4 and stream.pending_edits() == 1
   }
 
-  stream.acknowledge(24)
+  stream.acknowledge(24, 1000)
   expect stream.confirmed == 15 and stream.pending_edits() == 0
-  stream.acknowledge(5)
+  stream.acknowledge(5, 1000)
   expect stream.confirmed == 15
 }
 
 test "a deleted name is acknowledged along with what came before it" {
   var stream = moving()
   expect stream.send(0, "[ads.example") == "0:["
-  stream.acknowledge(0)
+  stream.acknowledge(0, 1000)
   expect stream.confirmed == 0
-  stream.acknowledge(1)
+  stream.acknowledge(1, 1000)
   expect stream.confirmed == 12
 }
 
@@ -82,6 +84,7 @@ test "segments that are cut anywhere yield the model's bytes at the model's offs
   edited = model.output(tokens, 0, text.size)
 
   var stream = Stream.new(Rules.new(model.borrowed(pairs)))
+  stream.acknowledge(0, 1000)
   var received = 0, settled = 0, acked = 0
   for _ in 0..100 {
     start = rng.between(max(received - rng.below(30), 0), received)
@@ -110,9 +113,84 @@ test "segments that are cut anywhere yield the model's bytes at the model's offs
 
     if rng.chance(0.3) {
       acked = rng.between(acked, min(stream.sent, edited.size))
-      stream.acknowledge(acked)
+      stream.acknowledge(acked, 1000)
       expect stream.confirmed == min(model.arrived(tokens, acked), settled)
       expect stream.ledger.pending().all(each => each.new_end > acked)
     }
   }
+}
+
+test "the window leaves room for unseen bytes to be names" {
+  expect moving(window: 40).offered_window() == 22
+  var stream = Stream.new(Rules.new([("long", "s")]))
+  stream.acknowledge(0, 40)
+  expect stream.offered_window() == 40
+}
+
+test "the end of the window is translated through the ledger" {
+  var stream = moving()
+  _ = stream.send(0, "a old.example b ads.example c")
+  for (window, offered) in [(24, 15), (23, 14), (22, 13), (21, 2), (1, 1), (0, 0), (25, 27)] {
+    stream.acknowledge(0, window)
+    expect stream.offered_window() == offered
+  }
+}
+
+test "a name gets through a window that's smaller than it or its replacement" {
+  var stream = moving(window: 8)
+  for at in 0..10 {
+    expect stream.send(at, "old.example"[at..at + 1]) == ""
+    stream.acknowledge(0, 8)
+    expect stream.offered_window() == max(at + 2, 4)
+  }
+
+  expect stream.send(10, "e", is_last: true) == "0:listings"
+  stream.acknowledge(8, 8)
+  expect stream.send(0, "old.example", is_last: true) == "8:.new.exa"
+  stream.acknowledge(16, 8)
+  expect stream.send(0, "old.example", is_last: true) == "16:mple$"
+}
+
+test "a sender that ignores its window can't fill the ledger" {
+  var stream = moving(window: 200)
+  for n in 0..1000 {
+    _ = stream.send(11 * n, "old.example")
+    stream.acknowledge(0, 200)
+  }
+
+  expect stream.pending_edits() == 10 and stream.sent == 200
+}
+
+test "deleted names can't stretch the window past the largest there is" {
+  var stream = Stream.new(Rules.new([("ad", "")]))
+  stream.acknowledge(0, max_window)
+  _ = stream.send(0, "[adadad")
+  stream.acknowledge(0, max_window)
+  expect stream.offered_window() == max_window
+}
+
+test "a sender that fills its window loses nothing, if a replacement fits" (seed: u64) {
+  var rng = random.new(seed)
+  pairs = model.random_pairs(edit rng)
+  text = model.random_stream(edit rng, pairs, 200)
+
+  // The names have up to 6 bytes, and grow by up to 9 times.
+  window = 6 * 9 + rng.below(50)
+  var stream = Stream.new(Rules.new(model.borrowed(pairs))), arrived = List<u8>(), at = 0
+  stream.acknowledge(0, window)
+  while at < text.size {
+    acked = stream.acked
+    end = min(stream.offered_end, text.size)
+    segment = Segment { start: at, bytes: text[at..end], is_last: end == text.size }
+    _ = stream.forward(segment, out => {
+      expect out.start == arrived.size and out.end() <= acked + window
+      arrived.extend(out.bytes)
+    })
+
+    at = end
+    stream.acknowledge(rng.between(acked, arrived.size), window)
+    expect stream.offered_end >= end
+  }
+
+  expect arrived == model.output(model.tokens(pairs, text), 0, text.size)
 }
