@@ -95,6 +95,24 @@ pub fn Stream.acknowledge(edit self, ack: Int, window: Window) {
   @offered_end = min(max(promised, max(@safe_end(), @end_for_progress())), @confirmed + max_window)
 }
 
+// The edited offset for an acknowledgment that travels alone. One that's too old stays too old,
+// since that's how TCP probes its peer. Any other has to be one that the receiver will accept.
+pub fn Stream.position_of_ack(self, offset: Int) -> Int {
+  if offset < @confirmed { @position_of_probe() } else { min(@sent, @window_end) }
+}
+
+// A receiver answers an empty packet at this edited offset with its acknowledgment and window.
+pub fn Stream.position_of_probe(self) -> Int { @acked - 1 }
+
+// The edited offset for a reset. One that's outside the bytes in flight stays as far outside them,
+// so that a blind guess isn't turned into a good one.
+pub fn Stream.position_of_reset(self, offset: Int) -> Int {
+  next = @received() + Int(@has_ended)
+  if offset < @confirmed { return @acked - (@confirmed - offset) }
+  if offset >= next { return @sent + (offset - next) }
+  @ledger.edited_start(offset).clamp(@acked, @sent)
+}
+
 // The original offset up to which the edited bytes are sure to fit in the receiver's window. The
 // ledger has the answer for settled bytes, and any others might all be names.
 fn Stream.safe_end(self) -> Int {

@@ -1,0 +1,123 @@
+// The client's bytes are numbered from 100, and the server's from 500.
+fn connected(max_payload: PayloadLimit = 1460) -> Middlebox {
+  var box = Middlebox.new(
+    from_client: Rules.new([("listings.new.example", "old.example")]),
+    from_server: Rules.new([("old.example", "listings.new.example")]),
+    max_payload,
+  )
+
+  expect box.show(:client, Packet { kind: :syn, seq: 99, window: 200 }) == ["syn 99 window 110"]
+  expect box.show(:server, Packet { kind: :syn, seq: 499, ack: 100, window: 200 })
+    == ["syn 499 ack 100 window 200"]
+
+  box
+}
+
+// Passes a packet, and describes the ones that come out.
+fn Middlebox.show(edit self, sender: Side, packet: Packet) -> List<Text> {
+  var lines = List<Text>()
+  @pass(sender, packet, out => {
+    ack = if out.ack is some(number) { " ack {number}" } else { "" }
+    payload = if out.payload.is_empty() { "" } else { " '{out.payload.utf8_lossy()}'" }
+    lines.push("{out.kind.name} {out.seq}{ack} window {out.window}{payload}")
+  })
+
+  lines
+}
+
+fn packet(seq: u32, ack: u32, payload: Str = "", kind: Kind = :plain) -> Packet {
+  Packet { kind, seq, ack, window: 200, payload }
+}
+
+test "both directions are edited, and each side sees its own numbers" {
+  var box = connected()
+  expect box.show(:client, packet(100, 500, "GET listings.new.example", :fin))
+    == ["fin 100 ack 500 window 110 'GET old.example'"]
+  expect box.show(:server, packet(500, 116, "see old.ex"))
+    == ["plain 500 ack 125 window 200 'see '"]
+  expect box.held(:server) == "old.ex" and box.held(:client).is_empty()
+  expect box.show(:server, packet(510, 116, "ample", :fin))
+    == ["fin 504 ack 125 window 200 'listings.new.example'"]
+  expect box.pending_edits(:server) == 1 and not box.is_finished()
+  expect box.show(:client, packet(125, 525)) == ["plain 116 ack 516 window 109"]
+  expect box.pending_edits(:server) == 0 and box.is_finished()
+}
+
+test "a packet that grows too large is split, with the FIN on the last part" {
+  var box = connected(max_payload: 10)
+  expect box.show(:server, packet(500, 100, "old.example", :fin))
+    == ["plain 500 ack 100 window 200 'listings.n'", "fin 510 ack 100 window 200 'ew.example'"]
+}
+
+test "a packet that yields no bytes becomes a probe" {
+  var box = connected()
+  _ = box.show(:server, packet(500, 100, "old.example"))
+  _ = box.show(:client, packet(100, 520))
+
+  // These are a partial match, bytes that were acknowledged, bytes after a gap and a keepalive.
+  for (seq, text) in [(u32(511), "old."), (500, "old.example"), (530, "later"), (510, "")] {
+    expect box.show(:server, packet(seq, 100, text)) == ["plain 519 ack 100 window 200"]
+  }
+}
+
+test "an acknowledgment gets through although its packet's bytes are held" {
+  var box = connected()
+  _ = box.show(:client, packet(100, 500, "GET"))
+  expect box.show(:server, packet(500, 103, "old."))
+    == ["plain 500 ack 103 window 200", "plain 499 ack 103 window 200"]
+}
+
+test "sequence numbers wrap in the middle of a replacement" {
+  var box = Middlebox.new(from_server: Rules.new([("ab", "wxyz")]))
+  _ = box.show(:client, Packet { kind: :syn, seq: 99, window: 200 })
+  _ = box.show(:server, packet(0xffff_fffc, 100, kind: :syn))
+  _ = box.show(:server, packet(0xffff_fffd, 100, "ab"))
+  expect box.show(:server, packet(0xffff_ffff, 100, "!")) == ["plain 1 ack 100 window 200 '!'"]
+  expect box.show(:client, packet(100, 0)) == ["plain 100 ack 4294967293 window 102"]
+  expect box.show(:client, packet(100, 2)) == ["plain 100 ack 0 window 100"]
+}
+
+test "a reset is exact for the receiver if it was for the sender, and a guess stays wrong" {
+  var box = connected()
+  _ = box.show(:server, packet(500, 100, "a old.example old."))
+  _ = box.show(:client, packet(100, 510))
+  for (seq, edited) in [(u32(518), 523), (502, 510), (519, 524), (9518, 9523), (400, 408)] {
+    reset = Packet { kind: :reset, seq, window: 0 }
+    expect box.show(:server, reset) == ["reset {edited} window 200"]
+  }
+}
+
+test "a server can refuse the connection" {
+  var box = Middlebox.new()
+  _ = box.show(:client, Packet { kind: :syn, seq: 99, window: 200 })
+  expect box.show(:server, Packet { kind: :reset, seq: 0, ack: 100, window: 0 })
+    == ["reset 0 ack 100 window 0"]
+}
+
+test "a SYN can be repeated, and its payload is left out" {
+  var box = connected()
+  expect box.show(:server, packet(499, 100, "old.example", :syn)) == ["syn 499 ack 100 window 200"]
+}
+
+test "a packet that can't be translated is refused, and changes nothing" {
+  var fresh = Middlebox.new()
+  expect fresh.show(:client, Packet { seq: 100, window: 200 }) fails :no_handshake
+  expect fresh.show(:server, packet(499, 100, kind: :syn)) fails :no_handshake
+  expect fresh.from_server.first_seq is none
+
+  var box = connected()
+  _ = box.show(:server, packet(500, 100, "old.example"))
+  expect box.show(:client, packet(7, 520, kind: :syn)) fails :different_connection
+  expect box.show(:client, packet(100, 521, "x")) fails :ack_of_unsent_bytes
+  expect box.show(:client, packet(100, 499, "x")) fails :ack_of_unsent_bytes
+  expect box.pending_edits(:server) == 1 and box.from_client.stream.sent == 0
+}
+
+data LinkDown {}
+
+test "a packet that couldn't be sent can be retransmitted" {
+  var box = connected()
+  expect box.pass(:server, packet(500, 100, "old.example"), _ => fail LinkDown {}) fails LinkDown {}
+  expect box.show(:server, packet(500, 100, "old.example"))
+    == ["plain 500 ack 100 window 200 'listings.new.example'"]
+}
