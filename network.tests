@@ -1,0 +1,221 @@
+// Two small TCP hosts talk through a middlebox at the same time. The network on each side of it
+// loses, repeats and reorders packets, and everything that leaves the box is checked by the model.
+import random { Rng }
+import ./inflight { Kind, Middlebox, Packet, Rules, Side }
+import ./model { Token }
+
+// A packet on a wire, which has to own its payload.
+data Frame { sender: Side, kind: Kind, seq: u32, ack: u32?, window: Int, payload: List<u8> }
+
+fn Frame.of(sender: Side, packet: Packet) -> Frame {
+  Packet { kind, seq, ack, window, payload } = packet
+  Frame { sender, kind, seq, ack, window, payload: copy payload }
+}
+
+fn Frame.packet(self) -> Packet {
+  Packet { kind: @kind, seq: @seq, ack: @ack, window: @window, payload: @payload }
+}
+
+data Wire { loss: F64, frames: List<Frame> = [] }
+
+fn Wire.deliver(edit self, edit rng: Rng) -> List<Frame> {
+  var arriving = List<Frame>()
+  for frame in @frames.take() {
+    if rng.chance(@loss) { continue }
+    if rng.chance(@loss / 2.0) { arriving.push(frame) }
+    if rng.chance(@loss) { @frames.push(frame) } else { arriving.push(frame) }
+  }
+
+  arriving
+}
+
+// Offsets count from the byte after the SYN, and a FIN takes up the one after the last byte.
+data Host {
+  side: Side,
+  text: List<u8>,
+  first_seq: u32,
+  peer_first_seq: u32,
+  // Sending.
+  acked: Int = 0,
+  next: Int = 0,
+  highest_sent: Int = 0,
+  send_limit: Int = 0,
+  // Receiving. The application reads from the buffer in its own time, which reopens the window.
+  capacity: Int,
+  received: List<u8> = [],
+  consumed: Int = 0,
+  has_fin: Bool = false,
+  owes_ack: Bool = false,
+}
+
+fn offset(seq: u32, first_seq: u32) -> Int { i32.wrap(seq -% first_seq) }
+
+fn Host.expected(self) -> Int { @received.size + Int(@has_fin) }
+fn Host.window(self) -> Int { @capacity - (@received.size - @consumed) }
+fn Host.is_done(self) -> Bool { @has_fin and @acked > @text.size }
+
+fn Host.frame(self, kind: Kind, start: Int, payload: [u8] = []) -> Frame {
+  Frame {
+    sender: @side,
+    kind,
+    seq: @first_seq +% u32.wrap(start),
+    ack: @peer_first_seq +% u32(@expected()),
+    window: @window(),
+    payload: copy payload,
+  }
+}
+
+fn Host.transmit(edit self, edit rng: Rng, edit wire: Wire) {
+  // No update is sent when the window opens, so the peer's probes have to find that out.
+  if rng.chance(0.5) { @consumed = rng.between(@consumed, @received.size) }
+
+  // After a timeout, it starts again from the first unacknowledged byte, with new cuts.
+  is_timeout = @acked <= @text.size and rng.chance(0.25)
+  @next = if is_timeout { @acked } else { max(@next, @acked) }
+  if is_timeout and @send_limit <= @acked { wire.frames.push(@frame(:plain, @acked - 1)) }
+
+  for _ in 0..8 {
+    end = min(@next + 1 + rng.below(20), min(@send_limit, @text.size))
+    is_last = end == @text.size
+    if end < @next or (end == @next and not is_last) { break }
+    wire.frames.push(@frame(if is_last { :fin } else { :plain }, @next, @text[@next..end]))
+    @next = end + Int(is_last)
+    @highest_sent = max(@highest_sent, @next)
+  }
+
+  if @owes_ack { wire.frames.push(@frame(:plain, @highest_sent)) }
+  @owes_ack = false
+}
+
+fn Host.receive(edit self, frame: Frame) {
+  start = offset(frame.seq, @peer_first_seq)
+  end = start + frame.payload.size
+  is_fin = frame.kind is :fin
+
+  // A packet outside the window is answered, and otherwise ignored.
+  is_outside = end < @expected() or start > @expected() + @window()
+  if is_outside or is_fin or start < end { @owes_ack = true }
+  if is_outside { return }
+
+  if frame.ack is some(seq) and offset(seq, @first_seq) >= @acked {
+    @acked = offset(seq, @first_seq)
+    @send_limit = @acked + frame.window
+    expect @acked <= @highest_sent
+  }
+
+  if start <= @expected() and not @has_fin {
+    @received.extend(frame.payload[@expected() - start..])
+    @has_fin = is_fin
+    expect @window() >= 0
+  }
+}
+
+// What the model says of one side's stream, and the most of it that the box has seen acknowledged.
+data Truth { tokens: List<Token>, edited: List<u8>, first_seq: u32, acked: Int = 0 }
+
+fn Truth.of(pairs: model.Pairs, host: Host) -> Truth {
+  tokens = model.tokens(pairs, host.text)
+  Truth { tokens, edited: model.output(tokens, 0, host.text.size), first_seq: host.first_seq }
+}
+
+fn Truth.check_bytes(self, packet: Packet) {
+  start = offset(packet.seq, @first_seq)
+  end = start + packet.payload.size
+  if start < end { expect packet.payload == @edited[start..end] }
+  if packet.kind is :fin { expect end == @edited.size }
+}
+
+fn Truth.check_ack(self, packet: Packet) {
+  ack = offset(packet.ack else return, @first_seq)
+  expect ack <= model.arrived(@tokens, @acked) + Int(@acked > @edited.size)
+}
+
+fn random_host(edit rng: Rng, side: Side, pairs: model.Pairs, first_seqs: [u32]) -> Host {
+  Host {
+    side,
+    text: model.random_stream(edit rng, pairs, rng.below(80)),
+    first_seq: first_seqs[Int(side)],
+    peer_first_seq: first_seqs[1 - Int(side)],
+    capacity: if rng.chance(0.3) { rng.between(1, 5) } else { rng.between(6, 300) },
+  }
+}
+
+fn shake_hands(edit box: Middlebox, edit hosts: [Host]) {
+  syn = Frame { ..hosts[0].frame(:syn, -1), ack: none }
+  box.pass(:client, syn.packet(), out => { hosts[1].send_limit = out.window })
+  box.pass(:server, hosts[1].frame(:syn, -1).packet(), out => { hosts[0].send_limit = out.window })
+}
+
+test "each host gets the other's edited stream over a bad network" (seed: u64) {
+  var rng = random.new(seed)
+  pairs = [model.random_pairs(edit rng), model.random_pairs(edit rng)]
+  first_seqs = [u32.wrap(-rng.below(200)), u32.wrap((1 << 31) - rng.below(200))]
+  var hosts = Side.all.map(side => random_host(edit rng, side, pairs[Int(side)], first_seqs))
+  var truths = [Truth.of(pairs[0], hosts[0]), Truth.of(pairs[1], hosts[1])]
+
+  max_payload = rng.between(4, 40)
+  from_client = Rules.new(model.borrowed(pairs[0]))
+  var box = Middlebox.new(from_client, Rules.new(model.borrowed(pairs[1])), max_payload)
+  shake_hands(edit box, edit hosts)
+
+  var to_box = Wire { loss: 0.3 * rng.float() }, from_box = Wire { loss: 0.3 * rng.float() }
+  for _ in 0..100_000 {
+    if hosts.all(host => host.is_done()) { break }
+    for edit host in hosts { host.transmit(edit rng, edit to_box) }
+
+    for frame in to_box.deliver(edit rng) {
+      (own, peer) = (Int(frame.sender), 1 - Int(frame.sender))
+      if frame.ack is some(seq) {
+        truths[peer].acked = max(truths[peer].acked, offset(seq, first_seqs[peer]))
+      }
+
+      box.pass(frame.sender, frame.packet(), out => {
+        expect out.payload.size <= max_payload
+        truths[own].check_bytes(out)
+        truths[peer].check_ack(out)
+        from_box.frames.push(Frame.of(frame.sender, out))
+      })
+
+      // Each byte of the window accounts for at most a replacement and a run of deletions. The
+      // rest is for a partial match, which may hold several names.
+      expect box.pending_edits(frame.sender) <= 2 * hosts[peer].capacity + 6
+    }
+
+    for frame in from_box.deliver(edit rng) { hosts[1 - Int(frame.sender)].receive(frame) }
+  }
+
+  expect hosts.all(host => host.is_done()) and box.is_finished()
+  expect hosts[1].received == truths[0].edited and hosts[0].received == truths[1].edited
+  expect Side.all.all(side => box.pending_edits(side) == 0 and box.held(side).is_empty())
+}
+
+test "no packets make it panic, or send past the receiver's window" (seed: u64) {
+  var rng = random.new(seed)
+  pairs = model.random_pairs(edit rng)
+  rules = Rules.new(model.borrowed(pairs))
+  var box = Middlebox.new(rules, rules)
+  box.pass(:client, Packet { kind: :syn, seq: u32.wrap(-1), window: 50 }, _ => {})
+  box.pass(:server, Packet { kind: :syn, seq: u32.wrap(-1), ack: 0, window: 50 }, _ => {})
+
+  // Most numbers are close to ones that the box has given out, so that the streams move along.
+  var confirmed = [0, 0], sent = [0, 0], window_ends = [50, 50]
+  for _ in 0..300 {
+    own = rng.below(2)
+    peer = 1 - own
+    seq = if rng.chance(0.05) { rng.below(1 << 32) } else { confirmed[own] + rng.between(-5, 10) }
+    ack = if rng.chance(0.05) { rng.below(1 << 32) } else { sent[peer] + rng.between(-12, 1) }
+    window = if rng.chance(0.02) { 1 << 30 } else { rng.below(60) }
+    kind = if rng.chance(0.02) { Kind.all[rng.below(4)] } else { :plain }
+    payload = model.random_stream(edit rng, pairs, rng.below(6))
+    packet = Packet { kind, seq: u32.wrap(seq), ack: u32.wrap(ack), window, payload }
+
+    box.pass(Side.all[own], packet, out => {
+      window_ends[peer] = max(window_ends[peer], offset(u32.wrap(ack), 0) + window)
+      if out.ack is some(number) { confirmed[peer] = offset(number, 0) }
+      if out.payload.is_empty() { return }
+      end = offset(out.seq, 0) + out.payload.size
+      expect end <= window_ends[own]
+      sent[own] = max(sent[own], end)
+    }) catch _ {}
+  }
+}
