@@ -4,6 +4,7 @@
 // undecided, so those bytes need no buffer, and can only ever be the start of a name. When the next
 // byte leads nowhere, the node says which matches that settles and where to carry on. No byte is
 // read again, so the time is linear in the stream however the names overlap.
+import ./prefilter { Prefilter }
 
 // A name has to fit in the largest window, since the sender hears nothing until it has sent it all.
 const max_total_size = 1 << 30
@@ -40,6 +41,7 @@ const no_byte: u16 = 256
 
 type Machine {
   rules: List<Rule>,
+  prefilter: Prefilter,
   nodes: List<Node> = [Node { rule: 0, depth: 0 }],
   // Most nodes have one child, which is the next in the list. Any others are in one of these
   // tables. The first table is empty, and is shared by all the nodes that have no others.
@@ -77,14 +79,14 @@ pub fn Rules.new(pairs: [(Str, Str)]) -> Rules fails InvalidRules {
 pub fn Rules.from_bytes(take rules: List<Rule>) -> Rules fails InvalidRules {
   if rules.sum(rule => rule.name.size + rule.replacement.size) > max_total_size { fail :too_large }
 
-  var machine = Machine { rules }
+  var machine = Machine.new(rules)
   for rule in 0..machine.rules.size { machine.add_name(u32(rule)) }
   machine.link_fallbacks()
   Rules { machine: Frozen.of(machine) }
 }
 
 // Rules that change nothing.
-pub fn Rules.empty() -> Rules { Rules { machine: Frozen.of(Machine { rules: [] }) } }
+pub fn Rules.empty() -> Rules { Rules { machine: Frozen.of(Machine.new([])) } }
 
 internal fn Rules.rule(self, index: u32) -> read Rule { @machine.rules[index] }
 
@@ -107,6 +109,7 @@ internal fn Rules.scan(self, edit search: Search, piece: [u8], found: fn(Int, u3
   machine = @machine.value
   var node = search.node, at = 0
   while at < piece.size {
+    if node == root { at = machine.prefilter.skip(piece, at) }
     child = machine.child(node, piece[at])
     if child != no_child or node == root {
       node = child
@@ -131,6 +134,11 @@ internal fn Rules.finish(self, edit search: Search, found: fn(Int, u32)) {
   while search.node != root {
     search.node = @machine.value.fall_back(search.node, search.position, found)
   }
+}
+
+fn Machine.new(take rules: List<Rule>) -> Machine {
+  prefilter = Prefilter.new(rules.map(rule => rule.name[..]))
+  Machine { rules, prefilter }
 }
 
 fn Node.is_leaf(self) -> Bool { @next_byte == no_byte and @branch == 0 }
