@@ -37,14 +37,19 @@ const root: NodeId = 0
 
 // No edge leads to the root, so in a table of children it means that there's no child.
 const no_child: NodeId = root
-const no_byte: u16 = 256
+
+const word_size = 8
 
 type Machine {
   rules: List<Rule>,
   prefilter: Prefilter,
   nodes: List<Node> = [Node { rule: 0, depth: 0 }],
-  // Most nodes have one child, which is the next in the list. Any others are in one of these
-  // tables. The first table is empty, and is shared by all the nodes that have no others.
+  // Most nodes have one child, which is the next in the list. These are the bytes that lead from
+  // each node to the next, so that a chain of them can be compared with the stream a word at a
+  // time. The list is padded, so that a word can be read from any node.
+  chain_bytes: List<u8> = List.filled(word_size, u8(0)),
+  // A node's other children are in one of these tables. The first table is empty, and is shared by
+  // all the nodes that have no others.
   branches: List<[NodeId; 256]> = [[no_child; 256]],
   max_growth: Growth = Growth { from: 1, to: 1 },
 }
@@ -56,8 +61,8 @@ type Node {
   // The node spells the first `depth` bytes of this rule's name.
   rule: u32,
   depth: u32,
-  // The byte that leads to the next node in the list, if that's a child of this one.
-  next_byte: u16 = no_byte,
+  // How many of the next nodes in the list are each a child of the one before.
+  chain_size: u32 = 0,
   branch: u32 = 0,
   // If the stream doesn't go on to a child, these matches are settled, and the bytes that are still
   // undecided are those of the fallback.
@@ -81,6 +86,7 @@ pub fn Rules.from_bytes(take rules: List<Rule>) -> Rules fails InvalidRules {
 
   var machine = Machine.new(rules)
   for rule in 0..machine.rules.size { machine.add_name(u32(rule)) }
+  machine.measure_chains()
   machine.link_fallbacks()
   Rules { machine: Frozen.of(machine) }
 }
@@ -111,8 +117,11 @@ internal fn Rules.scan(self, edit search: Search, piece: [u8], found: fn(Int, u3
   while at < piece.size {
     if node == root { at = machine.prefilter.skip(piece, at) }
     child = machine.child(node, piece[at])
-    if child != no_child or node == root {
-      node = child
+    if child != no_child {
+      steps = machine.follow_chain(child, piece, at + 1)
+      node = child + steps
+      at += 1 + steps
+    } else if node == root {
       at += 1
     } else {
       node = machine.fall_back(node, search.position + at, found)
@@ -141,11 +150,26 @@ fn Machine.new(take rules: List<Rule>) -> Machine {
   Machine { rules, prefilter }
 }
 
-fn Node.is_leaf(self) -> Bool { @next_byte == no_byte and @branch == 0 }
+fn Node.is_leaf(self) -> Bool { @chain_size == 0 and @branch == 0 }
 
 inline fn Machine.child(self, id: NodeId, byte: u8) -> NodeId {
   node = @nodes[id]
-  if node.next_byte == byte { id + 1 } else { @branches[node.branch][byte] }
+  if node.chain_size > 0 and @chain_bytes[id] == byte { return id + 1 }
+  @branches[node.branch][byte]
+}
+
+// Returns how far the text from `start` on agrees with a node's chain. It may stop short in the
+// text's last few bytes.
+inline fn Machine.follow_chain(self, id: NodeId, text: [u8], start: Size) -> u32 {
+  chain_size = @nodes[id].chain_size
+  var steps: u32 = 0
+  while steps < chain_size and start + steps + word_size <= text.size {
+    difference = text.load_le64(start + steps) ^ @chain_bytes.load_le64(id + steps)
+    steps += u32(difference.trailing_zeros() / 8)
+    if difference != 0 { break }
+  }
+
+  min(steps, chain_size)
 }
 
 // Gives up on making a node's bytes, which end at the position `end`, any longer.
@@ -177,8 +201,10 @@ fn Machine.add_name(edit self, rule: u32) fails InvalidRules {
 fn Machine.add_child(edit self, parent: NodeId, byte: u8, rule: u32) -> NodeId {
   child = u32(@nodes.size)
   @nodes.push(Node { rule, depth: @nodes[parent].depth + 1 })
+  @chain_bytes.push(0)
   if child == parent + 1 {
-    @nodes[parent].next_byte = byte
+    @nodes[parent].chain_size = 1
+    @chain_bytes[parent] = byte
     return child
   }
 
@@ -189,6 +215,13 @@ fn Machine.add_child(edit self, parent: NodeId, byte: u8, rule: u32) -> NodeId {
 
   @branches[@nodes[parent].branch][byte] = child
   child
+}
+
+// Joins up the chains, which `add_child` leaves as single links.
+fn Machine.measure_chains(edit self) {
+  for id in reverse 0..@nodes.size - 1 {
+    if @nodes[id].chain_size > 0 { @nodes[id].chain_size += @nodes[id + 1].chain_size }
+  }
 }
 
 // Works breadth first, since a node's fallback comes from those of shallower nodes.
@@ -206,7 +239,7 @@ fn Machine.link_fallbacks(edit self) {
 fn Machine.children(self, id: NodeId) -> List<(u8, NodeId)> {
   node = @nodes[id]
   var children = List<(u8, NodeId)>()
-  if u8.of(node.next_byte) is some(byte) { children.push((byte, id + 1)) }
+  if node.chain_size > 0 { children.push((@chain_bytes[id], id + 1)) }
   if node.branch == 0 { return children }
 
   for byte, child in @branches[node.branch] {

@@ -27,6 +27,22 @@ test "a name can have any bytes" {
   expect matches(rules, [255, 0, 0, 255, 0]) == [(2, 0)]
 }
 
+test "long names are told apart by any one byte, wherever the stream is cut" {
+  name = "eu-west.images.old.travel.example.net"
+  at = each(0..37)
+  other = "{name[..at]}#{name[at + 1..]}"
+  stream = "{other} {name[..at]}? {name}{name[..at]}"
+  rules = Rules.new([(name, ""), (other, "")])
+  for cut in 0..=stream.size {
+    var search = Search.new(), found = List<(Int, Int)>()
+    for piece in [stream[..cut], stream[cut..]] {
+      rules.scan(edit search, piece, (start, rule) => found.push((start, Int(rule))))
+    }
+
+    expect found == [(0, 1), (40 + at, 0)] and rules.undecided(search) == name[..at]
+  }
+}
+
 test "empty rules find nothing" { expect matches(Rules.empty(), "old.example").is_empty() }
 
 test "a name can't be empty or have two replacements" {
