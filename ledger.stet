@@ -13,6 +13,19 @@ pub type Ledger {
   // What to add to an original offset that's past the last edit.
   pub readonly shift: Int = 0,
 } where first <= edits.size
+  claim every each in @edits { each.start < each.end and each.new_start <= each.new_end }
+  claim every j in 0..@edits.size {
+    every i in 0..j {
+      @edits[i].end <= @edits[j].start and @edits[i].new_end <= @edits[j].new_start
+    }
+  }
+
+  // The text between two edits, or after the last, is shifted but keeps its length.
+  claim every i in 1..@edits.size {
+    @edits[i].start - @edits[i - 1].end == @edits[i].new_start - @edits[i - 1].new_end
+  }
+
+  claim if @edits.last() is some(last) { @shift == last.new_end - last.end }
 
 pub fn Ledger.new() -> Ledger { Ledger {} }
 
@@ -21,10 +34,11 @@ pub fn Ledger.pending(self) -> [Edit] { @edits[@first..] }
 
 // Adds an edit, which must come after all the others.
 pub fn Ledger.record(edit self, start: Int, name_size: Size, replacement_size: Size, rule: u32) {
+  require name_size > 0, not (@edits.last() is some(last) and start < last.end)
+
   end = start + name_size
   new_start = start + @shift
   new_end = new_start + replacement_size
-  @shift = new_end - end
 
   // Deleted names take up none of the receiver's window, so nothing limits how many can be in
   // flight. A run of them shares one entry.
@@ -33,10 +47,17 @@ pub fn Ledger.record(edit self, start: Int, name_size: Size, replacement_size: S
   } else {
     @edits.push(Edit { start, end, new_start, new_end, rule })
   }
+
+  @shift = new_end - end
 }
 
 // The pending edits that end after an edited offset.
 pub fn Ledger.after(self, new_offset: Int) -> [Edit] {
+  claim result.size <= @pending().size and result == @edits[@edits.size - result.size..]
+  claim every i in @first..@edits.size {
+    (@edits[i].new_end > new_offset) == (i >= @edits.size - result.size)
+  }
+
   edits = @pending()
   edits[edits.partition_point(each => each.new_end <= new_offset)..]
 }
@@ -57,6 +78,10 @@ pub fn Ledger.edited_end(self, offset: Int) -> Int {
 // How much of the original stream lies wholly before an edited offset. A name doesn't count until
 // all of its replacement does.
 pub fn Ledger.original(self, new_offset: Int) -> Int {
+  claim every each in @pending() {
+    if new_offset < each.new_end { result <= each.start } else { result >= each.end }
+  }
+
   next = @after(new_offset).first() else return new_offset - @shift
   next.start - max(next.new_start - new_offset, 0)
 }
@@ -64,6 +89,8 @@ pub fn Ledger.original(self, new_offset: Int) -> Int {
 // Forgets the edits whose replacements lie wholly before an edited offset. Earlier offsets can't be
 // translated after that.
 pub fn Ledger.forget(edit self, new_offset: Int) {
+  claim @pending() == (old self).after(new_offset) and @shift == old @shift
+
   @first = @edits.size - @after(new_offset).size
 
   // Moving the rest down only when they're outnumbered takes constant time for each edit.

@@ -84,6 +84,24 @@ pub fn Stream.forward<E>(edit self, segment: Segment, send: fn(Segment) fails E)
 pub fn Stream.acknowledge(edit self, ack: Int, window: Window) {
   require ack <= @sent
 
+  claim @acked == max(old @acked, ack)
+  claim if ack < old @acked { identical(self, old self) }
+
+  // No byte of a name is confirmed before all of its replacement is, and then the whole name is.
+  claim if ack >= old @acked {
+    every each in (old @ledger).pending() {
+      if ack < each.new_end { @confirmed <= each.start } else { @confirmed >= each.end }
+    }
+  }
+
+  // Every confirmed edit is forgotten, and no other.
+  claim if ack >= old @acked {
+    (every each in @ledger.pending() { ack < each.new_end })
+      and every each in (old @ledger).pending() {
+        each.new_end <= ack or @ledger.pending().has(each)
+      }
+  }
+
   if ack < @acked { return }  // A later one has overtaken it.
   @acked = ack
   @confirmed = @ledger.original(ack)
