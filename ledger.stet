@@ -36,6 +36,12 @@ pub fn Ledger.pending(self) -> [Edit] { @edits[@first..] }
 pub fn Ledger.record(edit self, start: Int, name_size: Size, replacement_size: Size, rule: u32) {
   require name_size > 0, not (@edits.last() is some(last) and start < last.end)
 
+  // Retransmissions of earlier bytes keep their numbers.
+  claim every offset in 0..=start {
+    @edited_start(offset) == (old self).edited_start(offset)
+      and @edited_end(offset) == (old self).edited_end(offset)
+  }
+
   end = start + name_size
   new_start = start + @shift
   new_end = new_start + replacement_size
@@ -91,6 +97,13 @@ pub fn Ledger.original(self, new_offset: Int) -> Int {
 pub fn Ledger.forget(edit self, new_offset: Int) {
   claim @pending() == (old self).after(new_offset) and @shift == old @shift
 
+  // Retransmissions of unconfirmed bytes keep their numbers. The limit is 4 EiB, which leaves room
+  // for a shift to be added.
+  claim every offset in (old self).original(new_offset)..1 << 62 {
+    @edited_start(offset) == (old self).edited_start(offset)
+      and @edited_end(offset) == (old self).edited_end(offset)
+  }
+
   @first = @edits.size - @after(new_offset).size
 
   // Moving the rest down only when they're outnumbered takes constant time for each edit.
@@ -102,6 +115,13 @@ pub fn Ledger.forget(edit self, new_offset: Int) {
 }
 
 fn Ledger.first_ending_after(self, offset: Int) -> read Edit? {
+  claim (result is none) == every each in @pending() { each.end <= offset }
+  claim every i in @first..@edits.size {
+    if offset < @edits[i].end and (i == @first or @edits[i - 1].end <= offset) {
+      result == @edits[i]
+    }
+  }
+
   edits = @pending()
   edits.get(edits.partition_point(each => each.end <= offset))
 }
