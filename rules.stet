@@ -51,6 +51,9 @@ type Machine {
   // A node's other children are in one of these tables. The first table is empty, and is shared by
   // all the nodes that have no others.
   branches: List<[NodeId; 256]> = [[no_child; 256]],
+  // For each rule, the matches that its nodes settle. A node's usually begin with its parent's, so
+  // the two share them. Copies would take quadratic space for a name that has many others in it.
+  matches: List<List<Match>>,
   max_growth: Growth = Growth { from: 1, to: 1 },
 }
 
@@ -58,15 +61,17 @@ type Machine {
 data Growth { from: Int, to: Int } where 0 < from <= to <= max_total_size
 
 type Node {
-  // The node spells the first `depth` bytes of this rule's name.
+  // The node spells the first `depth` bytes of this rule's name, which may be all of it.
   rule: u32,
   depth: u32,
+  is_whole_name: Bool = false,
   // How many of the next nodes in the list are each a child of the one before.
   chain_size: u32 = 0,
   branch: u32 = 0,
-  // If the stream doesn't go on to a child, these matches are settled, and the bytes that are still
-  // undecided are those of the fallback.
-  settled: List<Match> = [],
+  // If the stream doesn't go on to a child, this range of the rule's matches is settled, and the
+  // bytes that are still undecided are those of the fallback.
+  settled_start: u32 = 0,
+  settled_end: u32 = 0,
   fallback: NodeId = root,
 }
 
@@ -147,7 +152,8 @@ internal fn Rules.finish(self, edit search: Search, found: fn(Int, u32)) {
 
 fn Machine.new(take rules: List<Rule>) -> Machine {
   prefilter = Prefilter.new(rules.map(rule => rule.name[..]))
-  Machine { rules, prefilter }
+  matches = List.filled(rules.size, List<Match>())
+  Machine { rules, prefilter, matches }
 }
 
 fn Node.is_leaf(self) -> Bool { @chain_size == 0 and @branch == 0 }
@@ -175,8 +181,20 @@ inline fn Machine.follow_chain(self, id: NodeId, text: [u8], start: Size) -> u32
 // Gives up on making a node's bytes, which end at the position `end`, any longer.
 inline fn Machine.fall_back(self, id: NodeId, end: Int, found: fn(Int, u32)) -> NodeId {
   node = @nodes[id]
-  for each in node.settled { found(end - node.depth + each.start, each.rule) }
+
+  // Nearly every match is a whole name, and not looking that up saves two cache misses.
+  if node.is_whole_name {
+    found(end - node.depth, node.rule)
+    return root
+  }
+
+  for each in @settled(id) { found(end - node.depth + each.start, each.rule) }
   node.fallback
+}
+
+inline fn Machine.settled(self, id: NodeId) -> [Match] {
+  node = @nodes[id]
+  @matches[node.rule][node.settled_start..node.settled_end]
 }
 
 fn Machine.add_name(edit self, rule: u32) fails InvalidRules {
@@ -189,8 +207,10 @@ fn Machine.add_name(edit self, rule: u32) fails InvalidRules {
     node = if child != no_child { child } else { @add_child(node, byte, rule) }
   }
 
-  if not @nodes[node].settled.is_empty() { fail :repeated_name(rule) }
-  @nodes[node].settled.push(Match { start: 0, rule })
+  if @nodes[node].is_whole_name { fail :repeated_name(rule) }
+  @nodes[node].rule = rule
+  @nodes[node].is_whole_name = true
+  @set_settled(node, [Match { start: 0, rule }])
 
   replacement_size = @rules[rule].replacement.size
   if replacement_size * @max_growth.from > @max_growth.to * name.size {
@@ -230,7 +250,7 @@ fn Machine.link_fallbacks(edit self) {
   while queue.pop_front() is some(parent) {
     for (byte, child) in @children(parent) {
       // A whole name settles as itself, and a first byte as plain text. Both fall back to the root.
-      if parent != root and @nodes[child].settled.is_empty() { @link_fallback(parent, byte, child) }
+      if parent != root and not @nodes[child].is_whole_name { @link_fallback(parent, byte, child) }
       queue.push_back(child)
     }
   }
@@ -251,15 +271,27 @@ fn Machine.children(self, id: NodeId) -> List<(u8, NodeId)> {
 
 // Giving up on a child is the same as giving up on its parent, and then reading the child's byte.
 fn Machine.link_fallback(edit self, parent: NodeId, byte: u8, child: NodeId) {
-  var settled = List<Match>(), node = parent
-  loop {
+  var added = List<Match>(), node = @nodes[parent].fallback
+  while node != root and @child(node, byte) == no_child {
     node = @fall_back(node, @nodes[parent].depth, (start, rule) => {
-      settled.push(Match { start: u32(start), rule })
+      added.push(Match { start: u32(start), rule })
     })
-
-    if node == root or @child(node, byte) != no_child { break }
   }
 
   @nodes[child].fallback = @child(node, byte)
-  @nodes[child].settled = settled
+
+  rule = @nodes[child].rule
+  if @nodes[parent].rule == rule and @nodes[parent].settled_end == @matches[rule].size {
+    @set_settled(child, added, reused: @settled(parent).size)
+  } else {
+    @set_settled(child, @settled(parent) + added)
+  }
+}
+
+// Has a node settle the last `reused` of its rule's matches, and then some new ones.
+fn Machine.set_settled(edit self, id: NodeId, added: [Match], reused: Size = 0) {
+  edit matches = @matches[@nodes[id].rule]
+  @nodes[id].settled_start = u32(matches.size - reused)
+  matches.extend(added)
+  @nodes[id].settled_end = u32(matches.size)
 }

@@ -22,6 +22,16 @@ test "names inside a longer one are found once it has failed" {
   expect matches(rules, "xabab!") == [(0, 0)]
 }
 
+test "a long name that's full of a short one takes space in proportion to its size" {
+  run = "a".repeat(30_000)
+  rules = Rules.new([("x{run}!", ""), ("a", ""), ("x{run}ba!", "")])
+  expect rules.machine.matches.sum(list => list.size) < 3 * run.size
+
+  in_run = List.filled_by(run.size, at => (1 + at, 1))
+  expect matches(rules, "x{run}?") == in_run
+  expect matches(rules, "x{run}ba?") == in_run + [(run.size + 2, 1)]
+}
+
 test "a name can have any bytes" {
   rules = Rules.from_bytes([Rule { name: [0, 255], replacement: [] }])
   expect matches(rules, [255, 0, 0, 255, 0]) == [(2, 0)]
