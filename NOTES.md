@@ -13,3 +13,16 @@
 5. Confirmed edits are forgotten, so memory doesn't grow with the length of the stream.
 6. The receiver is never sent more than its window has room for.
 7. A sender that keeps sending and retransmitting gets its whole stream through, whatever was lost and however small the window is.
+
+## Other rules
+- The sender is offered a window small enough to fit the receiver's even if every unseen byte belongs to the name that grows most.
+- While the receiver's window is open at all, the offer has room for the next byte that's needed. A replacement that doesn't fit goes out in parts, as the sender retransmits.
+- An offer is only taken back if the receiver's window ends earlier than it did. New bytes past the offer are dropped.
+- Retransmitting any part of a name sends all of its replacement that's unacknowledged and fits the window.
+- A retransmission is trusted to repeat the original bytes, since no copy of them is kept.
+- An empty replacement deletes its name, which is acknowledged along with the bytes before it.
+- A packet whose payload yields nothing to send becomes an empty probe, so that the receiver answers. If it has a new acknowledgment or window, another empty packet carries those.
+- Bytes after the FIN are dropped. So is the payload of a SYN, which the sender sends again after the handshake, and that of a reset.
+- A reset doesn't release held bytes or close the box. One whose number is outside the bytes in flight stays as far outside them.
+- An acknowledgment of bytes that were sent is believed, whatever its packet's sequence number is. The box doesn't tell forged packets from real ones.
+- A packet is refused, and changes nothing, if it needs a SYN that hasn't passed, is the SYN of another connection, or acknowledges bytes that were never sent.
