@@ -43,6 +43,19 @@ test "both directions are edited, and each side sees its own numbers" {
   expect box.pending_edits(:server) == 0 and box.is_finished()
 }
 
+test "the connection isn't finished until both FINs are acknowledged" {
+  (first, second) = each((Side.client, Side.server), (Side.server, Side.client))
+  (own, other) = if first is :client { (u32(100), u32(500)) } else { (u32(500), u32(100)) }
+  var box = connected()
+  _ = box.show(first, packet(own, other, kind: :fin))
+  _ = box.show(second, packet(other, own + 1))
+  expect not box.is_finished()
+  _ = box.show(second, packet(other, own + 1, kind: :fin))
+  expect not box.is_finished()
+  _ = box.show(first, packet(own + 1, other + 1))
+  expect box.is_finished()
+}
+
 test "a packet that grows too large is split, with the FIN on the last part" {
   var box = connected(max_payload: 10)
   expect box.show(:server, packet(500, 100, "old.example", :fin))
@@ -67,6 +80,25 @@ test "an acknowledgment gets through although its packet's bytes are held" {
     == ["plain 500 ack 103 window 200", "plain 499 ack 103 window 200"]
 }
 
+test "a new window alone is news, and so is a new acknowledgment alone" {
+  var box = connected()
+  _ = box.show(:client, packet(100, 500, "GET"))
+  expect box.show(:server, Packet { ..packet(500, 100, "old"), window: 300 })
+    == ["plain 500 ack 100 window 300", "plain 499 ack 100 window 300"]
+
+  // The window still ends at 400.
+  expect box.show(:server, Packet { ..packet(503, 103, ".ex"), window: 297 })
+    == ["plain 500 ack 103 window 297", "plain 499 ack 103 window 297"]
+}
+
+test "an empty packet is numbered inside the receiver's window, even if that has shrunk" {
+  var box = connected()
+  _ = box.show(:server, packet(500, 100, "old.example"))
+  expect box.show(:server, packet(511, 100)) == ["plain 520 ack 100 window 200"]
+  _ = box.show(:client, Packet { seq: 100, ack: 503, window: 5 })
+  expect box.show(:server, packet(511, 100)) == ["plain 508 ack 100 window 200"]
+}
+
 test "sequence numbers wrap in the middle of a replacement" {
   var box = Middlebox.new(from_server: Rules.new([("ab", "wxyz")]))
   _ = box.show(:client, Packet { kind: :syn, seq: 99, window: 200 })
@@ -82,6 +114,15 @@ test "a reset is exact for the receiver if it was for the sender, and a guess st
   _ = box.show(:server, packet(500, 100, "a old.example old."))
   _ = box.show(:client, packet(100, 510))
   for (seq, edited) in [(u32(518), 523), (502, 510), (519, 524), (9518, 9523), (400, 408)] {
+    reset = Packet { kind: :reset, seq, window: 0 }
+    expect box.show(:server, reset) == ["reset {edited} window 200"]
+  }
+}
+
+test "a reset after a FIN allows for the number that the FIN took up" {
+  var box = connected()
+  _ = box.show(:server, packet(500, 100, "old.example", :fin))
+  for (seq, edited) in [(u32(511), 520), (512, 521), (513, 522)] {
     reset = Packet { kind: :reset, seq, window: 0 }
     expect box.show(:server, reset) == ["reset {edited} window 200"]
   }

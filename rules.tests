@@ -60,6 +60,21 @@ test "a name can't be empty or have two replacements" {
   expect Rules.new([("ab", "x"), ("a", "y"), ("ab", "z")]) fails :repeated_name(2)
 }
 
+// Whether two rules are refused, if their names and replacements add up to this many bytes.
+fn is_too_large(total: Int) -> Bool {
+  large = Rule { name: ['a'], replacement: List.filled(total - 4, u8(0)) }
+  _ = Rules.from_bytes([large, Rule { name: ['b', 'c'], replacement: ['d'] }]) catch :too_large {
+    return true
+  }
+
+  false
+}
+
+test "the names and replacements may add up to 1 GiB, and no more" {
+  expect not is_too_large(1 << 30)
+  expect is_too_large((1 << 30) + 1)
+}
+
 test "after each piece, all is settled but a possible partial match" (seed: u64) {
   var rng = random.new(seed)
   for _ in 0..10 {
