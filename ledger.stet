@@ -32,9 +32,39 @@ pub fn Ledger.new() -> Ledger { Ledger {} }
 // The edits that haven't been forgotten.
 pub fn Ledger.pending(self) -> [Edit] { @edits[@first..] }
 
+// How many edited bytes the first `offset` original ones become. Any part of a name counts as its
+// whole replacement.
+pub spec fn Ledger.edited_size(self, offset: Int) -> Int {
+  at = @pending().find_where(each => each.end > offset) else return offset + @shift
+  next = @pending()[at]
+  if offset > next.start { next.new_end } else { offset + (next.new_start - next.start) }
+}
+
 // Adds an edit, which must come after all the others.
 pub fn Ledger.record(edit self, start: Int, name_size: Size, replacement_size: Size, rule: u32) {
   require name_size > 0, not (@edits.last() is some(last) and start < last.end)
+
+  // The edit is added to the pending ones, unless it's a deletion that extends the last of them.
+  spec before = (old self).pending()
+  spec at = start + old @shift
+
+  claim @shift == old @shift + replacement_size - name_size
+  claim @pending().last() is some(last)
+    and (last.end, last.new_start, last.new_end) == (start + name_size, at, at + replacement_size)
+    and if replacement_size == 0 and before.last() is some(previous) and previous.new_start == at {
+      @pending() == before.with_item_at(before.size - 1, Edit { ..previous, end: last.end })
+    } else {
+      @pending() == before + [last] and last.start == start and last.rule == rule
+    }
+
+  claim every offset: Int {
+    @edited_size(offset)
+      == if offset <= start {
+        (old self).edited_size(offset)
+      } else {
+        max(offset, start + name_size) + @shift
+      }
+  }
 
   // Retransmissions of earlier bytes keep their numbers.
   claim every offset in 0..=start {
@@ -71,12 +101,21 @@ pub fn Ledger.after(self, new_offset: Int) -> [Edit] {
 // Where the bytes from an original offset onward start in the edited stream. Any part of a name
 // stands for its whole replacement.
 pub fn Ledger.edited_start(self, offset: Int) -> Int {
+  claim every each in @pending() {
+    if each.start <= offset < each.end { result == each.new_start }
+  }
+
+  claim result == @edited_size(offset) or any each in @pending() { each.start < offset < each.end }
+  claim result <= @edited_size(offset)
+
   next = @first_ending_after(offset) else return offset + @shift
   next.new_start - max(next.start - offset, 0)
 }
 
 // Where the bytes before an original offset end in the edited stream, in the same way.
 pub fn Ledger.edited_end(self, offset: Int) -> Int {
+  claim result == @edited_size(offset)
+
   next = @first_ending_after(offset) else return offset + @shift
   if offset > next.start { next.new_end } else { next.new_start - (next.start - offset) }
 }
@@ -88,6 +127,9 @@ pub fn Ledger.original(self, new_offset: Int) -> Int {
     if new_offset < each.new_end { result <= each.start } else { result >= each.end }
   }
 
+  // It counts no byte whose edited form isn't all there, and leaves out none whose form is.
+  claim @edited_size(result) <= new_offset < @edited_size(result + 1)
+
   next = @after(new_offset).first() else return new_offset - @shift
   next.start - max(next.new_start - new_offset, 0)
 }
@@ -96,6 +138,9 @@ pub fn Ledger.original(self, new_offset: Int) -> Int {
 // translated after that.
 pub fn Ledger.forget(edit self, new_offset: Int) {
   claim @pending() == (old self).after(new_offset) and @shift == old @shift
+
+  // Forgotten edits never take more room than the pending ones.
+  claim @edits.size <= 2 * @pending().size
 
   // Retransmissions of unconfirmed bytes keep their numbers. The limit is 4 EiB, which leaves room
   // for a shift to be added.
