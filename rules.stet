@@ -11,6 +11,9 @@ const max_total_size = 1 << 30
 
 pub data Rule { name: List<u8>, replacement: List<u8> }
 
+// A rule's name was found at this offset.
+pub data Match { start: Int, rule: u32 }
+
 // The numbers are positions in the list of rules.
 pub type InvalidRules = empty_name(Int) | repeated_name(Int) | too_large
 
@@ -69,14 +72,12 @@ type Node {
   chain_size: u32 = 0,
   branch: u32 = 0,
   // If the stream doesn't go on to a child, this range of the rule's matches is settled, and the
-  // bytes that are still undecided are those of the fallback.
+  // bytes that are still undecided are those of the fallback. Those matches' offsets count from the
+  // first byte that the node spells.
   settled_start: u32 = 0,
   settled_end: u32 = 0,
   fallback: NodeId = root,
 }
-
-// The start is counted from the first byte that the node spells.
-data Match { start: u32, rule: u32 }
 
 // Compiles pairs of a name and its replacement.
 pub fn Rules.new(pairs: [(Str, Str)]) -> Rules fails InvalidRules {
@@ -114,9 +115,10 @@ internal fn Rules.undecided(self, search: Search) -> [u8] {
   if node.depth == 0 { [] } else { @rule(node.rule).name[..node.depth] }
 }
 
-// Reads the next piece of the stream, and calls `found` with the start and the rule of each match
-// that's now certain. Where names overlap, the one that starts first wins, and then the longest.
-internal fn Rules.scan(self, edit search: Search, piece: [u8], found: fn(Int, u32)) {
+// Reads the next piece of the stream, and fills `found` with the matches that are now certain.
+// Where names overlap, the one that starts first wins, and then the longest.
+internal fn Rules.scan(self, edit search: Search, piece: [u8], edit found: List<Match>) {
+  found.clear()
   machine = @machine.value
   var node = search.node, at = 0
   while at < piece.size {
@@ -129,7 +131,7 @@ internal fn Rules.scan(self, edit search: Search, piece: [u8], found: fn(Int, u3
     } else if node == root {
       at += 1
     } else {
-      node = machine.fall_back(node, search.position + at, found)
+      node = machine.fall_back(node, search.position + at, edit found)
     }
   }
 
@@ -137,16 +139,17 @@ internal fn Rules.scan(self, edit search: Search, piece: [u8], found: fn(Int, u3
 
   // A name that nothing could make longer is a match already, so it mustn't wait for more bytes.
   while node != root and machine.nodes[node].is_leaf() {
-    node = machine.fall_back(node, search.position, found)
+    node = machine.fall_back(node, search.position, edit found)
   }
 
   search.node = node
 }
 
 // Settles the undecided bytes, as the stream has ended.
-internal fn Rules.finish(self, edit search: Search, found: fn(Int, u32)) {
+internal fn Rules.finish(self, edit search: Search, edit found: List<Match>) {
+  found.clear()
   while search.node != root {
-    search.node = @machine.value.fall_back(search.node, search.position, found)
+    search.node = @machine.value.fall_back(search.node, search.position, edit found)
   }
 }
 
@@ -179,16 +182,19 @@ inline fn Machine.follow_chain(self, id: NodeId, text: [u8], start: Size) -> u32
 }
 
 // Gives up on making a node's bytes, which end at the position `end`, any longer.
-inline fn Machine.fall_back(self, id: NodeId, end: Int, found: fn(Int, u32)) -> NodeId {
+inline fn Machine.fall_back(self, id: NodeId, end: Int, edit found: List<Match>) -> NodeId {
   node = @nodes[id]
 
   // Nearly every match is a whole name, and not looking that up saves two cache misses.
   if node.is_whole_name {
-    found(end - node.depth, node.rule)
+    found.push(Match { start: end - node.depth, rule: node.rule })
     return root
   }
 
-  for each in @settled(id) { found(end - node.depth + each.start, each.rule) }
+  for each in @settled(id) {
+    found.push(Match { ..each, start: end - node.depth + each.start })
+  }
+
   node.fallback
 }
 
@@ -273,9 +279,7 @@ fn Machine.children(self, id: NodeId) -> List<(u8, NodeId)> {
 fn Machine.link_fallback(edit self, parent: NodeId, byte: u8, child: NodeId) {
   var added = List<Match>(), node = @nodes[parent].fallback
   while node != root and @child(node, byte) == no_child {
-    node = @fall_back(node, @nodes[parent].depth, (start, rule) => {
-      added.push(Match { start: u32(start), rule })
-    })
+    node = @fall_back(node, @nodes[parent].depth, edit added)
   }
 
   @nodes[child].fallback = @child(node, byte)

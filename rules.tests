@@ -1,11 +1,24 @@
 import random
 import ./model
 
+// These two add the start and the rule of each match to the ones that were found before.
+fn Rules.scan_more(self, edit search: Search, piece: [u8], edit all: List<(Int, Int)>) {
+  var found = List<Match>()
+  @scan(edit search, piece, edit found)
+  all.append(found.map(each => (each.start, Int(each.rule))))
+}
+
+fn Rules.finish_all(self, edit search: Search, edit all: List<(Int, Int)>) {
+  var found = List<Match>()
+  @finish(edit search, edit found)
+  all.append(found.map(each => (each.start, Int(each.rule))))
+}
+
 // The start and the rule of each match in a whole stream.
 fn matches(rules: Rules, stream: [u8]) -> List<(Int, Int)> {
   var search = Search.new(), found = List<(Int, Int)>()
-  rules.scan(edit search, stream, (start, rule) => found.push((start, Int(rule))))
-  rules.finish(edit search, (start, rule) => found.push((start, Int(rule))))
+  rules.scan_more(edit search, stream, edit found)
+  rules.finish_all(edit search, edit found)
   found
 }
 
@@ -45,9 +58,7 @@ test "long names are told apart by any one byte, wherever the stream is cut" {
   rules = Rules.new([(name, ""), (other, "")])
   for cut in 0..=stream.size {
     var search = Search.new(), found = List<(Int, Int)>()
-    for piece in [stream[..cut], stream[cut..]] {
-      rules.scan(edit search, piece, (start, rule) => found.push((start, Int(rule))))
-    }
+    for piece in [stream[..cut], stream[cut..]] { rules.scan_more(edit search, piece, edit found) }
 
     expect found == [(0, 1), (40 + at, 0)] and rules.undecided(search) == name[..at]
   }
@@ -88,14 +99,14 @@ test "after each piece, all is settled but a possible partial match" (seed: u64)
     while search.position < stream.size {
       end = min(search.position + rng.between(0, largest_piece), stream.size)
       piece = stream[search.position..end]
-      rules.scan(edit search, piece, (start, rule) => found.push((start, Int(rule))))
+      rules.scan_more(edit search, piece, edit found)
 
       settled = model.settled_size(pairs, stream[..end])
       expect rules.undecided(search) == stream[settled..end]
       expect found == names.filter(((start, _)) => start < settled)
     }
 
-    rules.finish(edit search, (start, rule) => found.push((start, Int(rule))))
+    rules.finish_all(edit search, edit found)
     expect found == names and rules.undecided(search).is_empty()
   }
 }

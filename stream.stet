@@ -5,7 +5,7 @@
 // replacements go. Positions are offsets from the start of the stream (see ledger.stet), and as in
 // TCP, the end of the stream takes up one.
 import ./ledger { Ledger }
-import ./rules { Rules, Search }
+import ./rules { Match, Rules, Search }
 
 // This is TCP's limit, which keeps 32-bit sequence numbers from being ambiguous.
 pub const max_window = 1 << 30
@@ -26,7 +26,8 @@ pub type Stream {
   // offered ends, as an original offset.
   pub readonly window_end: Int = 0,
   pub readonly offered_end: Int = 0,
-  // Scratch space for the segment that's being sent.
+  // Scratch space for the matches in the segment that's being read, and for its edited bytes.
+  found: List<Match> = [],
   buffer: List<u8> = [],
 }
 
@@ -163,18 +164,22 @@ fn Stream.read(edit self, segment: Segment) {
   end = min(segment.end(), @offered_end)
   if end > @received() {
     fresh = segment.bytes[@received() - segment.start..end - segment.start]
-    @rules.scan(edit @search, fresh, (start, rule) => record(edit @ledger, @rules, start, rule))
+    @rules.scan(edit @search, fresh, edit @found)
+    record(edit @ledger, @rules, @found)
   }
 
   if segment.is_last and segment.end() == @received() {
-    @rules.finish(edit @search, (start, rule) => record(edit @ledger, @rules, start, rule))
+    @rules.finish(edit @search, edit @found)
+    record(edit @ledger, @rules, @found)
     @has_ended = true
   }
 }
 
-fn record(edit ledger: Ledger, rules: Rules, start: Int, index: u32) {
-  rule = rules.rule(index)
-  ledger.record(start, rule.name.size, rule.replacement.size, index)
+fn record(edit ledger: Ledger, rules: Rules, found: [Match]) {
+  for each in found {
+    rule = rules.rule(each.rule)
+    ledger.record(each.start, rule.name.size, rule.replacement.size, each.rule)
+  }
 }
 
 // The original bytes that are at hand: a segment, and those that were held back when it came.
