@@ -4,6 +4,8 @@
 // undecided, so those bytes need no buffer, and can only ever be the start of a name. When the next
 // byte leads nowhere, the node says which matches that settles and where to carry on. No byte is
 // read again, so the time is linear in the stream however the names overlap.
+part proofs/trie
+
 import ./prefilter { Prefilter }
 
 // A name has to fit in the largest window, since the sender hears nothing until it has sent it all.
@@ -58,7 +60,15 @@ type Machine {
   // the two share them. Copies would take quadratic space for a name that has many others in it.
   matches: List<List<Match>>,
   max_growth: Growth = Growth { from: 1, to: 1 },
+  // What each node spells.
+  words: ProofOnly<List<List<u8>>> = proof_only([[]]),
 }
+  claim 0 < @nodes.size <= 1 << 32 and @words.size == @nodes.size and @matches.size == @rules.size
+  claim every rule in @rules { @prefilter.admits(rule.name) }
+  claim nodes_spell(@nodes, @words, @rules)
+  claim chains_agree(@nodes, @words, @chain_bytes)
+  claim branches_agree(@nodes, @words, @branches)
+  claim is_trie(@nodes, @words, @chain_bytes, @branches)
 
 // No text grows by a larger factor than to/from when it's edited.
 data Growth { from: Int, to: Int } where 0 < from <= to <= max_total_size
@@ -154,6 +164,8 @@ internal fn Rules.finish(self, edit search: Search, edit found: List<Match>) {
 }
 
 fn Machine.new(take rules: List<Rule>) -> Machine {
+  claim result.rules == rules and result.is_unlinked() and result.has_names(0)
+
   prefilter = Prefilter.new(rules.map(rule => rule.name[..]))
   matches = List.filled(rules.size, List<Match>())
   Machine { rules, prefilter, matches }
@@ -162,6 +174,12 @@ fn Machine.new(take rules: List<Rule>) -> Machine {
 fn Node.is_leaf(self) -> Bool { @chain_size == 0 and @branch == 0 }
 
 inline fn Machine.child(self, id: NodeId, byte: u8) -> NodeId {
+  claim result < @nodes.size
+  claim if result != no_child { @words[result] == @words[id] + [byte] }
+  claim if result == no_child {
+    every word in @words { not goes_on(word, @words[id], byte) }
+  }
+
   node = @nodes[id]
   if node.chain_size > 0 and @chain_bytes[id] == byte { return id + 1 }
   @branches[node.branch][byte]
@@ -170,14 +188,25 @@ inline fn Machine.child(self, id: NodeId, byte: u8) -> NodeId {
 // Returns how far the text from `start` on agrees with a node's chain. It may stop short in the
 // text's last few bytes.
 inline fn Machine.follow_chain(self, id: NodeId, text: [u8], start: Size) -> u32 {
+  require start <= text.size
+
+  claim id + result < @nodes.size and start + result <= text.size
+  claim @words[id + result] == @words[id] + text[start..start + result]
+
   chain_size = @nodes[id].chain_size
   var steps: u32 = 0
   while steps < chain_size and start + steps + word_size <= text.size {
+    invariant start + steps <= text.size and every k in 0..steps {
+      id + k < @chain_bytes.size and text[start + k] == @chain_bytes[id + k]
+    }
+
     difference = text.load_le64(start + steps) ^ @chain_bytes.load_le64(id + steps)
+    proof same_until_difference(text, start + steps, @chain_bytes, id + steps)
     steps += u32(difference.trailing_zeros() / 8)
     if difference != 0 { break }
   }
 
+  proof chain_spells(self, id, min(steps, chain_size))
   min(steps, chain_size)
 }
 
@@ -204,11 +233,19 @@ inline fn Machine.settled(self, id: NodeId) -> [Match] {
 }
 
 fn Machine.add_name(edit self, rule: u32) fails InvalidRules {
+  proved require @is_unlinked() and @has_names(rule)
+
+  claim @rules == old @rules
+  claim if succeeds { @is_unlinked() and @has_names(rule + 1) }
+
   name = copy @rules[rule].name
   if name.is_empty() { fail :empty_name(rule) }
 
   var node = root
-  for byte in name {
+  for depth, byte in name {
+    invariant @rules == old @rules and @is_unlinked() and @has_names(rule)
+    invariant node < @nodes.size and @words[node] == name[..depth]
+
     child = @child(node, byte)
     node = if child != no_child { child } else { @add_child(node, byte, rule) }
   }
@@ -225,7 +262,17 @@ fn Machine.add_name(edit self, rule: u32) fails InvalidRules {
 }
 
 fn Machine.add_child(edit self, parent: NodeId, byte: u8, rule: u32) -> NodeId {
+  proved require parent < @nodes.size and @child(parent, byte) == no_child and @is_unlinked()
+  proved require rule < @rules.size and goes_on(@rules[rule].name, @words[parent], byte)
+
+  claim @rules == old @rules and @is_unlinked()
+  claim result == old @nodes.size and @words == old @words + [(old @words)[parent] + [byte]]
+  claim not @nodes[result].is_whole_name and every id, node in old @nodes {
+    (@nodes[id].rule, @nodes[id].is_whole_name) == (node.rule, node.is_whole_name)
+  }
+
   child = u32(@nodes.size)
+  @words = proof_only(@words + [@words[parent] + [byte]])
   @nodes.push(Node { rule, depth: @nodes[parent].depth + 1 })
   @chain_bytes.push(0)
   if child == parent + 1 {
@@ -245,7 +292,16 @@ fn Machine.add_child(edit self, parent: NodeId, byte: u8, rule: u32) -> NodeId {
 
 // Joins up the chains, which `add_child` leaves as single links.
 fn Machine.measure_chains(edit self) {
+  proved require @is_unlinked()
+
   for id in reverse 0..@nodes.size - 1 {
+    invariant @nodes.size == old @nodes.size and chains_agree(@nodes, @words, @chain_bytes)
+    invariant every i, node in old @nodes {
+      @nodes[i] == Node { ..node, chain_size: @nodes[i].chain_size }
+        and (@nodes[i].chain_size > 0) == (node.chain_size > 0)
+        and (i >= id or @nodes[i].chain_size <= 1)
+    }
+
     if @nodes[id].chain_size > 0 { @nodes[id].chain_size += @nodes[id + 1].chain_size }
   }
 }
