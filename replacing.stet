@@ -1,7 +1,75 @@
 // What it means to replace the names in a stream. Only claims use this, and it calls none of the
 // package's code.
+import ./rules { Match, Rule }
 
 // Whether the text from an offset on is a name, or as much of it as the text has room for.
 pub spec fn agrees_at(text: [u8], name: [u8], at: Int) -> Bool {
   0 <= at and every k in 0..name.size { at + k >= text.size or text[at + k] == name[k] }
+}
+
+// Whether a name starts at an offset, or still might if the text goes on.
+pub spec fn may_start(text: [u8], has_ended: Bool, name: [u8], at: Int) -> Bool {
+  agrees_at(text, name, at) and (at + name.size <= text.size or not has_ended)
+}
+
+// Whether some bytes are none at all, or else the start of a longer name.
+pub spec fn is_partial_match(rules: [Rule], bytes: [u8]) -> Bool {
+  bytes.is_empty() or any rule in rules {
+    bytes.size < rule.name.size and bytes.is_prefix_of(rule.name)
+  }
+}
+
+pub spec fn name_of(rules: [Rule], found: Match) -> [u8] {
+  if found.rule < rules.size { rules[found.rule].name } else { [] }
+}
+
+pub spec fn end_of(rules: [Rule], found: Match) -> Int { found.start + name_of(rules, found).size }
+
+// Whether these are the matches in a part of the text, however the text goes on.
+pub spec fn are_matches(
+  rules: [Rule],
+  text: [u8],
+  has_ended: Bool,
+  start: Int,
+  end: Int,
+  found: [Match],
+) -> Bool {
+  opaque
+
+  are_names(rules, text, start, end, found) and miss_none(rules, text, has_ended, start, end, found)
+}
+
+// Whether each match is really there, and ends before the next one starts.
+pub spec fn are_names(rules: [Rule], text: [u8], start: Int, end: Int, found: [Match]) -> Bool {
+  0 <= start <= end <= text.size
+    and (every each in found {
+      start <= each.start < end_of(rules, each) <= end
+        and appears_at(text, name_of(rules, each), each.start)
+    })
+    and every j in 0..found.size {
+      every i in 0..j { end_of(rules, found[i]) <= found[j].start }
+    }
+}
+
+// Whether a match wins over each name that may start in a part of the text, or is that name.
+pub spec fn miss_none(
+  rules: [Rule],
+  text: [u8],
+  has_ended: Bool,
+  start: Int,
+  end: Int,
+  found: [Match],
+) -> Bool {
+  every at in start..end {
+    every rule in rules {
+      if may_start(text, has_ended, rule.name, at) { is_covered(rules, found, at, rule.name.size) }
+    }
+  }
+}
+
+// Where names overlap, the one that starts first wins, and then the longest.
+pub spec fn is_covered(rules: [Rule], found: [Match], at: Int, size: Int) -> Bool {
+  any each in found {
+    each.start <= at < end_of(rules, each) and (each.start < at or at + size <= end_of(rules, each))
+  }
 }

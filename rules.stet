@@ -4,9 +4,12 @@
 // undecided, so those bytes need no buffer, and can only ever be the start of a name. When the next
 // byte leads nowhere, the node says which matches that settles and where to carry on. No byte is
 // read again, so the time is linear in the stream however the names overlap.
-part proofs/trie
+part proofs/trie, proofs/fallbacks
 
 import ./prefilter { Prefilter }
+import ./replacing {
+  agrees_at, are_matches, are_names, is_covered, is_partial_match, may_start, miss_none,
+}
 
 // A name has to fit in the largest window, since the sender hears nothing until it has sent it all.
 const max_total_size = 1 << 30
@@ -31,11 +34,19 @@ pub InvalidRules is Shown {
 
 // Copies share one compiled machine, so any number of connections can use the same Rules.
 pub type Rules { machine: Frozen<Machine> }
+  claim @machine.has_names(@machine.rules.size) and @machine.names_settle_as_themselves()
+  claim every id in 1..@machine.nodes.size { @machine.is_linked(id) }
 
 // How far the search of one stream has got.
-pub type Search { node: NodeId, pub readonly position: Int }
+pub type Search {
+  node: NodeId,
+  pub readonly position: Int,
+  // All that it has read.
+  pub readonly text: ProofOnly<List<u8>>,
+}
+  claim @position == @text.size
 
-pub fn Search.new() -> Search { Search { node: root, position: 0 } }
+pub fn Search.new() -> Search { Search { node: root, position: 0, text: proof_only([]) } }
 
 type NodeId = u32
 const root: NodeId = 0
@@ -69,6 +80,9 @@ type Machine {
   claim chains_agree(@nodes, @words, @chain_bytes)
   claim branches_agree(@nodes, @words, @branches)
   claim is_trie(@nodes, @words, @chain_bytes, @branches)
+  claim every node in @nodes[1..] {
+    node.settled_start <= node.settled_end <= @matches[node.rule].size
+  }
 
 // No text grows by a larger factor than to/from when it's edited.
 data Growth { from: Int, to: Int } where 0 < from <= to <= max_total_size
@@ -98,17 +112,43 @@ pub fn Rules.new(pairs: [(Str, Str)]) -> Rules fails InvalidRules {
 
 // Compiles rules whose names and replacements needn't be text.
 pub fn Rules.from_bytes(take rules: List<Rule>) -> Rules fails InvalidRules {
+  claim if succeeds { result.list() == rules }
+
   if rules.sum(rule => rule.name.size + rule.replacement.size) > max_total_size { fail :too_large }
 
   var machine = Machine.new(rules)
-  for rule in 0..machine.rules.size { machine.add_name(u32(rule)) }
+  for rule in 0..machine.rules.size {
+    invariant machine.is_unlinked() and machine.has_names(rule)
+
+    machine.add_name(u32(rule))
+  }
+
   machine.measure_chains()
   machine.link_fallbacks()
   Rules { machine: Frozen.of(machine) }
 }
 
 // Rules that change nothing.
-pub fn Rules.empty() -> Rules { Rules { machine: Frozen.of(Machine.new([])) } }
+pub fn Rules.empty() -> Rules {
+  claim result.list().is_empty()
+
+  Rules { machine: Frozen.of(Machine.new([])) }
+}
+
+pub spec fn Rules.list(self) -> [Rule] { @machine.rules }
+
+// Whether a search has been made with these rules.
+internal spec fn Rules.can_resume(self, search: Search) -> Bool {
+  opaque
+
+  @machine.ends_at(search.node, search.text, search.position)
+    and (search.node == root or not @machine.nodes[search.node].is_leaf())
+}
+
+// The offset up to which a search has found every match.
+internal spec fn Rules.settled(self, search: Search) -> Int {
+  search.position - (@machine.nodes.get(search.node)?.depth else 0)
+}
 
 internal fn Rules.rule(self, index: u32) -> read Rule { @machine.rules[index] }
 
@@ -121,6 +161,15 @@ internal fn Rules.sure_to_fit(self, room: Size) -> Int {
 internal fn Rules.undecided(self, search: Search) -> [u8] {
   from self
 
+  claim result.size == search.position - @settled(search)
+  claim if @can_resume(search) {
+    result.size <= search.position
+      and result == search.text[@settled(search)..]
+      and is_partial_match(@list(), result)
+  } by {
+    if search.node != root { parent_is_partial(@machine, search.node) }
+  }
+
   node = @machine.nodes[search.node]
   if node.depth == 0 { [] } else { @rule(node.rule).name[..node.depth] }
 }
@@ -128,12 +177,44 @@ internal fn Rules.undecided(self, search: Search) -> [u8] {
 // Reads the next piece of the stream, and fills `found` with the matches that are now certain.
 // Where names overlap, the one that starts first wins, and then the longest.
 internal fn Rules.scan(self, edit search: Search, piece: [u8], edit found: List<Match>) {
+  proved require @can_resume(search)
+
+  spec text = (old search).text + piece
+  spec start = @settled(old search)
+  claim @can_resume(search) and search.text == text
+  claim are_matches(@list(), text, false, start, @settled(search), found)
+
   found.clear()
   machine = @machine.value
   var node = search.node, at = 0
   while at < piece.size {
-    if node == root { at = machine.prefilter.skip(piece, at) }
+    invariant at <= piece.size
+      and machine.has_read(text, false, start, search.position + at, found, node)
+
+    if node == root {
+      spec from = at
+      at = machine.prefilter.skip(piece, at)
+      prove every p in search.position + from..search.position + at {
+        every rule in machine.rules { not agrees_at(text, rule.name, p) }
+      } by {
+        prove not agrees_at(piece, rule.name, p - search.position)
+      }
+
+      proof add_plain(
+        machine.rules,
+        text,
+        start,
+        search.position + from,
+        found,
+        search.position + at,
+      )
+    }
+
     child = machine.child(node, piece[at])
+    proof if child != no_child or node == root {
+      reads_byte(machine, text, start, search.position + at, found, node, child)
+    }
+
     if child != no_child {
       steps = machine.follow_chain(child, piece, at + 1)
       node = child + steps
@@ -141,15 +222,24 @@ internal fn Rules.scan(self, edit search: Search, piece: [u8], edit found: List<
     } else if node == root {
       at += 1
     } else {
+      spec (last, before) = (node, found)
       node = machine.fall_back(node, search.position + at, edit found)
+      proof no_child_no_name(machine, last, text, search.position + at)
+      proof falls_back(machine, text, false, start, search.position + at, before, found, last)
     }
   }
 
   search.position += piece.size
+  search.text = proof_only(text)
 
   // A name that nothing could make longer is a match already, so it mustn't wait for more bytes.
   while node != root and machine.nodes[node].is_leaf() {
+    invariant machine.has_read(text, false, start, text.size, found, node)
+
+    spec (last, before) = (node, found)
     node = machine.fall_back(node, search.position, edit found)
+    proof leaf_is_longest(machine, last, text)
+    proof falls_back(machine, text, false, start, text.size, before, found, last)
   }
 
   search.node = node
@@ -157,9 +247,20 @@ internal fn Rules.scan(self, edit search: Search, piece: [u8], edit found: List<
 
 // Settles the undecided bytes, as the stream has ended.
 internal fn Rules.finish(self, edit search: Search, edit found: List<Match>) {
+  proved require @can_resume(search)
+
+  spec text = (old search).text
+  spec start = @settled(old search)
+  claim @can_resume(search) and search.text == text and @settled(search) == text.size
+  claim are_matches(@list(), text, true, start, text.size, found)
+
   found.clear()
   while search.node != root {
+    invariant @machine.has_read(text, true, start, text.size, found, search.node)
+
+    spec (last, before) = (search.node, found)
     search.node = @machine.value.fall_back(search.node, search.position, edit found)
+    proof falls_back(@machine, text, true, start, text.size, before, found, last)
   }
 }
 
@@ -212,6 +313,11 @@ inline fn Machine.follow_chain(self, id: NodeId, text: [u8], start: Size) -> u32
 
 // Gives up on making a node's bytes, which end at the position `end`, any longer.
 inline fn Machine.fall_back(self, id: NodeId, end: Int, edit found: List<Match>) -> NodeId {
+  proved require @names_settle_as_themselves() and @is_linked(id)
+
+  claim result == @nodes[id].fallback
+  claim has_added(old found, found, @matches_of(id), end - @words[id].size)
+
   node = @nodes[id]
 
   // Nearly every match is a whole name, and not looking that up saves two cache misses.
@@ -220,7 +326,9 @@ inline fn Machine.fall_back(self, id: NodeId, end: Int, edit found: List<Match>)
     return root
   }
 
-  for each in @settled(id) {
+  for done, each in @settled(id) {
+    invariant has_added(old found, found, @matches_of(id)[..done], end - node.depth)
+
     found.push(Match { ..each, start: end - node.depth + each.start })
   }
 
@@ -292,7 +400,9 @@ fn Machine.add_child(edit self, parent: NodeId, byte: u8, rule: u32) -> NodeId {
 
 // Joins up the chains, which `add_child` leaves as single links.
 fn Machine.measure_chains(edit self) {
-  proved require @is_unlinked()
+  proved require @is_unlinked() and @has_names(@rules.size)
+
+  claim @has_no_links() and @has_names(@rules.size)
 
   for id in reverse 0..@nodes.size - 1 {
     invariant @nodes.size == old @nodes.size and chains_agree(@nodes, @words, @chain_bytes)
@@ -308,9 +418,39 @@ fn Machine.measure_chains(edit self) {
 
 // Works breadth first, since a node's fallback comes from those of shallower nodes.
 fn Machine.link_fallbacks(edit self) {
+  proved require @has_no_links() and @has_names(@rules.size)
+
+  claim @has_names(@rules.size) and @names_settle_as_themselves()
+  claim every id in 1..@nodes.size { @is_linked(id) }
+
+  prove every id in 1..@nodes.size {
+    if @nodes[id].is_whole_name or @nodes[id].depth == 1 { @is_linked(id) }
+  } by {
+    starts_linked(self, id)
+  }
+
   var queue = Deque.of([root])
   while queue.pop_front() is some(parent) {
-    for (byte, child) in @children(parent) {
+    invariant @words == old @words and @has_names(@rules.size) and @names_settle_as_themselves()
+    invariant every id in 1..@nodes.size {
+      if @nodes[id].is_whole_name or @nodes[id].depth == 1 { @is_linked(id) }
+    }
+
+    invariant every id in queue.items() { id == root or @is_linked(id) }
+    invariant is_breadth_first(@words, queue.items())
+    invariant every id in 1..@nodes.size { @is_linked(id) or is_below(@words, queue.items(), id) }
+
+    prove every id in 1..@nodes.size { @is_linked(id) or @words[id].size > @words[parent].size }
+    spec waiting = queue.items()
+    spec before = self
+    children = @children(parent)
+    for done, (byte, child) in children {
+      invariant @words == old @words and @has_names(@rules.size) and @names_settle_as_themselves()
+      invariant every id in 1..@nodes.size { @is_linked(id) or not before.is_linked(id) }
+      invariant every id, node in before.nodes { @nodes[id].is_whole_name == node.is_whole_name }
+      invariant queue.items() == waiting + children[..done].map(each => each.1)
+      invariant every i in 0..done { @is_linked(children[i].1) }
+
       // A whole name settles as itself, and a first byte as plain text. Both fall back to the root.
       if parent != root and not @nodes[child].is_whole_name { @link_fallback(parent, byte, child) }
       queue.push_back(child)
@@ -319,12 +459,33 @@ fn Machine.link_fallbacks(edit self) {
 }
 
 fn Machine.children(self, id: NodeId) -> List<(u8, NodeId)> {
+  claim every (byte, child) in result {
+    child < @nodes.size and @words[child] == @words[id] + [byte]
+  }
+
+  claim every word in @words {
+    if is_start_of(@words[id], word) {
+      any (byte, _) in result { byte == word[@words[id].size] }
+    }
+  }
+
   node = @nodes[id]
   var children = List<(u8, NodeId)>()
   if node.chain_size > 0 { children.push((@chain_bytes[id], id + 1)) }
   if node.branch == 0 { return children }
 
   for byte, child in @branches[node.branch] {
+    invariant every (via, each) in children {
+      each < @nodes.size and @words[each] == @words[id] + [via]
+    }
+
+    invariant every done: u8 {
+      if (node.chain_size > 0 and @chain_bytes[id] == done)
+          or (done < byte and @branches[node.branch][done] != no_child) {
+        any (via, _) in children { via == done }
+      }
+    }
+
     if child != no_child { children.push((u8(byte), child)) }
   }
 
@@ -333,11 +494,43 @@ fn Machine.children(self, id: NodeId) -> List<(u8, NodeId)> {
 
 // Giving up on a child is the same as giving up on its parent, and then reading the child's byte.
 fn Machine.link_fallback(edit self, parent: NodeId, byte: u8, child: NodeId) {
-  var added = List<Match>(), node = @nodes[parent].fallback
-  while node != root and @child(node, byte) == no_child {
-    node = @fall_back(node, @nodes[parent].depth, edit added)
+  proved require @has_names(@rules.size) and @names_settle_as_themselves() and @is_linked(parent)
+  proved require child < @nodes.size and @words[child] == @words[parent] + [byte]
+  proved require not @nodes[child].is_whole_name
+  proved require every id in 1..@nodes.size {
+    @is_linked(id) or @words[id].size > @words[parent].size
   }
 
+  claim @words == old @words and @has_names(@rules.size) and @names_settle_as_themselves()
+  claim every id, node in old @nodes { @nodes[id].is_whole_name == node.is_whole_name }
+  claim @is_linked(child)
+    and every id in 1..@nodes.size { @is_linked(id) or not (old self).is_linked(id) }
+
+  var added = List<Match>(), node = @nodes[parent].fallback
+  spec word = @words[child]
+  spec end = @words[parent].size
+  spec start = end - @words[node].size
+  proof unfold settles(@rules, @words[parent], @matches_of(parent), @words[node])
+  while node != root and @child(node, byte) == no_child {
+    invariant @has_read(word, false, start, end, added, node)
+
+    spec (last, before) = (node, added)
+    node = @fall_back(node, @nodes[parent].depth, edit added)
+    proof no_child_no_name(self, last, word, end)
+    proof falls_back(self, word, false, start, end, before, added, last)
+  }
+
+  proof reads_byte(self, word, start, end, added, node, @child(node, byte))
+  proof is_no_name(self, child)
+  proof child_settles(
+    @rules,
+    @words[parent],
+    byte,
+    @matches_of(parent),
+    @words[@nodes[parent].fallback],
+    added,
+    @words[@child(node, byte)],
+  )
   @nodes[child].fallback = @child(node, byte)
 
   rule = @nodes[child].rule
@@ -350,6 +543,20 @@ fn Machine.link_fallback(edit self, parent: NodeId, byte: u8, child: NodeId) {
 
 // Has a node settle the last `reused` of its rule's matches, and then some new ones.
 fn Machine.set_settled(edit self, id: NodeId, added: [Match], reused: Size = 0) {
+  proved require 0 < id < @nodes.size
+
+  spec all = (old @matches)[(old @nodes)[id].rule]
+  claim reused <= all.size and @matches_of(id) == all[all.size - reused..] + added
+  claim every other in 1..@nodes.size {
+    other == id or @matches_of(other) == (old self).matches_of(other)
+  }
+
+  claim @nodes == (old @nodes).with_item_at(id, Node {
+    ..(old @nodes)[id],
+    settled_start: @nodes[id].settled_start,
+    settled_end: @nodes[id].settled_end,
+  })
+
   edit matches = @matches[@nodes[id].rule]
   @nodes[id].settled_start = u32(matches.size - reused)
   matches.extend(added)

@@ -30,6 +30,7 @@ pub type Stream {
   found: List<Match> = [],
   buffer: List<u8> = [],
 }
+  claim @rules.can_resume(@search)
 
 // Consecutive bytes of a stream, and whether it ends after them.
 pub data Segment { start: Int, bytes: [u8], is_last: Bool = false }

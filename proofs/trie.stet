@@ -84,9 +84,9 @@ spec fn Machine.has_names(self, count: Int) -> Bool {
     }
 }
 
-// Whether names can still be added, since the chains haven't been joined up.
+// Whether names can still be added, since no chains have been joined up or fallbacks set.
 spec fn Machine.is_unlinked(self) -> Bool {
-  every node in @nodes { node.chain_size <= 1 }
+  @has_no_links() and every node in @nodes { node.chain_size <= 1 }
 }
 
 proof fn chain_spells(machine: Machine, id: Int, steps: Int) {
