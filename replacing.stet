@@ -2,6 +2,13 @@
 // package's code.
 import ./rules { Match, Rule }
 
+// Whether a rule's name is neither empty nor an earlier rule's.
+pub spec fn is_new_name(rules: [Rule], rule: Int) -> Bool {
+  0 <= rule < rules.size
+    and not rules[rule].name.is_empty()
+    and every earlier in 0..rule { rules[earlier].name != rules[rule].name }
+}
+
 // Whether the text from an offset on is a name, or as much of it as the text has room for.
 pub spec fn agrees_at(text: [u8], name: [u8], at: Int) -> Bool {
   0 <= at and every k in 0..name.size { at + k >= text.size or text[at + k] == name[k] }

@@ -8,7 +8,8 @@ part proofs/trie, proofs/fallbacks
 
 import ./prefilter { Prefilter }
 import ./replacing {
-  agrees_at, are_matches, are_names, is_covered, is_partial_match, may_start, miss_none,
+  agrees_at, are_matches, are_names, is_covered, is_new_name, is_partial_match, may_start,
+  miss_none,
 }
 
 // A name has to fit in the largest window, since the sender hears nothing until it has sent it all.
@@ -34,6 +35,7 @@ pub InvalidRules is Shown {
 
 // Copies share one compiled machine, so any number of connections can use the same Rules.
 pub type Rules { machine: Frozen<Machine> }
+  claim every rule in 0..@machine.rules.size { is_new_name(@machine.rules, rule) }
   claim @machine.has_names(@machine.rules.size) and @machine.names_settle_as_themselves()
   claim every id in 1..@machine.nodes.size { @machine.is_linked(id) }
 
@@ -105,6 +107,12 @@ type Node {
 
 // Compiles pairs of a name and its replacement.
 pub fn Rules.new(pairs: [(Str, Str)]) -> Rules fails InvalidRules {
+  claim if succeeds {
+    result.list().size == pairs.size and every i, (name, replacement) in pairs {
+      result.list()[i].name == name.bytes and result.list()[i].replacement == replacement.bytes
+    }
+  }
+
   Rules.from_bytes(pairs.map(((name, replacement)) => {
     Rule { name: copy name.bytes, replacement: copy replacement.bytes }
   }))
@@ -112,6 +120,9 @@ pub fn Rules.new(pairs: [(Str, Str)]) -> Rules fails InvalidRules {
 
 // Compiles rules whose names and replacements needn't be text.
 pub fn Rules.from_bytes(take rules: List<Rule>) -> Rules fails InvalidRules {
+  spec size = (old rules).sum(rule => rule.name.size + rule.replacement.size)
+  claim (fails :too_large) == (size > 1 << 30)
+  claim succeeds == (size <= 1 << 30 and every rule in 0..rules.size { is_new_name(rules, rule) })
   claim if succeeds { result.list() == rules }
 
   if rules.sum(rule => rule.name.size + rule.replacement.size) > max_total_size { fail :too_large }
@@ -119,6 +130,7 @@ pub fn Rules.from_bytes(take rules: List<Rule>) -> Rules fails InvalidRules {
   var machine = Machine.new(rules)
   for rule in 0..machine.rules.size {
     invariant machine.is_unlinked() and machine.has_names(rule)
+    invariant every earlier in 0..rule { is_new_name(machine.rules, earlier) }
 
     machine.add_name(u32(rule))
   }
@@ -343,7 +355,8 @@ inline fn Machine.settled(self, id: NodeId) -> [Match] {
 fn Machine.add_name(edit self, rule: u32) fails InvalidRules {
   proved require @is_unlinked() and @has_names(rule)
 
-  claim @rules == old @rules
+  claim @rules == old @rules and succeeds == is_new_name(@rules, rule)
+  claim never fails :too_large
   claim if succeeds { @is_unlinked() and @has_names(rule + 1) }
 
   name = copy @rules[rule].name
