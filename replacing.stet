@@ -1,6 +1,41 @@
 // What it means to replace the names in a stream. Only claims use this, and it calls none of the
 // package's code.
+part proofs/history
+
 import ./rules { Match, Rule }
+
+// A whole stream with its names replaced.
+pub spec fn replaced(rules: [Rule], whole: [u8]) -> [u8] {
+  replaced_between(rules, whole, 0, whole.size)
+}
+
+// What a part of a stream becomes. A name that starts in it gives all of its replacement.
+pub spec fn replaced_between(rules: [Rule], whole: [u8], start: Int, end: Int) -> [u8] {
+  decreases max(whole.size - start, 0)
+
+  if not 0 <= start < min(end, whole.size) { return [] }
+  if longest_at(rules, whole, start) is some(rule) {
+    rules[rule].replacement + replaced_between(rules, whole, start + rules[rule].name.size, end)
+  } else {
+    [whole[start]] + replaced_between(rules, whole, start + 1, end)
+  }
+}
+
+// The rule with the longest name that starts at an offset.
+spec fn longest_at(rules: [Rule], whole: [u8], at: Int) -> Int? {
+  rules.find_where(rule => is_longest_at(rules, whole, at, rule.name))
+}
+
+spec fn is_longest_at(rules: [Rule], whole: [u8], at: Int, name: [u8]) -> Bool {
+  not name.is_empty() and appears_at(whole, name, at) and every other in rules {
+    other.name.size <= name.size or not appears_at(whole, other.name, at)
+  }
+}
+
+// Whether the bytes so far could turn out to be this whole stream.
+pub spec fn may_be_whole(text: [u8], has_ended: Bool, whole: [u8]) -> Bool {
+  text.is_prefix_of(whole) and (text.size == whole.size or not has_ended)
+}
 
 // Whether a rule's name is neither empty nor an earlier rule's.
 pub spec fn is_new_name(rules: [Rule], rule: Int) -> Bool {
