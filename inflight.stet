@@ -170,19 +170,18 @@ fn Direction.forward<E>(
   max_payload: PayloadLimit,
   send: fn(Packet) fails E,
 ) fails E {
-  first_seq = @seq_at(0)
-  was_sent = @stream.forward(segment, edited => {
-    var seq = first_seq +% u32.wrap(edited.start), rest = edited.bytes
+  if @stream.forward(segment) is some(outgoing) {
+    edited = @stream.output(segment, outgoing)
+    var seq = @seq_at(edited.start), rest = edited.bytes
     while rest.size > max_payload {
       send(Packet { ..header, kind: :plain, seq, payload: rest[..max_payload] })
       seq = seq +% u32.wrap(max_payload)
       rest = rest[max_payload..]
     }
 
-    send(Packet { ..header, kind: if edited.is_last { :fin } else { :plain }, seq, payload: rest })
-  })
-
-  if was_sent { return }
+    kind: Kind = if edited.is_last { :fin } else { :plain }
+    return send(Packet { ..header, kind, seq, payload: rest })
+  }
 
   // The sender is waiting for an answer, so a probe draws one from the receiver. But a receiver
   // ignores the acknowledgment on a probe, so a new one needs a packet of its own.

@@ -37,6 +37,10 @@ pub data Segment { start: Int, bytes: [u8], is_last: Bool = false }
 
 pub fn Segment.end(self) -> Int { @start + @bytes.size }
 
+// The edited bytes at start..end. They're at a position in the sender's segment, or else in the
+// stream's buffer.
+pub data Outgoing { start: Int, end: Int, is_last: Bool, in_segment: Int? }
+
 // Nothing can pass until a call of `acknowledge` has opened the window.
 pub fn Stream.new(take rules: Rules) -> Stream { Stream { rules } }
 
@@ -51,11 +55,11 @@ pub fn Stream.offered_window(self) -> Window { @offered_end - @confirmed }
 // Whether the receiver has acknowledged the end of the stream.
 pub fn Stream.is_finished(self) -> Bool { @acked > @produced() }
 
-// Calls `send` with what the receiver should get for one of the sender's segments. Returns false if
-// that's nothing.
-pub fn Stream.forward<E>(edit self, segment: Segment, send: fn(Segment) fails E) -> Bool fails E {
+// Takes in one of the sender's segments. If the receiver should get something for it, `output`
+// turns the result into that, until the next segment comes.
+pub fn Stream.forward(edit self, segment: Segment) -> Outgoing? {
   // The missing bytes may hold names, so nothing after a gap can be numbered.
-  if segment.start > @received() { return false }
+  if segment.start > @received() { return none }
 
   before = @search
   start = max(min(segment.start, @settled()), @confirmed)
@@ -67,18 +71,22 @@ pub fn Stream.forward<E>(edit self, segment: Segment, send: fn(Segment) fails E)
   new_end = min(full_end, @window_end)
   new_start = if start < end { max(@ledger.edited_start(start), @acked) } else { new_end }
   is_last = @is_ended_by(segment) and new_end == full_end and not @is_finished()
-  if new_start >= new_end and not is_last { return false }
+  if new_start >= new_end and not is_last { return none }
 
   @sent = max(@sent, new_end + Int(is_last))
   source = Source { held: @rules.undecided(before), held_end: before.position, segment }
-  if source.unedited(@ledger, new_start, new_end) is some(bytes) {
-    send(Segment { start: new_start, bytes, is_last })
-  } else {
+  in_segment = source.find_unedited(@ledger, new_start, new_end)
+  if in_segment is none {
     source.write_edited(edit @buffer, @ledger, @rules, new_start, new_end)
-    send(Segment { start: new_start, bytes: @buffer, is_last })
   }
 
-  true
+  Outgoing { start: new_start, end: new_end, is_last, in_segment }
+}
+
+pub fn Stream.output(self, segment: Segment, outgoing: Outgoing) -> Segment {
+  Outgoing { start, end, is_last, in_segment } = outgoing
+  bytes = if in_segment is some(at) { segment.bytes[at..at + (end - start)] } else { @buffer[..] }
+  Segment { start, bytes, is_last }
 }
 
 // Takes in the receiver's acknowledgment of all that comes before an edited offset, and the window
@@ -195,14 +203,12 @@ fn Source.copy_to(self, edit buffer: List<u8>, start: Int, end: Int) {
   }
 }
 
-// The bytes between two edited offsets, if they're simply a part of the segment. Most segments have
-// no name in them, and this saves copying those.
-fn Source.unedited(self, ledger: Ledger, new_start: Int, new_end: Int) -> [u8]? {
-  from self
-
+// Where the bytes between two edited offsets are in the segment, if they're simply a part of it.
+// Most segments have no name in them, and this saves copying those.
+fn Source.find_unedited(self, ledger: Ledger, new_start: Int, new_end: Int) -> Int? {
   if ledger.after(new_start).first() is some(next) and next.new_start < new_end { return none }
   start = ledger.original(new_start) - @segment.start
-  @segment.bytes.slice(start, start + new_end - new_start)
+  if 0 <= start <= @segment.bytes.size - (new_end - new_start) { start } else { none }
 }
 
 // Fills the buffer with the bytes between two edited offsets.

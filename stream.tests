@@ -9,12 +9,10 @@ fn moving(window: Window = 1000) -> Stream {
 
 // Forwards some text, and returns what comes out as "offset:text", with a $ for the stream's end.
 fn Stream.send(edit self, start: Int, text: Str, is_last: Bool = false) -> Text {
-  var shown = ""
-  _ = @forward(Segment { start, bytes: text, is_last }, out => {
-    shown = "{out.start}:{out.bytes.utf8_lossy()}{if out.is_last { "$" } else { "" }}"
-  })
-
-  shown
+  segment = Segment { start, bytes: text, is_last }
+  outgoing = @forward(segment) else return ""
+  out = @output(segment, outgoing)
+  "{out.start}:{out.bytes.utf8_lossy()}{if out.is_last { "$" } else { "" }}"
 }
 
 test "a name that's split between segments is replaced" {
@@ -104,11 +102,14 @@ test "segments that are cut anywhere yield the model's bytes at the model's offs
     due_end = model.output(tokens, 0, last).size
     due_size = if first < last { model.output(tokens, first, last).size } else { 0 }
     due = edited[min(max(due_end - due_size, acked), due_end)..due_end]
-    was_sent = stream.forward(Segment { start, bytes: text[start..end], is_last }, out => {
+    segment = Segment { start, bytes: text[start..end], is_last }
+    sent = stream.forward(segment)
+    expect (sent is not none) == (is_last or not due.is_empty())
+    if sent is some(outgoing) {
+      out = stream.output(segment, outgoing)
       expect out.bytes == due and out.end() == due_end and out.is_last == is_last
-    })
+    }
 
-    expect was_sent == (is_last or not due.is_empty())
     expect stream.held() == text[settled..received]
 
     if rng.chance(0.3) {
@@ -182,10 +183,11 @@ test "a sender that fills its window loses nothing, if a replacement fits" (seed
     acked = stream.acked
     end = min(stream.offered_end, text.size)
     segment = Segment { start: at, bytes: text[at..end], is_last: end == text.size }
-    _ = stream.forward(segment, out => {
+    if stream.forward(segment) is some(outgoing) {
+      out = stream.output(segment, outgoing)
       expect out.start == arrived.size and out.end() <= acked + window
       arrived.extend(out.bytes)
-    })
+    }
 
     at = end
     stream.acknowledge(rng.between(acked, arrived.size), window)
