@@ -57,7 +57,7 @@ pub fn Ledger.record(edit self, start: Int, name_size: Size, replacement_size: S
       @pending() == before + [last] and last.start == start and last.rule == rule
     }
 
-  claim every offset: Int {
+  claim every offset in 0..1 << 64 {
     @edited_size(offset)
       == if offset <= start {
         (old self).edited_size(offset)
@@ -129,6 +129,7 @@ pub fn Ledger.original(self, new_offset: Int) -> Int {
 
   // It counts no byte whose edited form isn't all there, and leaves out none whose form is.
   claim @edited_size(result) <= new_offset < @edited_size(result + 1)
+  claim every offset in 0..1 << 64 { (offset <= result) == (@edited_size(offset) <= new_offset) }
 
   next = @after(new_offset).first() else return new_offset - @shift
   next.start - max(next.new_start - new_offset, 0)
@@ -141,6 +142,10 @@ pub fn Ledger.forget(edit self, new_offset: Int) {
 
   // Forgotten edits never take more room than the pending ones.
   claim @edits.size <= 2 * @pending().size
+
+  claim every offset in (old self).original(new_offset)..1 << 64 {
+    @edited_size(offset) == (old self).edited_size(offset)
+  }
 
   // Retransmissions of unconfirmed bytes keep their numbers. The limit is 4 EiB, which leaves room
   // for a shift to be added.

@@ -4,8 +4,13 @@
 // No payload is stored. A retransmission brings the plain text again, and the ledger says where the
 // replacements go. Positions are offsets from the start of the stream (see ledger.stet), and as in
 // TCP, the end of the stream takes up one.
+part proofs/stream
+
 import ./ledger { Ledger }
-import ./rules { Match, Rules, Search }
+import ./replacing {
+  History, are_names, end_of, is_partial_match, may_be_whole, replaced, replaced_between,
+}
+import ./rules { Match, Rule, Rules, Search }
 
 // This is TCP's limit, which keeps 32-bit sequence numbers from being ambiguous.
 pub const max_window = 1 << 30
@@ -29,8 +34,17 @@ pub type Stream {
   // Scratch space for the matches in the segment that's being read, and for its edited bytes.
   found: List<Match> = [],
   buffer: List<u8> = [],
+  // Every match so far, including the forgotten ones.
+  matches: ProofOnly<List<Match>> = proof_only([]),
 }
-  claim @rules.can_resume(@search)
+  claim @rules.can_resume(@search) and @history().is_right(@has_ended)
+  claim ledger_agrees(@ledger, @history(), @confirmed)
+
+  // Nothing is confirmed while it's held, or until all that it became has been acknowledged.
+  claim 0 <= @confirmed <= @history().settled + Int(@has_ended)
+  claim @history().edited_size(@confirmed) <= @acked
+  claim 0 <= @acked <= @sent <= @history().settled + @ledger.shift + Int(@has_ended)
+  claim @acked <= @window_end <= @acked + max_window
 
 // Consecutive bytes of a stream, and whether it ends after them.
 pub data Segment { start: Int, bytes: [u8], is_last: Bool = false }
@@ -42,10 +56,42 @@ pub fn Segment.end(self) -> Int { @start + @bytes.size }
 pub data Outgoing { start: Int, end: Int, is_last: Bool, in_segment: Int? }
 
 // Nothing can pass until a call of `acknowledge` has opened the window.
-pub fn Stream.new(take rules: Rules) -> Stream { Stream { rules } }
+pub fn Stream.new(take rules: Rules) -> Stream {
+  claim result.list() == rules.list() and result.text().is_empty() and not result.has_ended
+
+  Stream { rules }
+}
+
+pub spec fn Stream.list(self) -> [Rule] { @rules.list() }
+
+// The sender's bytes that have been taken in.
+pub spec fn Stream.text(self) -> [u8] { @search.text }
+
+// Whether the sender's stream could still turn out to be this one.
+pub spec fn Stream.may_be(self, whole: [u8]) -> Bool { may_be_whole(@text(), @has_ended, whole) }
+
+// Whether the receiver has acknowledged all that the confirmed part of a stream becomes. That
+// includes the whole replacement of any name that starts there, and the end if that's confirmed.
+pub spec fn Stream.has_delivered(self, whole: [u8]) -> Bool {
+  replaced_between(@list(), whole, 0, @confirmed).size + max(@confirmed - whole.size, 0) <= @acked
+}
+
+pub proof fn confirms_nothing_early(stream: Stream, whole: [u8]) {
+  require stream.may_be(whole)
+
+  claim stream.has_delivered(whole)
+
+  spec history = stream.history()
+  replacing.is_final(history, stream.has_ended, whole, min(stream.confirmed, history.settled))
+}
 
 // The bytes that are held back because they may be part of a name.
-pub fn Stream.held(self) -> [u8] { @rules.undecided(@search) }
+pub fn Stream.held(self) -> [u8] {
+  claim result == @text()[@history().settled..] and is_partial_match(@list(), result)
+  claim if @has_ended { result.is_empty() } else { @confirmed <= @text().size - result.size }
+
+  @rules.undecided(@search)
+}
 
 pub fn Stream.pending_edits(self) -> Size { @ledger.pending().size }
 
@@ -58,6 +104,8 @@ pub fn Stream.is_finished(self) -> Bool { @acked > @produced() }
 // Takes in one of the sender's segments. If the receiver should get something for it, `output`
 // turns the result into that, until the next segment comes.
 pub fn Stream.forward(edit self, segment: Segment) -> Outgoing? {
+  claim if result is some(out) { @acked <= out.start <= out.end <= @window_end }
+
   // The missing bytes may hold names, so nothing after a gap can be numbered.
   if segment.start > @received() { return none }
 
@@ -95,7 +143,11 @@ pub fn Stream.acknowledge(edit self, ack: Int, window: Window) {
   require ack <= @sent
 
   claim @acked == max(old @acked, ack)
-  claim if ack < old @acked { identical(self, old self) }
+  claim if ack < old @acked { identical(self, old self) } else { @window_end == ack + window }
+
+  // All that has arrived is confirmed, and nothing is ever taken back.
+  claim @confirmed >= old @confirmed
+  claim if ack >= old @acked { ack < @history().edited_size(@confirmed + 1) }
 
   // No byte of a name is confirmed before all of its replacement is, and then the whole name is.
   claim if ack >= old @acked {
@@ -167,28 +219,67 @@ fn Stream.is_ended_by(self, segment: Segment) -> Bool {
 
 // Searches the bytes of a segment that haven't been seen before, and records their edits.
 fn Stream.read(edit self, segment: Segment) {
+  claim @history().settled >= (old self).history().settled
+
   if @has_ended { return }
 
   // A sender that ignored its window could otherwise make the ledger as large as it liked.
   end = min(segment.end(), @offered_end)
   if end > @received() {
     fresh = segment.bytes[@received() - segment.start..end - segment.start]
+    spec before = @history()
     @rules.scan(edit @search, fresh, edit @found)
-    record(edit @ledger, @rules, @found)
+    @matches = proof_only(@matches + @found)
+    spec after = history_of(@rules, @search, @matches)
+    proof replacing.add_matches(before, after, false, @found)
+    record(
+      edit @ledger,
+      @rules,
+      @found,
+      proof_only(Change { before, after, confirmed: @confirmed }),
+    )
   }
 
   if segment.is_last and segment.end() == @received() {
+    spec before = @history()
     @rules.finish(edit @search, edit @found)
-    record(edit @ledger, @rules, @found)
+    @matches = proof_only(@matches + @found)
+    spec after = history_of(@rules, @search, @matches)
+    proof replacing.add_matches(before, after, true, @found)
+    record(
+      edit @ledger,
+      @rules,
+      @found,
+      proof_only(Change { before, after, confirmed: @confirmed }),
+    )
     @has_ended = true
   }
 }
 
-fn record(edit ledger: Ledger, rules: Rules, found: [Match]) {
-  for each in found {
+fn record(edit ledger: Ledger, rules: Rules, found: [Match], change: ProofOnly<Change>) {
+  proved require change.adds(rules.list(), found)
+    and ledger_agrees(ledger, change.before, change.confirmed)
+
+  claim ledger_agrees(ledger, change.after, change.confirmed)
+  claim change.after.follows(change.before)
+
+  spec var history = History { ..change.before, text: change.after.text }
+  proof text_grows(ledger, change.before, history, change.confirmed)
+  for done, each in found {
+    invariant history.rules == change.after.rules and history.text == change.after.text
+    invariant history.found == change.before.found + found[..done]
+    invariant history.settled
+      == if done == 0 { change.before.settled } else { end_of(history.rules, found[done - 1]) }
+    invariant ledger_agrees(ledger, history, change.confirmed) and history.follows(change.before)
+
+    spec earlier = ledger
     rule = rules.rule(each.rule)
     ledger.record(each.start, rule.name.size, rule.replacement.size, each.rule)
+    proof match_is_recorded(earlier, ledger, history, each, change.confirmed)
+    spec history = history.with_match(each)
   }
+
+  proof text_grows(ledger, history, change.after, change.confirmed)
 }
 
 // The original bytes that are at hand: a segment, and those that were held back when it came.

@@ -12,6 +12,17 @@ pub spec fn History.is_right(self, has_ended: Bool) -> Bool {
 pub spec fn History.edited(self) -> [u8] { spliced(@rules, @text, @found, @settled) }
 pub spec fn History.edited_size(self, end: Int) -> Int { spliced_size(@rules, @found, end) }
 
+pub spec fn History.with_match(self, next: Match) -> History {
+  History { ..self, found: @found + [next], settled: end_of(@rules, next) }
+}
+
+// Whether an earlier history's settled bytes still have the same form and numbering.
+pub spec fn History.follows(self, earlier: History) -> Bool {
+  earlier.edited().is_prefix_of(@edited())
+    and earlier.settled <= @settled
+    and every end in 0..=earlier.settled { @edited_size(end) == earlier.edited_size(end) }
+}
+
 pub spec fn replacement_of(rules: [Rule], found: Match) -> [u8] {
   if found.rule < rules.size { rules[found.rule].replacement } else { [] }
 }

@@ -1,0 +1,75 @@
+// Why the ledger says all that a stream needs to know of its history.
+part of stream
+
+spec fn Stream.history(self) -> History { history_of(@rules, @search, @matches) }
+
+spec fn history_of(rules: Rules, search: Search, found: [Match]) -> History {
+  History { rules: rules.list(), text: search.text, found, settled: rules.settled(search) }
+}
+
+// Whether the ledger numbers every unconfirmed byte as if no match had been forgotten.
+spec fn ledger_agrees(ledger: Ledger, history: History, confirmed: Int) -> Bool {
+  are_names(history.rules, history.text, 0, history.settled, history.found)
+    and history.settled < 1 << 63
+    and history.edited().size == history.settled + ledger.shift
+    and (every each in ledger.pending() { each.end <= history.settled })
+    and every offset in confirmed..1 << 64 {
+      ledger.edited_size(offset) == history.edited_size(offset)
+    }
+}
+
+// What a search has just added to a stream's history.
+spec data Change { before: History, after: History, confirmed: Int }
+
+spec fn Change.adds(self, rules: [Rule], found: [Match]) -> Bool {
+  @before.rules == rules
+    and @after.rules == rules
+    and @before.text.is_prefix_of(@after.text)
+    and @after.text.size < 1 << 63
+    and @after.found == @before.found + found
+    and 0 <= @confirmed <= @before.settled
+    and are_names(rules, @after.text, @before.settled, @after.settled, found)
+}
+
+proof fn text_grows(ledger: Ledger, history: History, next: History, confirmed: Int) {
+  require ledger_agrees(ledger, history, confirmed), history.text.is_prefix_of(next.text)
+  require next.rules == history.rules, next.found == history.found
+  require history.settled <= next.settled <= next.text.size < 1 << 63
+
+  claim ledger_agrees(ledger, next, confirmed) and next.follows(history)
+
+  replacing.spliced_ignores_rest(next.rules, history.text, next.text, next.found, history.settled)
+  replacing.spliced_goes_on(next.rules, next.text, next.found, history.settled, next.settled)
+}
+
+proof fn match_is_recorded(
+  earlier: Ledger,
+  ledger: Ledger,
+  history: History,
+  next: Match,
+  confirmed: Int,
+) {
+  spec rules = history.rules
+  spec end = end_of(rules, next)
+
+  require ledger_agrees(earlier, history, confirmed), 0 <= confirmed <= history.settled
+  require are_names(rules, history.text, history.settled, end, [next]), end < 1 << 63
+  require ledger.shift
+    == earlier.shift + replacing.replacement_of(rules, next).size - (end - next.start)
+  require every each in ledger.pending() { each.end <= end }
+  require every offset in 0..1 << 64 {
+    ledger.edited_size(offset)
+      == if offset <= next.start {
+        earlier.edited_size(offset)
+      } else {
+        max(offset, end) + ledger.shift
+      }
+  }
+
+  claim ledger_agrees(ledger, history.with_match(next), confirmed)
+  claim history.with_match(next).follows(history)
+
+  replacing.spliced_goes_on(rules, history.text, history.found, history.settled, next.start)
+  replacing.size_of_spliced(rules, history.text, history.found, next.start)
+  prove (history.found + [next])[..history.found.size] == history.found
+}
