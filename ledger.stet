@@ -40,6 +40,21 @@ pub spec fn Ledger.edited_size(self, offset: Int) -> Int {
   if offset > next.start { next.new_end } else { offset + (next.new_start - next.start) }
 }
 
+// An edited byte is the original one at some offset, or is at some position in a rule's
+// replacement.
+pub spec type Origin = original(Int) | replacement(u32, Int)
+
+pub spec fn Ledger.origin(self, new_offset: Int) -> Origin {
+  at = @pending().find_where(each => each.new_end > new_offset)
+    else return :original(new_offset - @shift)
+  next = @pending()[at]
+  if new_offset < next.new_start {
+    :original(new_offset - (next.new_start - next.start))
+  } else {
+    :replacement(next.rule, new_offset - next.new_start)
+  }
+}
+
 // Adds an edit, which must come after all the others.
 pub fn Ledger.record(edit self, start: Int, name_size: Size, replacement_size: Size, rule: u32) {
   require name_size > 0, not (@edits.last() is some(last) and start < last.end)
@@ -65,6 +80,9 @@ pub fn Ledger.record(edit self, start: Int, name_size: Size, replacement_size: S
         max(offset, start + name_size) + @shift
       }
   }
+
+  claim every earlier in 0..at { @origin(earlier) == (old self).origin(earlier) }
+  claim every k in 0..replacement_size { @origin(at + k) == :replacement(rule, k) }
 
   // Retransmissions of earlier bytes keep their numbers.
   claim every offset in 0..=start {
@@ -146,6 +164,8 @@ pub fn Ledger.forget(edit self, new_offset: Int) {
   claim every offset in (old self).original(new_offset)..1 << 64 {
     @edited_size(offset) == (old self).edited_size(offset)
   }
+
+  claim every later in new_offset..1 << 64 { @origin(later) == (old self).origin(later) }
 
   // Retransmissions of unconfirmed bytes keep their numbers. The limit is 4 EiB, which leaves room
   // for a shift to be added.

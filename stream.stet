@@ -6,7 +6,7 @@
 // TCP, the end of the stream takes up one.
 part proofs/stream
 
-import ./ledger { Ledger }
+import ./ledger { Ledger, Origin }
 import ./replacing {
   History, are_names, end_of, is_partial_match, may_be_whole, replaced, replaced_between,
 }
@@ -39,6 +39,7 @@ pub type Stream {
 }
   claim @rules.can_resume(@search) and @history().is_right(@has_ended)
   claim ledger_agrees(@ledger, @history(), @confirmed)
+    and ledger_rebuilds(@ledger, @history(), @acked)
 
   // Nothing is confirmed while it's held, or until all that it became has been acknowledged.
   claim 0 <= @confirmed <= @history().settled + Int(@has_ended)
@@ -50,6 +51,19 @@ pub type Stream {
 pub data Segment { start: Int, bytes: [u8], is_last: Bool = false }
 
 pub fn Segment.end(self) -> Int { @start + @bytes.size }
+
+// Whether a segment has a whole stream's bytes at its offsets, and only says that the stream ends
+// where it does.
+pub spec fn Segment.is_part_of(self, whole: [u8]) -> Bool {
+  appears_at(whole, @bytes, @start) and (@start + @bytes.size == whole.size or not @is_last)
+}
+
+// Whether a segment agrees with a text wherever they overlap.
+spec fn Segment.repeats(self, text: [u8]) -> Bool {
+  every k, byte in @bytes {
+    if text.get(@start + k) is some(known) { byte == known }
+  }
+}
 
 // The edited bytes at start..end. They're at a position in the sender's segment, or else in the
 // stream's buffer.
@@ -104,7 +118,23 @@ pub fn Stream.is_finished(self) -> Bool { @acked > @produced() }
 // Takes in one of the sender's segments. If the receiver should get something for it, `output`
 // turns the result into that, until the next segment comes.
 pub fn Stream.forward(edit self, segment: Segment) -> Outgoing? {
-  claim if result is some(out) { @acked <= out.start <= out.end <= @window_end }
+  claim if result is some(out) {
+    @acked <= out.start <= out.end <= @window_end
+      and @bytes_of(segment, out).size == out.end - out.start
+  }
+
+  // If the sender keeps to one stream, the receiver only gets parts of what that stream becomes.
+  claim every whole: List<u8> {
+    if (old self).may_be(whole) and segment.is_part_of(whole) {
+      @may_be(whole)
+        and if result is some(out) {
+          appears_at(replaced(@list(), whole), @bytes_of(segment, out), out.start)
+            and (out.end == replaced(@list(), whole).size or not out.is_last)
+        }
+    }
+  } by {
+    replacing.is_final(@history(), @has_ended, whole, 0)
+  }
 
   // The missing bytes may hold names, so nothing after a gap can be numbered.
   if segment.start > @received() { return none }
@@ -125,13 +155,31 @@ pub fn Stream.forward(edit self, segment: Segment) -> Outgoing? {
   source = Source { held: @rules.undecided(before), held_end: before.position, segment }
   in_segment = source.find_unedited(@ledger, new_start, new_end)
   if in_segment is none {
-    source.write_edited(edit @buffer, @ledger, @rules, new_start, new_end)
+    source.write_edited(edit @buffer, @ledger, @rules, new_start, new_end, proof_only(@text()))
   }
 
-  Outgoing { start: new_start, end: new_end, is_last, in_segment }
+  outgoing = Outgoing { start: new_start, end: new_end, is_last, in_segment }
+  prove 0 <= new_start <= new_end <= @history().edited().size
+  prove if segment.repeats(@text()) {
+    @bytes_of(segment, outgoing) == @history().edited()[new_start..new_end]
+  } by {
+    prove source.repeats(@text())
+    prove are_rebuilt(@ledger, @list(), @text(), new_start, @bytes_of(segment, outgoing))
+  }
+
+  outgoing
+}
+
+pub spec fn Stream.bytes_of(self, segment: Segment, outgoing: Outgoing) -> [u8] {
+  at = outgoing.in_segment else return @buffer
+  end = at + (outgoing.end - outgoing.start)
+  if 0 <= at <= end <= segment.bytes.size { segment.bytes[at..end] } else { [] }
 }
 
 pub fn Stream.output(self, segment: Segment, outgoing: Outgoing) -> Segment {
+  claim result.bytes == @bytes_of(segment, outgoing)
+  claim result.start == outgoing.start and result.is_last == outgoing.is_last
+
   Outgoing { start, end, is_last, in_segment } = outgoing
   bytes = if in_segment is some(at) { segment.bytes[at..at + (end - start)] } else { @buffer[..] }
   Segment { start, bytes, is_last }
@@ -219,7 +267,12 @@ fn Stream.is_ended_by(self, segment: Segment) -> Bool {
 
 // Searches the bytes of a segment that haven't been seen before, and records their edits.
 fn Stream.read(edit self, segment: Segment) {
-  claim @history().settled >= (old self).history().settled
+  proved require segment.start <= @search.position
+
+  claim @history().follows((old self).history()) and (old self).text().is_prefix_of(@text())
+  claim every whole: List<u8> {
+    if (old self).may_be(whole) and segment.is_part_of(whole) { @may_be(whole) }
+  }
 
   if @has_ended { return }
 
@@ -236,7 +289,7 @@ fn Stream.read(edit self, segment: Segment) {
       edit @ledger,
       @rules,
       @found,
-      proof_only(Change { before, after, confirmed: @confirmed }),
+      proof_only(Change { before, after, confirmed: @confirmed, acked: @acked }),
     )
   }
 
@@ -250,7 +303,7 @@ fn Stream.read(edit self, segment: Segment) {
       edit @ledger,
       @rules,
       @found,
-      proof_only(Change { before, after, confirmed: @confirmed }),
+      proof_only(Change { before, after, confirmed: @confirmed, acked: @acked }),
     )
     @has_ended = true
   }
@@ -260,32 +313,43 @@ fn record(edit ledger: Ledger, rules: Rules, found: [Match], change: ProofOnly<C
   proved require change.adds(rules.list(), found)
     and ledger_agrees(ledger, change.before, change.confirmed)
 
+  proved require ledger_rebuilds(ledger, change.before, change.acked)
+
   claim ledger_agrees(ledger, change.after, change.confirmed)
+  claim ledger_rebuilds(ledger, change.after, change.acked)
   claim change.after.follows(change.before)
 
   spec var history = History { ..change.before, text: change.after.text }
-  proof text_grows(ledger, change.before, history, change.confirmed)
+  proof text_grows(ledger, change.before, history, change.confirmed, change.acked)
   for done, each in found {
     invariant history.rules == change.after.rules and history.text == change.after.text
     invariant history.found == change.before.found + found[..done]
     invariant history.settled
       == if done == 0 { change.before.settled } else { end_of(history.rules, found[done - 1]) }
     invariant ledger_agrees(ledger, history, change.confirmed) and history.follows(change.before)
+    invariant ledger_rebuilds(ledger, history, change.acked)
 
     spec earlier = ledger
     rule = rules.rule(each.rule)
     ledger.record(each.start, rule.name.size, rule.replacement.size, each.rule)
-    proof match_is_recorded(earlier, ledger, history, each, change.confirmed)
+    proof match_is_recorded(earlier, ledger, history, each, change.confirmed, change.acked)
     spec history = history.with_match(each)
   }
 
-  proof text_grows(ledger, history, change.after, change.confirmed)
+  proof text_grows(ledger, history, change.after, change.confirmed, change.acked)
 }
 
 // The original bytes that are at hand: a segment, and those that were held back when it came.
 data Source { held: [u8], held_end: Int, segment: Segment }
 
-fn Source.copy_to(self, edit buffer: List<u8>, start: Int, end: Int) {
+fn Source.copy_to(self, edit buffer: List<u8>, start: Int, end: Int, text: ProofOnly<List<u8>>) {
+  claim buffer.size == old buffer.size + (end - start) and (old buffer).is_prefix_of(buffer)
+  claim if @repeats(text) {
+    every at in start..end {
+      if text.get(at) is some(byte) { buffer[old buffer.size + (at - start)] == byte }
+    }
+  }
+
   split = @segment.start.clamp(start, end)
   held_start = @held_end - @held.size
   if start < split { buffer.extend(@held[start - held_start..split - held_start]) }
@@ -297,6 +361,12 @@ fn Source.copy_to(self, edit buffer: List<u8>, start: Int, end: Int) {
 // Where the bytes between two edited offsets are in the segment, if they're simply a part of it.
 // Most segments have no name in them, and this saves copying those.
 fn Source.find_unedited(self, ledger: Ledger, new_start: Int, new_end: Int) -> Int? {
+  claim if result is some(at) {
+    0 <= at <= @segment.bytes.size - (new_end - new_start) and every k in 0..new_end - new_start {
+      ledger.origin(new_start + k) == :original(@segment.start + at + k)
+    }
+  }
+
   if ledger.after(new_start).first() is some(next) and next.new_start < new_end { return none }
   start = ledger.original(new_start) - @segment.start
   if 0 <= start <= @segment.bytes.size - (new_end - new_start) { start } else { none }
@@ -310,17 +380,28 @@ fn Source.write_edited(
   rules: Rules,
   new_start: Int,
   new_end: Int,
+  text: ProofOnly<List<u8>>,
 ) {
+  proved require new_start <= new_end
+
+  claim buffer.size == new_end - new_start
+  claim if @repeats(text) { are_rebuilt(ledger, rules.list(), text, new_start, buffer) }
+
   buffer.clear()
   var at = new_start, shift = ledger.shift
-  for next in ledger.after(new_start) {
+  edits = ledger.after(new_start)
+  for done, next in edits {
+    invariant shift == ledger.shift and buffer.size == at - new_start
+    invariant at == if done == 0 { new_start } else { min(edits[done - 1].new_end, new_end) }
+    invariant if @repeats(text) { are_rebuilt(ledger, rules.list(), text, new_start, buffer) }
+
     if next.new_start >= new_end {
       shift = next.new_start - next.start
       break
     }
 
     if at < next.new_start {
-      @copy_to(edit buffer, next.start - (next.new_start - at), next.start)
+      @copy_to(edit buffer, next.start - (next.new_start - at), next.start, text)
       at = next.new_start
     }
 
@@ -329,5 +410,5 @@ fn Source.write_edited(
     at = stop
   }
 
-  @copy_to(edit buffer, at - shift, new_end - shift)
+  @copy_to(edit buffer, at - shift, new_end - shift, text)
 }

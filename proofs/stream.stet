@@ -18,8 +18,33 @@ spec fn ledger_agrees(ledger: Ledger, history: History, confirmed: Int) -> Bool 
     }
 }
 
+spec fn byte_from(rules: [Rule], text: [u8], origin: Origin) -> u8? {
+  match origin {
+    :original(offset) => text.get(offset)
+    :replacement(rule, at) => if rule < rules.size { rules[rule].replacement.get(at) } else { none }
+  }
+}
+
+// Whether the ledger says where each unacknowledged byte comes from.
+spec fn ledger_rebuilds(ledger: Ledger, history: History, acked: Int) -> Bool {
+  acked >= 0 and every at in acked..history.edited().size {
+    byte_from(history.rules, history.text, ledger.origin(at)) == history.edited()[at]
+  }
+}
+
+// Whether these are the bytes that the ledger describes, from an edited offset on.
+spec fn are_rebuilt(ledger: Ledger, rules: [Rule], text: [u8], start: Int, bytes: [u8]) -> Bool {
+  every k, byte in bytes {
+    if byte_from(rules, text, ledger.origin(start + k)) is some(right) { byte == right }
+  }
+}
+
+spec fn Source.repeats(self, text: [u8]) -> Bool {
+  appears_at(text, @held, @held_end - @held.size) and @segment.repeats(text)
+}
+
 // What a search has just added to a stream's history.
-spec data Change { before: History, after: History, confirmed: Int }
+spec data Change { before: History, after: History, confirmed: Int, acked: Int }
 
 spec fn Change.adds(self, rules: [Rule], found: [Match]) -> Bool {
   @before.rules == rules
@@ -31,12 +56,14 @@ spec fn Change.adds(self, rules: [Rule], found: [Match]) -> Bool {
     and are_names(rules, @after.text, @before.settled, @after.settled, found)
 }
 
-proof fn text_grows(ledger: Ledger, history: History, next: History, confirmed: Int) {
+proof fn text_grows(ledger: Ledger, history: History, next: History, confirmed: Int, acked: Int) {
+  require ledger_rebuilds(ledger, history, acked)
   require ledger_agrees(ledger, history, confirmed), history.text.is_prefix_of(next.text)
   require next.rules == history.rules, next.found == history.found
   require history.settled <= next.settled <= next.text.size < 1 << 63
 
   claim ledger_agrees(ledger, next, confirmed) and next.follows(history)
+  claim ledger_rebuilds(ledger, next, acked)
 
   replacing.spliced_ignores_rest(next.rules, history.text, next.text, next.found, history.settled)
   replacing.spliced_goes_on(next.rules, next.text, next.found, history.settled, next.settled)
@@ -48,6 +75,7 @@ proof fn match_is_recorded(
   history: History,
   next: Match,
   confirmed: Int,
+  acked: Int,
 ) {
   spec rules = history.rules
   spec end = end_of(rules, next)
@@ -66,7 +94,16 @@ proof fn match_is_recorded(
       }
   }
 
+  spec new_start = next.start + earlier.shift
+
+  require ledger_rebuilds(earlier, history, acked)
+  require every at in 0..new_start { ledger.origin(at) == earlier.origin(at) }
+  require every k in 0..replacing.replacement_of(rules, next).size {
+    ledger.origin(new_start + k) == :replacement(next.rule, k)
+  }
+
   claim ledger_agrees(ledger, history.with_match(next), confirmed)
+  claim ledger_rebuilds(ledger, history.with_match(next), acked)
   claim history.with_match(next).follows(history)
 
   replacing.spliced_goes_on(rules, history.text, history.found, history.settled, next.start)
