@@ -45,7 +45,7 @@ pub type Stream {
   claim 0 <= @confirmed <= @history().settled + Int(@has_ended)
   claim @history().edited_size(@confirmed) <= @acked
   claim 0 <= @acked <= @sent <= @history().settled + @ledger.shift + Int(@has_ended)
-  claim @acked <= @window_end <= @acked + max_window
+  claim @acked <= @window_end <= @acked + max_window and @offered_end <= @confirmed + max_window
 
 // Consecutive bytes of a stream, and whether it ends after them.
 pub data Segment { start: Int, bytes: [u8], is_last: Bool = false }
@@ -88,6 +88,36 @@ pub spec fn Stream.may_be(self, whole: [u8]) -> Bool { may_be_whole(@text(), @ha
 // includes the whole replacement of any name that starts there, and the end if that's confirmed.
 pub spec fn Stream.has_delivered(self, whole: [u8]) -> Bool {
   replaced_between(@list(), whole, 0, @confirmed).size + max(@confirmed - whole.size, 0) <= @acked
+}
+
+// Whether a segment's new bytes and its end have been read, as far as the sender was offered room.
+pub spec fn Stream.has_taken_in(self, before: Stream, segment: Segment) -> Bool {
+  known = before.text().size
+  end = segment.start + segment.bytes.size
+  if before.has_ended or segment.start > known {
+    @text() == before.text() and @has_ended == before.has_ended
+  } else {
+    @text().size == max(known, min(end, before.offered_end))
+      and @has_ended == (segment.is_last and end == @text().size)
+  }
+}
+
+// Whether an edited byte comes from one that a segment has brought or released, and that isn't
+// held.
+pub spec fn Stream.is_due(self, before: Stream, segment: Segment, at: Int) -> Bool {
+  start = max(min(segment.start, before.history().settled), @confirmed)
+  end = min(segment.start + segment.bytes.size, @history().settled)
+  segment.start <= before.text().size
+    and start < end
+    and @history().edited_size(start) <= at < @history().edited_size(end)
+}
+
+// Whether a segment ends the stream, and the receiver has room for it but hasn't acknowledged it.
+pub spec fn Stream.is_end_due(self, segment: Segment) -> Bool {
+  segment.is_last
+    and @has_ended
+    and segment.start + segment.bytes.size == @text().size
+    and @acked <= @history().edited().size <= @window_end
 }
 
 pub proof fn confirms_nothing_early(stream: Stream, whole: [u8]) {
@@ -135,6 +165,14 @@ pub fn Stream.forward(edit self, segment: Segment) -> Outgoing? {
   } by {
     replacing.is_final(@history(), @has_ended, whole, 0)
   }
+
+  // It takes in all that was offered room, and sends all that's due.
+  claim @has_taken_in(old self, segment)
+  claim every at in @acked..@window_end {
+    if @is_due(old self, segment, at) { result is some(out) and out.start <= at < out.end }
+  }
+
+  claim if @is_end_due(segment) { result is some(out) and out.is_last }
 
   // The missing bytes may hold names, so nothing after a gap can be numbered.
   if segment.start > @received() { return none }
@@ -196,6 +234,15 @@ pub fn Stream.acknowledge(edit self, ack: Int, window: Window) {
   // All that has arrived is confirmed, and nothing is ever taken back.
   claim @confirmed >= old @confirmed
   claim if ack >= old @acked { ack < @history().edited_size(@confirmed + 1) }
+
+  // An open window always leaves the sender room for the next byte that's needed.
+  claim if ack >= old @acked and window > 0 {
+    needed = if ack < @history().edited().size { @confirmed } else { @text().size }
+    @offered_end > min(needed, @confirmed + max_window - 1)
+  }
+
+  // An offer is only taken back if the receiver's window ends earlier than it did.
+  claim @offered_end >= old @offered_end or @window_end < old @window_end
 
   // No byte of a name is confirmed before all of its replacement is, and then the whole name is.
   claim if ack >= old @acked {
@@ -269,6 +316,7 @@ fn Stream.is_ended_by(self, segment: Segment) -> Bool {
 fn Stream.read(edit self, segment: Segment) {
   proved require segment.start <= @search.position
 
+  claim @has_taken_in(old self, segment)
   claim @history().follows((old self).history()) and (old self).text().is_prefix_of(@text())
   claim every whole: List<u8> {
     if (old self).may_be(whole) and segment.is_part_of(whole) { @may_be(whole) }
