@@ -7,6 +7,9 @@
 
 pub module
 
+part promises
+
+import ./replacing { replaced }
 import ./rules
 import ./stream { Segment, Stream }
 
@@ -58,6 +61,12 @@ pub fn Middlebox.new(
   take from_server: Rules = Rules.empty(),
   max_payload: PayloadLimit = 1460,
 ) -> Middlebox {
+  claim result.from_client.stream.list() == from_client.list()
+  claim result.from_server.stream.list() == from_server.list()
+  claim every whole: List<u8> {
+    Side.all.all(side => result.direction(side).stream.may_be(whole))
+  }
+
   Middlebox {
     from_client: Direction { stream: Stream.new(from_client) },
     from_server: Direction { stream: Stream.new(from_server) },
@@ -70,6 +79,37 @@ pub fn Middlebox.new(
 // are lost as they might be on the network, and the sender's retransmission makes up for them.
 pub fn Middlebox.pass<E>(edit self, sender: Side, packet: Packet, send: fn(Packet) fails E)
     fails E | Refusal {
+  spec before = (old self).direction(sender)
+  spec opposite_before = (old self).opposite(sender)
+
+  // If the sender keeps to one stream, each packet is a part of what that whole stream becomes.
+  claim every note_sent(out) returned _ {
+    every whole: List<u8> {
+      if before.may_be(whole, packet) { @direction(sender).is_edited_part(whole, out) }
+    }
+  } except [send]
+
+  // No packet has bytes past the receiver's window.
+  claim every note_sent(out) returned _ {
+    @direction(sender).has_room_for(out) and out.payload.size <= @max_payload
+  } except [send]
+
+  // No packet acknowledges a byte until all that it became has been acknowledged, however the
+  // opposite stream goes on.
+  claim every note_sent(out) returned _ { @opposite(sender).is_told_in(out, packet) } except [send]
+  claim every whole: List<u8> {
+    if opposite_before.stream.may_be(whole) { @opposite(sender).stream.has_delivered(whole) }
+  } by {
+    stream.confirms_nothing_early(@opposite(sender).stream, whole)
+  }
+
+  // What the box believes of each side comes from that side's packets.
+  claim @direction(sender).has_read(before, packet)
+  claim fails Refusal(_) or @opposite(sender).has_heard(opposite_before, packet)
+
+  // A refusal changes nothing.
+  claim if fails Refusal(_) { identical(self, old self) and note_sent never called } except [send]
+
   match sender {
     :client => translate(edit @from_client, edit @from_server, packet, @max_payload, send)
     :server => translate(edit @from_server, edit @from_client, packet, @max_payload, send)
@@ -106,6 +146,21 @@ fn translate<E>(
   max_payload: PayloadLimit,
   send: fn(Packet) fails E,
 ) {
+  claim if fails Refusal(_) {
+    identical(own, old own) and identical(opposite, old opposite) and note_sent never called
+  } except [send]
+
+  claim own.has_read(old own, packet)
+  claim fails Refusal(_) or opposite.has_heard(old opposite, packet)
+  claim every note_sent(out) returned _ {
+    opposite.is_told_in(out, packet)
+      and own.has_room_for(out)
+      and out.payload.size <= max_payload
+      and every whole: List<u8> {
+        if (old own).may_be(whole, packet) { own.is_edited_part(whole, out) }
+      }
+  } except [send]
+
   own.check_handshake(packet)
   has_news = opposite.take_acknowledgment(packet)
   header = Packet {
@@ -119,15 +174,15 @@ fn translate<E>(
   if packet.kind is :syn { own.first_seq = packet.seq +% 1 }
 
   // A side that refuses a connection sends a reset without ever having sent a SYN.
-  if packet.kind is :syn or own.first_seq is none { return send(header) }
+  if packet.kind is :syn or own.first_seq is none { return deliver(header, send) }
 
   start = own.offset_of(packet.seq, near: own.stream.confirmed)
   if packet.kind is :reset {
-    return send(Packet { ..header, seq: own.seq_at(own.stream.position_of_reset(start)) })
+    return deliver(Packet { ..header, seq: own.seq_at(own.stream.position_of_reset(start)) }, send)
   }
 
   if packet.kind is :plain and packet.payload.is_empty() {
-    return send(Packet { ..header, seq: own.seq_at(own.stream.position_of_ack(start)) })
+    return deliver(Packet { ..header, seq: own.seq_at(own.stream.position_of_ack(start)) }, send)
   }
 
   own.forward(
@@ -149,6 +204,8 @@ fn Direction.check_handshake(self, packet: Packet) fails Refusal {
 
 // Takes in what a packet from this direction's receiver says. Returns whether any of it is new.
 fn Direction.take_acknowledgment(edit self, packet: Packet) -> Bool fails Refusal {
+  claim if succeeds { @has_heard(old self, packet) } else { identical(self, old self) }
+
   before = (@stream.acked, @stream.window_end)
   if packet.ack is some(seq) {
     if @first_seq is none { fail :no_handshake }
@@ -170,32 +227,83 @@ fn Direction.forward<E>(
   max_payload: PayloadLimit,
   send: fn(Packet) fails E,
 ) fails E {
-  if @stream.forward(segment) is some(outgoing) {
-    edited = @stream.output(segment, outgoing)
-    var seq = @seq_at(edited.start), rest = edited.bytes
-    while rest.size > max_payload {
-      send(Packet { ..header, kind: :plain, seq, payload: rest[..max_payload] })
-      seq = seq +% u32.wrap(max_payload)
-      rest = rest[max_payload..]
-    }
+  proved require header.payload.is_empty()
 
-    kind: Kind = if edited.is_last { :fin } else { :plain }
-    return send(Packet { ..header, kind, seq, payload: rest })
+  claim every whole: List<u8> {
+    if (old @stream).may_be(whole) and segment.is_part_of(whole) { @stream.may_be(whole) }
+  }
+
+  claim every note_sent(out) returned _ {
+    (out.ack, out.window) == (header.ack, header.window)
+      and out.payload.size <= max_payload
+      and @has_room_for(out)
+      and every whole: List<u8> {
+        if (old @stream).may_be(whole) and segment.is_part_of(whole) { @is_edited_part(whole, out) }
+      }
+  } except [send]
+
+  if @stream.forward(segment) is some(outgoing) {
+    return @send_in_parts(@stream.output(segment, outgoing), header, max_payload, send)
   }
 
   // The sender is waiting for an answer, so a probe draws one from the receiver. But a receiver
   // ignores the acknowledgment on a probe, so a new one needs a packet of its own.
   if has_news {
     seq = @seq_at(@stream.position_of_ack(@stream.confirmed))
-    send(Packet { ..header, kind: :plain, seq })
+    deliver(Packet { ..header, kind: :plain, seq }, send)
   }
 
-  send(Packet { ..header, kind: :plain, seq: @seq_at(@stream.position_of_probe()) })
+  deliver(Packet { ..header, kind: :plain, seq: @seq_at(@stream.position_of_probe()) }, send)
 }
 
+fn Direction.send_in_parts<E>(
+  self,
+  edited: Segment,
+  header: Packet,
+  max_payload: PayloadLimit,
+  send: fn(Packet) fails E,
+) fails E {
+  proved require @stream.acked <= edited.start <= @stream.window_end - edited.bytes.size
+
+  claim @has_sent_parts_of(edited, header, max_payload) except [send]
+
+  var seq = @seq_at(edited.start), rest = edited.bytes
+  spec var at = 0
+  while rest.size > max_payload {
+    invariant 0 <= at <= edited.bytes.size and rest == edited.bytes[at..]
+    invariant seq == @number(edited.start + at) and @has_sent_parts_of(edited, header, max_payload)
+
+    proof number_is_unique(self, edited.start + at)
+    deliver(Packet { ..header, kind: :plain, seq, payload: rest[..max_payload] }, send)
+    seq = seq +% u32.wrap(max_payload)
+    rest = rest[max_payload..]
+    spec at += max_payload
+  }
+
+  proof number_is_unique(self, edited.start + at)
+  deliver(
+    Packet { ..header, kind: if edited.is_last { :fin } else { :plain }, seq, payload: rest },
+    send,
+  )
+}
+
+// Every packet leaves through here. Claims can't name a callback's calls, so they use `note_sent`.
+fn deliver<E>(packet: Packet, send: fn(Packet) fails E) fails E {
+  note_sent(packet)
+  send(packet)
+}
+
+fn note_sent(_packet: Packet) {}
+
 fn Direction.seq_at(self, offset: Int) -> u32 {
+  claim result == @number(offset)
+
   (@first_seq else panic("a direction has no numbers until its SYN")) +% u32.wrap(offset)
 }
 
 // Sequence numbers wrap, so each stands for many offsets. This returns the closest to a known one.
-fn Direction.offset_of(self, seq: u32, near: Int) -> Int { near + i32.wrap(seq -% @seq_at(near)) }
+fn Direction.offset_of(self, seq: u32, near: Int) -> Int {
+  claim result == @offset_from(near - (1 << 31), seq) and @number(result) == seq
+
+  near + i32.wrap(seq -% @seq_at(near))
+}

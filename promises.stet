@@ -1,0 +1,109 @@
+// The terms that the claims on `Middlebox.pass` are written in.
+part of inflight
+
+// The direction in which a side receives.
+spec fn Middlebox.opposite(self, sender: Side) -> Direction {
+  if sender is :client { @from_server } else { @from_client }
+}
+
+// The sequence number of an offset.
+spec fn Direction.number(self, offset: Int) -> u32 {
+  u32((Int(@first_seq else 0) + offset).floor_mod(1 << 32))
+}
+
+// The first offset from `lowest` on that has a sequence number.
+spec fn Direction.offset_from(self, lowest: Int, seq: u32) -> Int {
+  lowest + (Int(seq) - @number(lowest)).floor_mod(1 << 32)
+}
+
+// A packet that arrives is within 2^31 of what its sender has been told, on either side.
+spec fn Direction.arrives_at(self, packet: Packet) -> Int {
+  @offset_from(@stream.confirmed - (1 << 31), packet.seq)
+}
+
+// One that leaves is taken to start at or after what the receiver has acknowledged.
+spec fn Direction.start_of(self, out: Packet) -> Int { @offset_from(@stream.acked, out.seq) }
+
+// Whether the sender's stream could be this one, given its packets so far and one more.
+spec fn Direction.may_be(self, whole: [u8], packet: Packet) -> Bool {
+  start = @arrives_at(packet)
+  @stream.may_be(whole) and match packet.kind {
+    :syn | :reset => true
+    :plain => packet.payload.is_empty() or has_part(whole, start, packet)
+    :fin => has_part(whole, start, packet)
+  }
+}
+
+// Whether a stream has a packet's bytes at an offset, and ends after them if the packet is a FIN.
+spec fn has_part(whole: [u8], start: Int, packet: Packet) -> Bool {
+  appears_at(whole, packet.payload, start)
+    and (start + packet.payload.size == whole.size or packet.kind is not :fin)
+}
+
+spec fn Packet.has_data(self) -> Bool { @kind is :fin or not @payload.is_empty() }
+
+spec fn Direction.has_room_for(self, out: Packet) -> Bool {
+  not out.has_data() or @start_of(out) + out.payload.size <= @stream.window_end
+}
+
+// Whether a packet is a part of what a whole stream becomes, and has the right number for that.
+spec fn Direction.is_edited_part(self, whole: [u8], out: Packet) -> Bool {
+  not out.has_data() or has_part(replaced(@stream.list(), whole), @start_of(out), out)
+}
+
+// Whether a packet tells this direction's sender just what's confirmed and offered. It has an
+// acknowledgment if the packet that it stands for had one.
+spec fn Direction.is_told_in(self, out: Packet, packet: Packet) -> Bool {
+  out.window == @stream.offered_end - @stream.confirmed
+    and if packet.ack is none { out.ack is none } else { out.ack == @number(@stream.confirmed) }
+}
+
+// Whether a packet from this direction's sender has changed only what it may.
+spec fn Direction.has_read(self, before: Direction, packet: Packet) -> Bool {
+  @stream.list() == before.stream.list()
+    and @stream.acked == before.stream.acked
+    and @stream.window_end == before.stream.window_end
+    and (@first_seq == before.first_seq
+      or (before.first_seq is none and @first_seq == packet.seq +% 1))
+    and every whole: List<u8> {
+      if before.may_be(whole, packet) { @stream.may_be(whole) }
+    }
+}
+
+// Whether a packet from this direction's receiver has changed only what it may. All that the box
+// believes of that side's acknowledgment and window comes from such a packet.
+spec fn Direction.has_heard(self, before: Direction, packet: Packet) -> Bool {
+  @stream.list() == before.stream.list()
+    and @first_seq == before.first_seq
+    and (every whole: List<u8> {
+      if before.stream.may_be(whole) { @stream.may_be(whole) }
+    })
+    and (@stream.acked == before.stream.acked or packet.ack == @number(@stream.acked))
+    and if packet.ack == @number(@stream.acked)
+        or (packet.ack is none and packet.kind is :syn and @stream.acked == 0) {
+          @stream.window_end == @stream.acked + packet.window
+        } else {
+          @stream.window_end == before.stream.window_end
+        }
+}
+
+// Whether all the packets so far are parts of one segment, under one header.
+spec fn Direction.has_sent_parts_of(
+  self,
+  edited: Segment,
+  header: Packet,
+  max_payload: Int,
+) -> Bool {
+  every note_sent(out) returned _ {
+    (out.ack, out.window) == (header.ack, header.window)
+      and out.payload.size <= max_payload
+      and has_part(edited.bytes, @start_of(out) - edited.start, out)
+      and (edited.is_last or out.kind is not :fin)
+  }
+}
+
+proof fn number_is_unique(direction: Direction, offset: Int) {
+  require 0 <= offset - direction.stream.acked < 1 << 32
+
+  claim direction.offset_from(direction.stream.acked, direction.number(offset)) == offset
+}
