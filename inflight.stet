@@ -107,7 +107,13 @@ pub fn Middlebox.pass<E>(edit self, sender: Side, packet: Packet, send: fn(Packe
   claim @direction(sender).has_read(before, packet)
   claim fails Refusal(_) or @opposite(sender).has_heard(opposite_before, packet)
 
-  // A refusal changes nothing.
+  // All that's due goes out, and so does the acknowledgment.
+  claim if succeeds {
+    note_sent called and @direction(sender).has_sent_all(before, packet)
+  }
+
+  // It only refuses a packet that it can't translate, and that changes nothing.
+  claim (fails Refusal(_)) == must_refuse(before, opposite_before, packet)
   claim if fails Refusal(_) { identical(self, old self) and note_sent never called } except [send]
 
   match sender {
@@ -150,6 +156,8 @@ fn translate<E>(
     identical(own, old own) and identical(opposite, old opposite) and note_sent never called
   } except [send]
 
+  claim (fails Refusal(_)) == must_refuse(old own, old opposite, packet)
+  claim if succeeds { note_sent called and own.has_sent_all(old own, packet) }
   claim own.has_read(old own, packet)
   claim fails Refusal(_) or opposite.has_heard(old opposite, packet)
   claim every note_sent(out) returned _ {
@@ -242,6 +250,8 @@ fn Direction.forward<E>(
       }
   } except [send]
 
+  claim if succeeds { note_sent called and @has_forwarded(old self, segment) }
+
   if @stream.forward(segment) is some(outgoing) {
     return @send_in_parts(@stream.output(segment, outgoing), header, max_payload, send)
   }
@@ -266,12 +276,18 @@ fn Direction.send_in_parts<E>(
   proved require @stream.acked <= edited.start <= @stream.window_end - edited.bytes.size
 
   claim @has_sent_parts_of(edited, header, max_payload) except [send]
+  claim if succeeds {
+    note_sent called
+      and (has_sent_end() or not edited.is_last)
+      and every offset in edited.start..edited.start + edited.bytes.size { @has_sent(offset) }
+  }
 
   var seq = @seq_at(edited.start), rest = edited.bytes
   spec var at = 0
   while rest.size > max_payload {
     invariant 0 <= at <= edited.bytes.size and rest == edited.bytes[at..]
     invariant seq == @number(edited.start + at) and @has_sent_parts_of(edited, header, max_payload)
+    invariant every offset in edited.start..edited.start + at { @has_sent(offset) }
 
     proof number_is_unique(self, edited.start + at)
     deliver(Packet { ..header, kind: :plain, seq, payload: rest[..max_payload] }, send)

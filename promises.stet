@@ -87,6 +87,46 @@ spec fn Direction.has_heard(self, before: Direction, packet: Packet) -> Bool {
         }
 }
 
+// Whether a packet needs a SYN that hasn't passed, is the SYN of another connection, or
+// acknowledges bytes that were never sent.
+spec fn must_refuse(own: Direction, opposite: Direction, packet: Packet) -> Bool {
+  (own.first_seq is none and packet.kind is :plain | :fin)
+    or (packet.kind is :syn and own.first_seq is not none and packet.seq != own.number(-1))
+    or packet.ack is some(seq)
+      and (opposite.first_seq is none
+        or not 0
+          <= opposite.offset_from(opposite.stream.acked - (1 << 31), seq)
+          <= opposite.stream.sent)
+}
+
+// Whether a packet's new bytes have been taken in, and all that's due for it has gone out.
+spec fn Direction.has_sent_all(self, before: Direction, packet: Packet) -> Bool {
+  start = before.arrives_at(packet)
+  if packet.has_data() and packet.kind is :plain | :fin {
+    -(1 << 63) <= start < 1 << 63 and @has_forwarded(before, Segment {
+      start,
+      bytes: packet.payload,
+      is_last: packet.kind is :fin,
+    })
+  }
+}
+
+spec fn Direction.has_forwarded(self, before: Direction, segment: Segment) -> Bool {
+  @stream.has_taken_in(before.stream, segment)
+    and (has_sent_end() or not @stream.is_end_due(segment))
+    and every at in @stream.acked..@stream.window_end {
+      if @stream.is_due(before.stream, segment, at) { @has_sent(at) }
+    }
+}
+
+spec fn Direction.has_sent(self, at: Int) -> Bool {
+  any note_sent(out) returned _ { @start_of(out) <= at < @start_of(out) + out.payload.size }
+}
+
+spec fn has_sent_end() -> Bool {
+  any note_sent(out) returned _ { out.kind is :fin }
+}
+
 // Whether all the packets so far are parts of one segment, under one header.
 spec fn Direction.has_sent_parts_of(
   self,
