@@ -123,7 +123,11 @@ pub fn Middlebox.pass<E>(edit self, sender: Side, packet: Packet, send: fn(Packe
 }
 
 // The bytes from one side that are held back because they may be part of a name.
-pub fn Middlebox.held(self, sender: Side) -> [u8] { @direction(sender).stream.held() }
+pub fn Middlebox.held(self, sender: Side) -> [u8] {
+  claim @direction(sender).stream.may_hold(result)
+
+  @direction(sender).stream.held()
+}
 
 // The number of entries in the ledger for what one side has sent.
 pub fn Middlebox.pending_edits(self, sender: Side) -> Size {
@@ -133,6 +137,8 @@ pub fn Middlebox.pending_edits(self, sender: Side) -> Size {
 // Whether both FINs have been acknowledged. The last acknowledgment may still be lost on its way,
 // so keep the Middlebox a little longer, as TCP does in TIME-WAIT.
 pub fn Middlebox.is_finished(self) -> Bool {
+  claim result == every side: Side { @direction(side).stream.is_delivered() }
+
   @from_client.stream.is_finished() and @from_server.stream.is_finished()
 }
 

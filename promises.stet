@@ -70,33 +70,34 @@ spec fn Direction.has_read(self, before: Direction, packet: Packet) -> Bool {
     }
 }
 
-// Whether a packet from this direction's receiver has changed only what it may. All that the box
-// believes of that side's acknowledgment and window comes from such a packet.
+// Whether a packet from this direction's receiver has been taken at its word, unless a later one
+// has overtaken it.
 spec fn Direction.has_heard(self, before: Direction, packet: Packet) -> Bool {
-  @stream.list() == before.stream.list()
-    and @first_seq == before.first_seq
-    and (every whole: List<u8> {
-      if before.stream.may_be(whole) { @stream.may_be(whole) }
-    })
-    and (@stream.acked == before.stream.acked or packet.ack == @number(@stream.acked))
-    and if packet.ack == @number(@stream.acked)
-        or (packet.ack is none and packet.kind is :syn and @stream.acked == 0) {
-          @stream.window_end == @stream.acked + packet.window
-        } else {
-          @stream.window_end == before.stream.window_end
-        }
+  if before.acknowledged_by(packet) is some(ack) and ack >= before.stream.acked {
+    (@stream.acked, @stream.window_end) == (ack, ack + packet.window)
+      and @stream.has_confirmed_all()
+      and @first_seq == before.first_seq
+      and @stream.list() == before.stream.list()
+      and every whole: List<u8> { @stream.may_be(whole) == before.stream.may_be(whole) }
+  } else {
+    identical(self, before)
+  }
+}
+
+// A SYN's window counts from the start of the stream, even if it acknowledges nothing.
+spec fn Direction.acknowledged_by(self, packet: Packet) -> Int? {
+  if packet.ack is some(seq) { return @offset_from(@stream.acked - (1 << 31), seq) }
+  if packet.kind is :syn { 0 } else { none }
 }
 
 // Whether a packet needs a SYN that hasn't passed, is the SYN of another connection, or
 // acknowledges bytes that were never sent.
 spec fn must_refuse(own: Direction, opposite: Direction, packet: Packet) -> Bool {
-  (own.first_seq is none and packet.kind is :plain | :fin)
-    or (packet.kind is :syn and own.first_seq is not none and packet.seq != own.number(-1))
-    or packet.ack is some(seq)
-      and (opposite.first_seq is none
-        or not 0
-          <= opposite.offset_from(opposite.stream.acked - (1 << 31), seq)
-          <= opposite.stream.sent)
+  needs_syn = (packet.kind is :plain | :fin and own.first_seq is none)
+    or (packet.ack is not none and opposite.first_seq is none)
+  is_foreign = packet.kind is :syn and own.first_seq is not none and packet.seq != own.number(-1)
+  is_unsent = opposite.acknowledged_by(packet) is some(ack) and not 0 <= ack <= opposite.stream.sent
+  needs_syn or is_foreign or is_unsent
 }
 
 // Whether a packet's new bytes have been taken in, and all that's due for it has gone out.

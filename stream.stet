@@ -90,6 +90,27 @@ pub spec fn Stream.has_delivered(self, whole: [u8]) -> Bool {
   replaced_between(@list(), whole, 0, @confirmed).size + max(@confirmed - whole.size, 0) <= @acked
 }
 
+// Whether everything that has been delivered is confirmed, and its edits are forgotten.
+pub spec fn Stream.has_confirmed_all(self) -> Bool {
+  @acked < @history().edited_size(@confirmed + 1)
+    and every each in @ledger.pending() { @acked < each.new_end }
+}
+
+// Whether these are the last bytes to have been taken in, and all the others have been edited.
+// They have to be the start of a longer name, in a stream that may go on, and not yet confirmed.
+pub spec fn Stream.may_hold(self, bytes: [u8]) -> Bool {
+  settled = @history().settled
+  0 <= settled <= @text().size
+    and bytes == @text()[settled..]
+    and is_partial_match(@list(), bytes)
+    and if @has_ended { bytes.is_empty() } else { @confirmed <= settled }
+}
+
+// Whether the receiver has acknowledged all of the edited stream, and its end.
+pub spec fn Stream.is_delivered(self) -> Bool {
+  @has_ended and @acked == @history().edited().size + 1
+}
+
 // Whether a segment's new bytes and its end have been read, as far as the sender was offered room.
 pub spec fn Stream.has_taken_in(self, before: Stream, segment: Segment) -> Bool {
   known = before.text().size
@@ -131,8 +152,7 @@ pub proof fn confirms_nothing_early(stream: Stream, whole: [u8]) {
 
 // The bytes that are held back because they may be part of a name.
 pub fn Stream.held(self) -> [u8] {
-  claim result == @text()[@history().settled..] and is_partial_match(@list(), result)
-  claim if @has_ended { result.is_empty() } else { @confirmed <= @text().size - result.size }
+  claim @may_hold(result)
 
   @rules.undecided(@search)
 }
@@ -143,7 +163,11 @@ pub fn Stream.pending_edits(self) -> Size { @ledger.pending().size }
 pub fn Stream.offered_window(self) -> Window { @offered_end - @confirmed }
 
 // Whether the receiver has acknowledged the end of the stream.
-pub fn Stream.is_finished(self) -> Bool { @acked > @produced() }
+pub fn Stream.is_finished(self) -> Bool {
+  claim result == @is_delivered()
+
+  @acked > @produced()
+}
 
 // Takes in one of the sender's segments. If the receiver should get something for it, `output`
 // turns the result into that, until the next segment comes.
@@ -233,7 +257,7 @@ pub fn Stream.acknowledge(edit self, ack: Int, window: Window) {
 
   // All that has arrived is confirmed, and nothing is ever taken back.
   claim @confirmed >= old @confirmed
-  claim if ack >= old @acked { ack < @history().edited_size(@confirmed + 1) }
+  claim if ack >= old @acked { @has_confirmed_all() }
 
   // An open window always leaves the sender room for the next byte that's needed.
   claim if ack >= old @acked and window > 0 {
