@@ -62,6 +62,19 @@ test "a packet that grows too large is split, with the FIN on the last part" {
     == ["plain 500 ack 100 window 200 'listings.n'", "fin 510 ack 100 window 200 'ew.example'"]
 }
 
+test "payloads can be limited to one byte" {
+  var box = connected(max_payload: 1)
+  expect box.show(:server, packet(500, 100, "ab", :fin))
+    == ["plain 500 ack 100 window 200 'a'", "fin 501 ack 100 window 200 'b'"]
+}
+
+test "a probe is numbered before the first unacknowledged byte" {
+  var box = connected()
+  _ = box.show(:server, packet(500, 100, "old.example"))
+  _ = box.show(:client, packet(100, 507))
+  expect box.show(:server, packet(511, 100, "old.")) == ["plain 506 ack 100 window 200"]
+}
+
 test "a packet that yields no bytes becomes a probe" {
   var box = connected()
   _ = box.show(:server, packet(500, 100, "old.example"))
@@ -78,6 +91,14 @@ test "an acknowledgment gets through although its packet's bytes are held" {
   _ = box.show(:client, packet(100, 500, "GET"))
   expect box.show(:server, packet(500, 103, "old."))
     == ["plain 500 ack 103 window 200", "plain 499 ack 103 window 200"]
+}
+
+test "an acknowledgment gets through with held bytes, in a stream that has shrunk" {
+  var box = connected()
+  _ = box.show(:client, packet(100, 500, "listings.new.example"))
+  _ = box.show(:server, packet(500, 111, "ok"))
+  expect box.show(:client, packet(120, 502, "list"))
+    == ["plain 111 ack 502 window 110", "plain 110 ack 502 window 110"]
 }
 
 test "a new window alone is news, and so is a new acknowledgment alone" {
@@ -114,6 +135,16 @@ test "a reset is exact for the receiver if it was for the sender, and a guess st
   _ = box.show(:server, packet(500, 100, "a old.example old."))
   _ = box.show(:client, packet(100, 510))
   for (seq, edited) in [(u32(518), 523), (502, 510), (519, 524), (9518, 9523), (400, 408)] {
+    reset = Packet { kind: :reset, seq, window: 0 }
+    expect box.show(:server, reset) == ["reset {edited} window 200"]
+  }
+}
+
+test "a reset among the bytes in flight is translated through the ledger" {
+  var box = connected()
+  _ = box.show(:server, packet(500, 100, "old.example old.example rome"))
+  _ = box.show(:client, packet(100, 520))
+  for (seq, edited) in [(u32(510), 519), (511, 520), (512, 521), (515, 521), (524, 542)] {
     reset = Packet { kind: :reset, seq, window: 0 }
     expect box.show(:server, reset) == ["reset {edited} window 200"]
   }

@@ -219,3 +219,28 @@ test "no packets make it panic, or send past the receiver's window" (seed: u64) 
     }) catch _ {}
   }
 }
+
+// Small numbers are close enough to each other to be believed.
+data Stray { sender: Side, kind: Kind, seq: i8, ack: i8?, window: u8, size: u8 }
+
+test "no packets make it panic before or during the handshake" (packets: List<Stray>) {
+  rules = Rules.new([("aa", "bbb")])
+  var box = Middlebox.new(rules, rules)
+  for stray in packets {
+    packet = Packet {
+      kind: stray.kind,
+      seq: u32.wrap(stray.seq),
+      ack: stray.ack.map(ack => u32.wrap(ack)),
+      window: stray.window,
+      payload: "a".repeat(stray.size),
+    }
+
+    var count = 0
+    box.pass(stray.sender, packet, _ => { count += 1 }) catch _ {
+      expect count == 0
+      continue
+    }
+
+    expect count > 0
+  }
+}

@@ -50,6 +50,11 @@ test "a name can have any bytes" {
   expect matches(rules, [255, 0, 0, 255, 0]) == [(2, 0)]
 }
 
+test "a zero byte after a name isn't taken for more of it" {
+  rules = Rules.new([("ab", ""), ("xy", "")])
+  expect matches(rules, concat(["ab", List.filled(16, u8(0))])) == [(0, 0)]
+}
+
 test "long names are told apart by any one byte, wherever the stream is cut" {
   name = "eu-west.images.old.travel.example.net"
   at = each(0..37)

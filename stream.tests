@@ -137,6 +137,33 @@ test "the end of the window is translated through the ledger" {
   }
 }
 
+test "an offer is only taken back if the receiver's window ends earlier" {
+  var stream = moving(window: 40)
+  _ = stream.send(0, "old.example")
+  stream.acknowledge(20, 20)
+  expect stream.offered_end == 22
+  stream.acknowledge(20, 2)
+  expect stream.offered_end == 12
+}
+
+test "an offer stands when its bytes turn out not to fit" {
+  var stream = moving(window: 8)
+  for at in 0..11 {
+    _ = stream.send(at, "old.example"[at..at + 1])
+    stream.acknowledge(0, 8)
+  }
+
+  expect stream.offered_end == 11
+}
+
+test "the largest window is offered in full after names have shrunk" {
+  var stream = Stream.new(Rules.new([("long", "s")]))
+  stream.acknowledge(0, max_window)
+  _ = stream.send(0, "long")
+  stream.acknowledge(1, max_window)
+  expect stream.confirmed == 4 and stream.offered_window() == max_window
+}
+
 test "a name gets through a window that's smaller than it or its replacement" {
   var stream = moving(window: 8)
   for at in 0..10 {
