@@ -7,7 +7,7 @@
 
 pub module
 
-part promises
+part terms/inflight
 
 import ./replacing { replaced }
 import ./rules

@@ -4,7 +4,7 @@
 // No payload is stored. A retransmission brings the plain text again, and the ledger says where the
 // replacements go. Positions are offsets from the start of the stream (see ledger.stet), and as in
 // TCP, the end of the stream takes up one.
-part proofs/stream
+part terms/stream, proofs/stream
 
 import ./ledger { Ledger, Origin }
 import ./replacing {
@@ -52,19 +52,6 @@ pub data Segment { start: Int, bytes: [u8], is_last: Bool = false }
 
 pub fn Segment.end(self) -> Int { @start + @bytes.size }
 
-// Whether a segment has a whole stream's bytes at its offsets, and only says that the stream ends
-// where it does.
-pub spec fn Segment.is_part_of(self, whole: [u8]) -> Bool {
-  appears_at(whole, @bytes, @start) and (@start + @bytes.size == whole.size or not @is_last)
-}
-
-// Whether a segment agrees with a text wherever they overlap.
-spec fn Segment.repeats(self, text: [u8]) -> Bool {
-  every k, byte in @bytes {
-    if text.get(@start + k) is some(known) { byte == known }
-  }
-}
-
 // The edited bytes at start..end. They're at a position in the sender's segment, or else in the
 // stream's buffer.
 pub data Outgoing { start: Int, end: Int, is_last: Bool, in_segment: Int? }
@@ -74,80 +61,6 @@ pub fn Stream.new(take rules: Rules) -> Stream {
   claim result.list() == rules.list() and result.text().is_empty() and not result.has_ended
 
   Stream { rules }
-}
-
-pub spec fn Stream.list(self) -> [Rule] { @rules.list() }
-
-// The sender's bytes that have been taken in.
-pub spec fn Stream.text(self) -> [u8] { @search.text }
-
-// Whether the sender's stream could still turn out to be this one.
-pub spec fn Stream.may_be(self, whole: [u8]) -> Bool { may_be_whole(@text(), @has_ended, whole) }
-
-// Whether the receiver has acknowledged all that the confirmed part of a stream becomes. That
-// includes the whole replacement of any name that starts there, and the end if that's confirmed.
-pub spec fn Stream.has_delivered(self, whole: [u8]) -> Bool {
-  replaced_between(@list(), whole, 0, @confirmed).size + max(@confirmed - whole.size, 0) <= @acked
-}
-
-// Whether everything that has been delivered is confirmed, and its edits are forgotten.
-pub spec fn Stream.has_confirmed_all(self) -> Bool {
-  @acked < @history().edited_size(@confirmed + 1)
-    and every each in @ledger.pending() { @acked < each.new_end }
-}
-
-// Whether these are the last bytes to have been taken in, and all the others have been edited.
-// They have to be the start of a longer name, in a stream that may go on, and not yet confirmed.
-pub spec fn Stream.may_hold(self, bytes: [u8]) -> Bool {
-  settled = @history().settled
-  0 <= settled <= @text().size
-    and bytes == @text()[settled..]
-    and is_partial_match(@list(), bytes)
-    and if @has_ended { bytes.is_empty() } else { @confirmed <= settled }
-}
-
-// Whether the receiver has acknowledged all of the edited stream, and its end.
-pub spec fn Stream.is_delivered(self) -> Bool {
-  @has_ended and @acked == @history().edited().size + 1
-}
-
-// Whether a segment's new bytes and its end have been read, as far as the sender was offered room.
-pub spec fn Stream.has_taken_in(self, before: Stream, segment: Segment) -> Bool {
-  known = before.text().size
-  end = segment.start + segment.bytes.size
-  if before.has_ended or segment.start > known {
-    @text() == before.text() and @has_ended == before.has_ended
-  } else {
-    @text().size == max(known, min(end, before.offered_end))
-      and @has_ended == (segment.is_last and end == @text().size)
-  }
-}
-
-// Whether an edited byte comes from one that a segment has brought or released, and that isn't
-// held.
-pub spec fn Stream.is_due(self, before: Stream, segment: Segment, at: Int) -> Bool {
-  start = max(min(segment.start, before.history().settled), @confirmed)
-  end = min(segment.start + segment.bytes.size, @history().settled)
-  segment.start <= before.text().size
-    and start < end
-    and @history().edited_size(start) <= at < @history().edited_size(end)
-}
-
-// Whether a segment ends the stream, and the receiver has room for it but hasn't acknowledged it.
-pub spec fn Stream.is_end_due(self, segment: Segment) -> Bool {
-  segment.is_last
-    and @has_ended
-    and segment.start + segment.bytes.size == @text().size
-    and @acked <= @history().edited().size <= @window_end
-}
-
-pub proof fn confirms_nothing_early(stream: Stream, whole: [u8]) {
-  require stream.may_be(whole)
-
-  claim stream.has_delivered(whole)
-
-  spec history = stream.history()
-  replacing.is_final(history, stream.has_ended, whole, min(stream.confirmed, history.settled))
 }
 
 // The bytes that are held back because they may be part of a name.
@@ -230,12 +143,6 @@ pub fn Stream.forward(edit self, segment: Segment) -> Outgoing? {
   }
 
   outgoing
-}
-
-pub spec fn Stream.bytes_of(self, segment: Segment, outgoing: Outgoing) -> [u8] {
-  at = outgoing.in_segment else return @buffer
-  end = at + (outgoing.end - outgoing.start)
-  if 0 <= at <= end <= segment.bytes.size { segment.bytes[at..end] } else { [] }
 }
 
 pub fn Stream.output(self, segment: Segment, outgoing: Outgoing) -> Segment {
@@ -356,13 +263,9 @@ fn Stream.read(edit self, segment: Segment) {
     @rules.scan(edit @search, fresh, edit @found)
     @matches = proof_only(@matches + @found)
     spec after = history_of(@rules, @search, @matches)
+    spec change = Change { before, after, confirmed: @confirmed, acked: @acked }
     proof replacing.add_matches(before, after, false, @found)
-    record(
-      edit @ledger,
-      @rules,
-      @found,
-      proof_only(Change { before, after, confirmed: @confirmed, acked: @acked }),
-    )
+    record(edit @ledger, @rules, @found, proof_only(change))
   }
 
   if segment.is_last and segment.end() == @received() {
@@ -370,13 +273,9 @@ fn Stream.read(edit self, segment: Segment) {
     @rules.finish(edit @search, edit @found)
     @matches = proof_only(@matches + @found)
     spec after = history_of(@rules, @search, @matches)
+    spec change = Change { before, after, confirmed: @confirmed, acked: @acked }
     proof replacing.add_matches(before, after, true, @found)
-    record(
-      edit @ledger,
-      @rules,
-      @found,
-      proof_only(Change { before, after, confirmed: @confirmed, acked: @acked }),
-    )
+    record(edit @ledger, @rules, @found, proof_only(change))
     @has_ended = true
   }
 }

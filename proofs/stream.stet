@@ -39,6 +39,13 @@ spec fn are_rebuilt(ledger: Ledger, rules: [Rule], text: [u8], start: Int, bytes
   }
 }
 
+// Whether a segment agrees with a text wherever they overlap.
+spec fn Segment.repeats(self, text: [u8]) -> Bool {
+  every k, byte in @bytes {
+    if text.get(@start + k) is some(known) { byte == known }
+  }
+}
+
 spec fn Source.repeats(self, text: [u8]) -> Bool {
   appears_at(text, @held, @held_end - @held.size) and @segment.repeats(text)
 }
@@ -109,4 +116,13 @@ proof fn match_is_recorded(
   replacing.spliced_goes_on(rules, history.text, history.found, history.settled, next.start)
   replacing.size_of_spliced(rules, history.text, history.found, next.start)
   prove (history.found + [next])[..history.found.size] == history.found
+}
+
+pub proof fn confirms_nothing_early(stream: Stream, whole: [u8]) {
+  require stream.may_be(whole)
+
+  claim stream.has_delivered(whole)
+
+  spec history = stream.history()
+  replacing.is_final(history, stream.has_ended, whole, min(stream.confirmed, history.settled))
 }
