@@ -63,9 +63,8 @@ pub fn Middlebox.new(
 ) -> Middlebox {
   claim result.from_client.stream.list() == from_client.list()
   claim result.from_server.stream.list() == from_server.list()
-  claim every whole: List<u8> {
-    Side.all.all(side => result.direction(side).stream.may_be(whole))
-  }
+  claim result.max_payload == max_payload
+  claim result.from_client.is_unused() and result.from_server.is_unused()
 
   Middlebox {
     from_client: Direction { stream: Stream.new(from_client) },
@@ -104,7 +103,7 @@ pub fn Middlebox.pass<E>(edit self, sender: Side, packet: Packet, send: fn(Packe
   }
 
   // What the box believes of each side comes from that side's packets.
-  claim @direction(sender).has_read(before, packet)
+  claim fails Refusal(_) or @direction(sender).has_read(before, packet)
   claim fails Refusal(_) or @opposite(sender).has_heard(opposite_before, packet)
 
   // All that's due goes out, and so does the acknowledgment.
@@ -164,7 +163,7 @@ fn translate<E>(
 
   claim (fails Refusal(_)) == must_refuse(old own, old opposite, packet)
   claim if succeeds { note_sent called and own.has_sent_all(old own, packet) }
-  claim own.has_read(old own, packet)
+  claim fails Refusal(_) or own.has_read(old own, packet)
   claim fails Refusal(_) or opposite.has_heard(old opposite, packet)
   claim every note_sent(out) returned _ {
     opposite.is_told_in(out, packet)

@@ -6,6 +6,11 @@ spec fn Middlebox.opposite(self, sender: Side) -> Direction {
   if sender is :client { @from_server } else { @from_client }
 }
 
+// Whether nothing is known yet, so that any stream may follow.
+spec fn Direction.is_unused(self) -> Bool {
+  @first_seq is none and @stream.window_end == 0 and every whole: List<u8> { @stream.may_be(whole) }
+}
+
 // The sequence number of an offset.
 spec fn Direction.number(self, offset: Int) -> u32 {
   u32((Int(@first_seq else 0) + offset).floor_mod(1 << 32))
@@ -63,8 +68,7 @@ spec fn Direction.has_read(self, before: Direction, packet: Packet) -> Bool {
   @stream.list() == before.stream.list()
     and @stream.acked == before.stream.acked
     and @stream.window_end == before.stream.window_end
-    and (@first_seq == before.first_seq
-      or (before.first_seq is none and @first_seq == packet.seq +% 1))
+    and @first_seq == (if packet.kind is :syn { some(packet.seq +% 1) } else { before.first_seq })
     and every whole: List<u8> {
       if before.may_be(whole, packet) { @stream.may_be(whole) }
     }
