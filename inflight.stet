@@ -294,14 +294,12 @@ fn Direction.send_in_parts<E>(
     invariant seq == @number(edited.start + at) and @has_sent_parts_of(edited, header, max_payload)
     invariant every offset in edited.start..edited.start + at { @has_sent(offset) }
 
-    proof number_is_unique(self, edited.start + at)
     deliver(Packet { ..header, kind: :plain, seq, payload: rest[..max_payload] }, send)
     seq = seq +% u32.wrap(max_payload)
     rest = rest[max_payload..]
     spec at += max_payload
   }
 
-  proof number_is_unique(self, edited.start + at)
   deliver(
     Packet { ..header, kind: if edited.is_last { :fin } else { :plain }, seq, payload: rest },
     send,

@@ -73,7 +73,6 @@ pub fn Prefilter.new(names: [[u8]]) -> Prefilter {
     prove every prefix: u32 {
       if before.has_hash(prefix) { filter.has_hash(prefix) }
     } by {
-      prove filter.hash(prefix) == before.hash(prefix)
       or_keeps_bits(before.hashes[word], bit, before.hash(prefix).1)
     }
   }
@@ -149,19 +148,9 @@ inline fn Prefilter.test_block(self, text: [u8], block: Size) -> u32 {
       }
     }
 
-    spec before = groups
     low = @low[at]
     high = @high[at]
     for k in 0..block_size {
-      invariant every j in k..block_size { groups[j] == before[j] }
-      invariant every j in 0..k {
-        every group in 0..8 {
-          if has_group(before[j], group) and @suits(at, text[block + at + j], group) {
-            has_group(groups[j], group)
-          }
-        }
-      }
-
       byte = text[block + at + k]
       groups[k] &= low[byte & 15] & high[byte >> 4]
     }

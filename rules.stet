@@ -128,12 +128,7 @@ pub fn Rules.from_bytes(take rules: List<Rule>) -> Rules fails InvalidRules {
   if rules.sum(rule => rule.name.size + rule.replacement.size) > max_total_size { fail :too_large }
 
   var machine = Machine.new(rules)
-  for rule in 0..machine.rules.size {
-    invariant machine.is_unlinked() and machine.has_names(rule)
-    invariant every earlier in 0..rule { is_new_name(machine.rules, earlier) }
-
-    machine.add_name(u32(rule))
-  }
+  for rule in 0..machine.rules.size { machine.add_name(u32(rule)) }
 
   machine.measure_chains()
   machine.link_fallbacks()
@@ -178,8 +173,6 @@ internal fn Rules.undecided(self, search: Search) -> [u8] {
     result.size <= search.position
       and result == search.text[@settled(search)..]
       and is_partial_match(@list(), result)
-  } by {
-    if search.node != root { parent_is_partial(@machine, search.node) }
   }
 
   node = @machine.nodes[search.node]
@@ -211,15 +204,6 @@ internal fn Rules.scan(self, edit search: Search, piece: [u8], edit found: List<
       } by {
         prove not agrees_at(piece, rule.name, p - search.position)
       }
-
-      proof add_plain(
-        machine.rules,
-        text,
-        start,
-        search.position + from,
-        found,
-        search.position + at,
-      )
     }
 
     child = machine.child(node, piece[at])
@@ -246,8 +230,6 @@ internal fn Rules.scan(self, edit search: Search, piece: [u8], edit found: List<
 
   // A name that nothing could make longer is a match already, so it mustn't wait for more bytes.
   while node != root and machine.nodes[node].is_leaf() {
-    invariant machine.has_read(text, false, start, text.size, found, node)
-
     spec (last, before) = (node, found)
     node = machine.fall_back(node, search.position, edit found)
     proof leaf_is_longest(machine, last, text)
@@ -268,8 +250,6 @@ internal fn Rules.finish(self, edit search: Search, edit found: List<Match>) {
 
   found.clear()
   while search.node != root {
-    invariant @machine.has_read(text, true, start, text.size, found, search.node)
-
     spec (last, before) = (search.node, found)
     search.node = @machine.value.fall_back(search.node, search.position, edit found)
     proof falls_back(@machine, text, true, start, text.size, before, found, last)
@@ -338,9 +318,7 @@ inline fn Machine.fall_back(self, id: NodeId, end: Int, edit found: List<Match>)
     return root
   }
 
-  for done, each in @settled(id) {
-    invariant has_added(old found, found, @matches_of(id)[..done], end - node.depth)
-
+  for each in @settled(id) {
     found.push(Match { ..each, start: end - node.depth + each.start })
   }
 
@@ -444,23 +422,20 @@ fn Machine.link_fallbacks(edit self) {
 
   var queue = Deque.of([root])
   while queue.pop_front() is some(parent) {
-    invariant @words == old @words and @has_names(@rules.size) and @names_settle_as_themselves()
     invariant every id in 1..@nodes.size {
       if @nodes[id].is_whole_name or @nodes[id].depth == 1 { @is_linked(id) }
     }
 
-    invariant every id in queue.items() { id == root or @is_linked(id) }
     invariant is_breadth_first(@words, queue.items())
     invariant every id in 1..@nodes.size { @is_linked(id) or is_below(@words, queue.items(), id) }
 
+    // A node that isn't linked is below one in the queue, and so is deeper than this parent.
     prove every id in 1..@nodes.size { @is_linked(id) or @words[id].size > @words[parent].size }
     spec waiting = queue.items()
     spec before = self
     children = @children(parent)
     for done, (byte, child) in children {
-      invariant @words == old @words and @has_names(@rules.size) and @names_settle_as_themselves()
       invariant every id in 1..@nodes.size { @is_linked(id) or not before.is_linked(id) }
-      invariant every id, node in before.nodes { @nodes[id].is_whole_name == node.is_whole_name }
       invariant queue.items() == waiting + children[..done].map(each => each.1)
       invariant every i in 0..done { @is_linked(children[i].1) }
 
@@ -488,10 +463,6 @@ fn Machine.children(self, id: NodeId) -> List<(u8, NodeId)> {
   if node.branch == 0 { return children }
 
   for byte, child in @branches[node.branch] {
-    invariant every (via, each) in children {
-      each < @nodes.size and @words[each] == @words[id] + [via]
-    }
-
     invariant every done: u8 {
       if (node.chain_size > 0 and @chain_bytes[id] == done)
           or (done < byte and @branches[node.branch][done] != no_child) {

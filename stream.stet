@@ -138,7 +138,6 @@ pub fn Stream.forward(edit self, segment: Segment) -> Outgoing? {
   prove if segment.repeats(@text()) {
     @bytes_of(segment, outgoing) == @history().edited()[new_start..new_end]
   } by {
-    prove source.repeats(@text())
     prove are_rebuilt(@ledger, @list(), @text(), new_start, @bytes_of(segment, outgoing))
   }
 
@@ -291,14 +290,12 @@ fn record(edit ledger: Ledger, rules: Rules, found: [Match], change: ProofOnly<C
   claim change.after.follows(change.before)
 
   spec var history = History { ..change.before, text: change.after.text }
-  proof text_grows(ledger, change.before, history, change.confirmed, change.acked)
   for done, each in found {
     invariant history.rules == change.after.rules and history.text == change.after.text
     invariant history.found == change.before.found + found[..done]
     invariant history.settled
       == if done == 0 { change.before.settled } else { end_of(history.rules, found[done - 1]) }
     invariant ledger_agrees(ledger, history, change.confirmed) and history.follows(change.before)
-    invariant ledger_rebuilds(ledger, history, change.acked)
 
     spec earlier = ledger
     rule = rules.rule(each.rule)

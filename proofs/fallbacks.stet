@@ -51,14 +51,6 @@ spec fn is_longest(rules: [Rule], text: [u8], has_ended: Bool, at: Int, size: In
   }
 }
 
-proof fn name_is_word(machine: Machine, rule: Int) {
-  require machine.has_names(machine.rules.size), 0 <= rule < machine.rules.size
-
-  claim any id, node in machine.nodes {
-    node.is_whole_name and node.rule == rule and machine.words[id] == machine.rules[rule].name
-  }
-}
-
 proof fn no_child_no_name(machine: Machine, id: NodeId, text: [u8], end: Int) {
   require machine.has_names(machine.rules.size), machine.ends_at(id, text, end), end < text.size
   require every word in machine.words { not goes_on(word, machine.words[id], text[end]) }
@@ -68,18 +60,7 @@ proof fn no_child_no_name(machine: Machine, id: NodeId, text: [u8], end: Int) {
 
   prove every rule in 0..machine.rules.size {
     not goes_on(machine.rules[rule].name, machine.words[id], text[end])
-  } by {
-    name_is_word(machine, rule)
   }
-}
-
-proof fn add_plain(rules: [Rule], text: [u8], start: Int, end: Int, found: [Match], next: Int) {
-  require are_matches(rules, text, false, start, end, found), end <= next <= text.size
-  require every at in end..next {
-    every rule in rules { not agrees_at(text, rule.name, at) }
-  }
-
-  claim are_matches(rules, text, false, start, next, found)
 }
 
 proof fn add_settled(
@@ -102,19 +83,12 @@ proof fn add_settled(
   claim are_matches(rules, text, has_ended, start, end, after)
   claim end > at and appears_at(text, rest, end)
 
-  unfold settles(rules, word, added, rest)
-  unfold are_matches(rules, text, has_ended, start, at, before)
-  prove are_names(rules, text, start, end, after)
   prove every p in start..end {
     every rule in rules {
       if may_start(text, has_ended, rule.name, p) { is_covered(rules, after, p, rule.name.size) }
     }
   } by {
-    if p >= at {
-      prove may_start(word, p == at, rule.name, p - at)
-      prove is_covered(rules, added, p - at, rule.name.size)
-      prove every i in 0..added.size { after[before.size + i].start == added[i].start + at }
-    }
+    if p >= at { prove may_start(word, p == at, rule.name, p - at) }
   }
 }
 
@@ -136,16 +110,6 @@ proof fn child_settles(
   require appears_at(word, child_rest, end)
 
   claim settles(rules, word, found + added, child_rest)
-
-  unfold settles(rules, parent, found, rest)
-  unfold are_matches(rules, word, false, parent.size - rest.size, end, added)
-  prove are_names(rules, word, 0, end, found + added)
-  prove every rule in rules {
-    if may_start(word, true, rule.name, 0) { may_start(parent, true, rule.name, 0) }
-  }
-
-  prove miss_none(rules, word, true, 0, 1, found + added)
-  prove miss_none(rules, word, false, 1, end, found + added)
 }
 
 // A whole name settles as itself, and a first byte as plain text.
@@ -166,8 +130,6 @@ proof fn is_no_name(machine: Machine, id: Int) {
 
   prove every rule in 0..machine.rules.size {
     machine.rules[rule].name.size > 0 and machine.rules[rule].name != machine.words[id]
-  } by {
-    name_is_word(machine, rule)
   }
 }
 
@@ -270,7 +232,6 @@ proof fn reads_byte(
   if child == no_child {
     no_child_no_name(machine, id, text, end)
     is_no_name(machine, root)
-    add_plain(machine.rules, text, start, end, found, end + 1)
   }
 }
 
@@ -283,13 +244,5 @@ proof fn leaf_is_longest(machine: Machine, id: NodeId, text: [u8]) {
 
   prove every rule in 0..machine.rules.size {
     not is_start_of(machine.words[id], machine.rules[rule].name)
-  } by {
-    name_is_word(machine, rule)
-  }
-}
-
-proof fn parent_is_partial(machine: Machine, id: NodeId) {
-  claim if id < machine.nodes.size and not machine.nodes[id].is_leaf() {
-    is_partial_match(machine.rules, machine.words[id])
   }
 }

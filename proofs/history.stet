@@ -96,12 +96,6 @@ pub proof fn add_matches(history: History, next: History, has_ended: Bool, added
   require are_matches(next.rules, next.text, has_ended, history.settled, next.settled, added)
 
   claim are_matches(next.rules, next.text, has_ended, 0, next.settled, next.found)
-
-  unfold are_matches(history.rules, history.text, false, 0, history.settled, history.found)
-  unfold are_matches(next.rules, next.text, has_ended, history.settled, next.settled, added)
-  prove are_names(next.rules, next.text, 0, next.settled, next.found)
-  prove miss_none(next.rules, next.text, has_ended, 0, history.settled, history.found)
-  prove miss_none(next.rules, next.text, has_ended, 0, next.settled, next.found)
 }
 
 // The plain version passes over text in which no name starts.
@@ -126,13 +120,13 @@ proof fn replaced_is_spliced(rules: [Rule], whole: [u8], found: [Match], settled
     == spliced(rules, whole, found, min(settled, end))
       + replaced_between(rules, whole, settled, end)
 
-  unfold are_matches(rules, whole, true, 0, settled, found)
   if found.last() is some(last) {
     spec earlier = found[..found.size - 1]
     spec next = end_of(rules, last)
     last_match(rules, whole, found, settled)
     replaced_is_spliced(rules, whole, earlier, last.start, end)
     if last.start < end {
+      // The plain version takes the last match in one step, and then copies the text after it.
       prove replaced_between(rules, whole, last.start, end)
         == replacement_of(rules, last) + replaced_between(rules, whole, next, end)
       if next <= end { replaced_copies(rules, whole, next, min(settled, end), end) }
@@ -156,11 +150,7 @@ proof fn last_match(rules: [Rule], whole: [u8], found: [Match], settled: Int) {
     if appears_at(whole, other.name, last.start) {
       is_covered(rules, found, last.start, other.name.size)
     }
-  } by {
-    prove may_start(whole, true, other.name, last.start)
   }
-
-  prove is_longest_at(rules, whole, last.start, name_of(rules, last))
 }
 
 // Whatever the rest of the stream is, the settled part has its final form and numbering.
@@ -174,10 +164,7 @@ pub proof fn is_final(history: History, has_ended: Bool, whole: [u8], end: Int) 
   claim if has_ended { history.edited() == replaced(rules, whole) }
   claim history.edited_size(end) == replaced_between(rules, whole, 0, end).size
 
-  unfold are_matches(rules, history.text, has_ended, 0, history.settled, history.found)
-  prove are_matches(rules, whole, true, 0, history.settled, history.found)
   replaced_is_spliced(rules, whole, history.found, history.settled, whole.size)
-  replaced_is_spliced(rules, whole, history.found, history.settled, end)
   spliced_ignores_rest(rules, history.text, whole, history.found, history.settled)
   size_of_spliced(rules, whole, history.found, end)
 }

@@ -69,7 +69,7 @@ proof fn name_passes(filter: Prefilter, name: [u8], text: [u8], at: Int) {
 proof fn same_low_bytes(a: u32, b: u32, mask: u32, size: Int) {
   require 0 <= size <= 4, mask < 1 << (8 * size)
   require every k in 0..4 { k >= size or u8.wrap(a >> (8 * k)) == u8.wrap(b >> (8 * k)) }
-  claim a & mask == b & mask by { cases size }
+  claim a & mask == b & mask
 }
 
 proof fn or_keeps_bits(bits: u64, more: u64, tested: u64) {

@@ -73,7 +73,6 @@ proof fn text_grows(ledger: Ledger, history: History, next: History, confirmed: 
   claim ledger_rebuilds(ledger, next, acked)
 
   replacing.spliced_ignores_rest(next.rules, history.text, next.text, next.found, history.settled)
-  replacing.spliced_goes_on(next.rules, next.text, next.found, history.settled, next.settled)
 }
 
 proof fn match_is_recorded(
@@ -112,10 +111,6 @@ proof fn match_is_recorded(
   claim ledger_agrees(ledger, history.with_match(next), confirmed)
   claim ledger_rebuilds(ledger, history.with_match(next), acked)
   claim history.with_match(next).follows(history)
-
-  replacing.spliced_goes_on(rules, history.text, history.found, history.settled, next.start)
-  replacing.size_of_spliced(rules, history.text, history.found, next.start)
-  prove (history.found + [next])[..history.found.size] == history.found
 }
 
 pub proof fn confirms_nothing_early(stream: Stream, whole: [u8]) {

@@ -146,9 +146,3 @@ spec fn Direction.has_sent_parts_of(
       and (edited.is_last or out.kind is not :fin)
   }
 }
-
-proof fn number_is_unique(direction: Direction, offset: Int) {
-  require 0 <= offset - direction.stream.acked < 1 << 32
-
-  claim direction.offset_from(direction.stream.acked, direction.number(offset)) == offset
-}
