@@ -68,21 +68,30 @@ On one core of a noisy machine, in packets of 1460 bytes:
 | 10,000 names, one in every 300 bytes | 0.33 |
 | A long name that nearly matches at every byte | 0.08 |
 
-A connection keeps 40 bytes for each unconfirmed edit, and scratch space for one edited packet. It stores no payload for retransmissions. Rules take about 35 bytes for each byte of a name, and 1 KiB wherever names part ways, which came to 1.3 GB for a million host names.
+A connection keeps 40 bytes for each unconfirmed edit, and scratch space for one packet's matches and edited bytes. It stores no payload for retransmissions. Rules take about 35 bytes for each byte of a name, and 1 KiB wherever names part ways, which came to 1.3 GB for a million host names.
 
 ## What's proved and what's tested
 
-These are **proved** of the edits that the ledger has recorded, in offsets from the start of the stream:
-- An acknowledgment confirms no byte of a name until it covers the whole replacement, and then it confirms the whole name.
-- It takes every edit that it confirms off the pending list, and no other.
-- Recording an edit doesn't renumber earlier bytes, and forgetting one doesn't renumber unconfirmed bytes, in a stream of up to 4 EiB.
-- Edits stay in order and don't overlap, and the text between them keeps its length.
+These are **proved** of each call of `Middlebox.pass`, for any rules, packets and cuts. The numbers are those of the rules in [NOTES.md](NOTES.md).
+- **The right bytes (1, 2).** Every payload that leaves is a part of what replacing the names in the whole stream gives, at the sequence number that it has there, and a FIN only comes at its end. So a retransmission has the same bytes at the same numbers, however it's cut. This supposes that the sender's packets are all parts of one stream, each within 2^31 of what has been confirmed.
+- **No early acknowledgment (3).** A packet that leaves acknowledges a byte only if all that the stream up to there becomes has been acknowledged, including the whole replacement of a name that it's part of. Held bytes are never acknowledged.
+- **Only a partial match is held (4).** Held bytes are the last ones taken in, and are the start of a longer name. None are held after the FIN. New bytes are taken in if they follow on and are inside the offered window. Whatever else a packet brings or releases is sent in that call, if the receiver has room and hasn't acknowledged it, unless `send` fails. A name counts here with its first byte.
+- **Confirmed edits are forgotten (5).** Unless a later one has overtaken it, an acknowledgment confirms all that it can, and takes every edit that it confirms out of the ledger.
+- **Nothing past the window (6).** No payload has a byte past the window that the receiver last gave, or is larger than `max_payload`.
+- **Refusals.** A packet is refused for just the three reasons in NOTES.md, and then nothing changes and nothing is sent.
 
-Finding the names, recording them, building the payloads and turning offsets into 32-bit numbers are **only tested**. A plain model that replaces names in the whole stream checks random rules and cuts, and two hosts that talk at once over a network that loses, repeats and reorders packets. The tests check that:
-- The receiver gets exactly the model's stream, and a retransmission has the same bytes at the same numbers however it's cut.
-- No packet that leaves the box acknowledges a name early, or has bytes past the receiver's window.
-- Only a possible partial match is held back.
-- The whole stream gets through, even with a window of one byte.
-- The ledger stays small, and every byte is right, in a stream of over 4 GiB whose numbers wrap.
+It's also proved that `is_finished` is true just when both edited streams and their FINs have been acknowledged, that an open window leaves the sender room for the next byte that's needed (up to the largest window there is), and that `Rules.from_bytes` refuses just the rules that the table above says it does.
 
-Indexes and arithmetic are **checked at run time** where the compiler hasn't proved them safe. That hostile packets can't cause a panic is only tested.
+The proofs cover the whole way from compiling the names to numbering the packets. [replacing.stet](replacing.stet) defines what replacing means, terms/ has the other words that the claims use, and proofs/ has the reasons. They stop here:
+- They say nothing of a call that panics or never ends, or of a stream of more than 256 TiB.
+- They see the packets that go through `deliver`, which is the one place that calls `send`. They suppose that `send` doesn't itself call `pass`, as it might on a second box.
+
+These are **only tested**, against a plain model that replaces names in the whole stream, between two hosts that talk at once over a network that loses, repeats and reorders packets, and on examples:
+- The whole stream gets through in the end, even with a window of one byte (7).
+- Memory stays bounded (5). The ledger stays small, and every byte is right, in a stream of over 4 GiB whose numbers wrap.
+- The offered window is small enough for the edited bytes to fit the receiver's, and large enough to be of use.
+- Retransmitting only a later part of a name sends its replacement again.
+- Packets with no payload or FIN, which are SYNs, resets, probes and lone acknowledgments, have the right kinds and sequence numbers.
+- Hostile packets can't cause a panic.
+
+Indexes and arithmetic are **checked at run time** where the compiler hasn't proved them safe.
