@@ -112,6 +112,31 @@ test "a new window alone is news, and so is a new acknowledgment alone" {
     == ["plain 500 ack 103 window 297", "plain 499 ack 103 window 297"]
 }
 
+test "the acknowledgment that ends the handshake gets through with held bytes" {
+  var box = connected()
+  expect box.show(:client, packet(100, 500, "list"))
+    == ["plain 100 ack 500 window 110", "plain 99 ack 500 window 110"]
+}
+
+test "the acknowledgment of a deleted name gets through with held bytes" {
+  rules = Rules.new([("ads.example", "")])
+  var box = Middlebox.new(rules, rules)
+  _ = box.show(:client, Packet { kind: :syn, seq: 99, window: 200 })
+  _ = box.show(:server, packet(499, 100, kind: :syn))
+  _ = box.show(:client, packet(100, 500))
+  _ = box.show(:server, packet(500, 100, "ads.example"))
+  expect box.show(:client, packet(100, 500, "ad"))
+    == ["plain 100 ack 511 window 200", "plain 99 ack 511 window 200"]
+}
+
+test "an acknowledgment is still news if only a keepalive has carried it" {
+  var box = connected()
+  _ = box.show(:client, packet(100, 500, "GET"))
+  expect box.show(:server, packet(499, 103)) == ["plain 499 ack 103 window 200"]
+  expect box.show(:server, packet(500, 103, "old."))
+    == ["plain 500 ack 103 window 200", "plain 499 ack 103 window 200"]
+}
+
 test "an empty packet is numbered inside the receiver's window, even if that has shrunk" {
   var box = connected()
   _ = box.show(:server, packet(500, 100, "old.example"))
