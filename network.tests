@@ -146,7 +146,17 @@ fn shake_hands(edit box: Middlebox, edit hosts: [Host]) {
   box.pass(:server, hosts[1].frame(:syn, -1).packet(), out => { hosts[0].send_limit = out.window })
 }
 
-test "each host gets the other's edited stream over a bad network" (seed: u64) {
+fn relay(edit box: Middlebox, frame: Frame) -> List<Frame> {
+  var frames = List<Frame>()
+  box.pass(frame.sender, frame.packet(), out => frames.push(Frame.of(frame.sender, out))) catch e {
+    panic("a host's packet was refused: {e}")
+  }
+
+  frames
+}
+
+// Runs a whole connection. `pass` takes each frame through the box, and may check more as it does.
+fn converse(seed: u64, pass: fn(edit Middlebox, Frame) -> List<Frame>) {
   var rng = random.new(seed)
   pairs = [model.random_pairs(edit rng), model.random_pairs(edit rng)]
   first_seqs = [u32.wrap(-rng.below(200)), u32.wrap((1 << 31) - rng.below(200))]
@@ -169,12 +179,12 @@ test "each host gets the other's edited stream over a bad network" (seed: u64) {
         truths[peer].acked = max(truths[peer].acked, offset(seq, first_seqs[peer]))
       }
 
-      box.pass(frame.sender, frame.packet(), out => {
+      for out in pass(edit box, frame) {
         expect out.payload.size <= max_payload
-        truths[own].check_bytes(out)
-        truths[peer].check_ack(out)
-        from_box.frames.push(Frame.of(frame.sender, out))
-      })
+        truths[own].check_bytes(out.packet())
+        truths[peer].check_ack(out.packet())
+        from_box.frames.push(out)
+      }
 
       // Each byte of the window accounts for at most a replacement and a run of deletions. The
       // rest is for a partial match, which may hold several names.
@@ -187,6 +197,41 @@ test "each host gets the other's edited stream over a bad network" (seed: u64) {
   expect hosts.all(host => host.is_done()) and box.is_finished()
   expect hosts[1].received == truths[0].edited and hosts[0].received == truths[1].edited
   expect Side.all.all(side => box.pending_edits(side) == 0 and box.held(side).is_empty())
+}
+
+test "each host gets the other's edited stream over a bad network" (seed: u64) {
+  converse(seed, relay)
+}
+
+// The highest acknowledgments that a host has sent and been sent, and the last acknowledgment and
+// window that it was sent in a packet that it wouldn't ignore as too old.
+data Listener { acked: u32? = none, confirmed: u32? = none, told: (u32?, Int)? = none }
+
+fn is_before(seq: u32, ack: u32?) -> Bool { offset(seq, ack else seq) < 0 }
+
+test "each new acknowledgment or window leaves in a packet that isn't a probe" (seed: u64) {
+  var listeners = [Listener {}, Listener {}]
+  converse(seed, (edit box, frame) => {
+    (own, peer) = (Int(frame.sender), 1 - Int(frame.sender))
+    if frame.ack is some(ack) and not is_before(ack, listeners[own].acked) {
+      listeners[own].acked = ack
+    }
+
+    frames = relay(edit box, frame)
+    for out in frames {
+      listeners[peer].confirmed = out.ack
+      if not is_before(out.seq, listeners[peer].acked) {
+        listeners[peer].told = (out.ack, out.window)
+      }
+    }
+
+    // A host's own probe would be ignored without the box, too.
+    is_probe = frame.kind is :plain
+      and frame.payload.is_empty()
+      and is_before(frame.seq, listeners[own].confirmed)
+    expect is_probe or frames.all(out => listeners[peer].told == (out.ack, out.window))
+    frames
+  })
 }
 
 test "no packets make it panic, or send past the receiver's window" (seed: u64) {
