@@ -21,7 +21,7 @@
 - Retransmitting any part of a name sends all of its replacement that's unacknowledged and fits the window.
 - A retransmission is trusted to repeat the original bytes, since no copy of them is kept.
 - An empty replacement deletes its name, which is acknowledged along with the bytes before it.
-- A packet whose payload yields nothing to send becomes an empty probe, so that the receiver answers. If it has a new acknowledgment or window, another empty packet carries those.
+- A packet whose payload yields nothing to send becomes an empty probe, so that the receiver answers. If the receiver hasn't yet been sent its translated acknowledgment and window, other than on a SYN, a reset or a probe, another empty packet carries those.
 - Bytes after the FIN are dropped. So is the payload of a SYN, which the sender sends again after the handshake, and that of a reset.
 - A reset doesn't release held bytes or close the box. One whose number is outside the bytes in flight stays as far outside them.
 - An acknowledgment of bytes that were sent is believed, whatever its packet's sequence number is. The box doesn't tell forged packets from real ones.

@@ -51,8 +51,14 @@ pub Refusal is Shown {
 // The state of one connection.
 pub type Middlebox { from_client: Direction, from_server: Direction, max_payload: PayloadLimit }
 
-// Both numberings of a stream begin at `first_seq`, which is known once its SYN has passed.
-type Direction { stream: Stream, first_seq: u32? = none }
+type Direction {
+  stream: Stream,
+  // Both numberings of the stream begin here. It's known once the SYN has passed.
+  first_seq: u32? = none,
+  // The last acknowledgment and window that went this way, not counting those on a SYN, a reset or
+  // a probe, which the receiver may ignore.
+  last_told: (u32?, Int) = (none, 0),
+}
 
 // Takes the rules for what each side sends. A packet that would have more than `max_payload` bytes
 // is split. The default is what TCP fits in an Ethernet frame.
@@ -175,7 +181,7 @@ fn translate<E>(
   } except [send]
 
   own.check_handshake(packet)
-  has_news = opposite.take_acknowledgment(packet)
+  opposite.take_acknowledgment(packet)
   header = Packet {
     kind: packet.kind,
     seq: packet.seq,
@@ -195,9 +201,13 @@ fn translate<E>(
   }
 
   if packet.kind is :plain and packet.payload.is_empty() {
-    return deliver(Packet { ..header, seq: own.seq_at(own.stream.position_of_ack(start)) }, send)
+    position = own.stream.position_of_ack(start)
+    if position != own.stream.position_of_probe() { own.last_told = (header.ack, header.window) }
+    return deliver(Packet { ..header, seq: own.seq_at(position) }, send)
   }
 
+  has_news = header.ack is not none and own.last_told != (header.ack, header.window)
+  own.last_told = (header.ack, header.window)
   own.forward(
     Segment { start, bytes: packet.payload, is_last: packet.kind is :fin },
     header,
@@ -215,11 +225,10 @@ fn Direction.check_handshake(self, packet: Packet) fails Refusal {
   }
 }
 
-// Takes in what a packet from this direction's receiver says. Returns whether any of it is new.
-fn Direction.take_acknowledgment(edit self, packet: Packet) -> Bool fails Refusal {
+// Takes in what a packet from this direction's receiver says.
+fn Direction.take_acknowledgment(edit self, packet: Packet) fails Refusal {
   claim if succeeds { @has_heard(old self, packet) } else { identical(self, old self) }
 
-  before = (@stream.acked, @stream.window_end)
   if packet.ack is some(seq) {
     if @first_seq is none { fail :no_handshake }
     ack = @offset_of(seq, near: @stream.acked)
@@ -228,8 +237,6 @@ fn Direction.take_acknowledgment(edit self, packet: Packet) -> Bool fails Refusa
   } else if packet.kind is :syn {
     @stream.acknowledge(0, packet.window)
   }
-
-  before != (@stream.acked, @stream.window_end)
 }
 
 fn Direction.forward<E>(
