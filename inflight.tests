@@ -196,6 +196,35 @@ test "a SYN can be repeated, and its payload is left out" {
   expect box.show(:server, packet(499, 100, "old.example", :syn)) == ["syn 499 ack 100 window 200"]
 }
 
+test "a late copy of a SYN doesn't take back a window that has grown" {
+  var box = connected()
+  expect box.show(:client, Packet { ..packet(100, 500), window: 1000 })
+    == ["plain 100 ack 500 window 550"]
+  _ = box.show(:client, Packet { kind: :syn, seq: 99, window: 200 })
+  page = "x".repeat(550)
+  expect box.show(:server, packet(500, 100, page)) == ["plain 500 ack 100 window 200 '{page}'"]
+}
+
+test "a late copy of a SYN doesn't open a window that has shut" {
+  var box = connected()
+  _ = box.show(:client, packet(100, 500))
+  _ = box.show(:server, Packet { ..packet(500, 100), window: 0 })
+  _ = box.show(:server, packet(499, 100, kind: :syn))
+  expect box.show(:client, packet(100, 500, "GET")) == ["plain 99 ack 500 window 110"]
+}
+
+test "a SYN that's repeated during the handshake may give a new window" {
+  var box = connected()
+  expect box.show(:server, Packet { ..packet(499, 100, kind: :syn), window: 50 })
+    == ["syn 499 ack 100 window 50"]
+}
+
+test "a stray reset doesn't shut the window" {
+  var box = connected()
+  _ = box.show(:client, Packet { kind: :reset, seq: 99_999, ack: 500, window: 0 })
+  expect box.show(:server, packet(500, 100, "inns")) == ["plain 500 ack 100 window 200 'inns'"]
+}
+
 test "a packet that can't be translated is refused, and changes nothing" {
   var fresh = Middlebox.new()
   expect fresh.show(:client, Packet { seq: 100, window: 200 }) fails :no_handshake
