@@ -140,10 +140,9 @@ fn random_host(edit rng: Rng, side: Side, pairs: model.Pairs, first_seqs: [u32])
   }
 }
 
-fn shake_hands(edit box: Middlebox, edit hosts: [Host]) {
-  syn = Frame { ..hosts[0].frame(:syn, -1), ack: none }
-  box.pass(:client, syn.packet(), out => { hosts[1].send_limit = out.window })
-  box.pass(:server, hosts[1].frame(:syn, -1).packet(), out => { hosts[0].send_limit = out.window })
+fn shake_hands(edit hosts: [Host], pass: fn(Frame) -> List<Frame>) {
+  hosts[1].send_limit = pass(Frame { ..hosts[0].frame(:syn, -1), ack: none })[0].window
+  hosts[0].send_limit = pass(hosts[1].frame(:syn, -1))[0].window
 }
 
 fn relay(edit box: Middlebox, frame: Frame) -> List<Frame> {
@@ -166,7 +165,7 @@ fn converse(seed: u64, pass: fn(edit Middlebox, Frame) -> List<Frame>) {
   max_payload = rng.between(4, 40)
   from_client = Rules.new(model.borrowed(pairs[0]))
   var box = Middlebox.new(from_client, Rules.new(model.borrowed(pairs[1])), max_payload)
-  shake_hands(edit box, edit hosts)
+  shake_hands(edit hosts, frame => pass(edit box, frame))
 
   var to_box = Wire { loss: 0.3 * rng.float() }, from_box = Wire { loss: 0.3 * rng.float() }
   for _ in 0..100_000 {
@@ -212,6 +211,8 @@ fn is_before(seq: u32, ack: u32?) -> Bool { offset(seq, ack else seq) < 0 }
 test "each new acknowledgment or window leaves in a packet that isn't a probe" (seed: u64) {
   var listeners = [Listener {}, Listener {}]
   converse(seed, (edit box, frame) => {
+    if frame.kind is :syn { return relay(edit box, frame) }
+
     (own, peer) = (Int(frame.sender), 1 - Int(frame.sender))
     if frame.ack is some(ack) and not is_before(ack, listeners[own].acked) {
       listeners[own].acked = ack
@@ -230,6 +231,24 @@ test "each new acknowledgment or window leaves in a packet that isn't a probe" (
       and frame.payload.is_empty()
       and is_before(frame.seq, listeners[own].confirmed)
     expect is_probe or frames.all(out => listeners[peer].told == (out.ack, out.window))
+    frames
+  })
+}
+
+test "after the handshake, a SYN or a reset changes nothing that follows it" (seed: u64) {
+  var rng = random.new(~seed), latest = Map<Side, Frame>(), syns = Map<Side, Frame>()
+  converse(seed, (edit box, frame) => {
+    var undisturbed = copy box
+    for side, earlier in latest {
+      stray = if rng.chance(0.5) { syns[side] } else { Frame { ..earlier, kind: :reset } }
+      if rng.chance(0.3) {
+        _ = relay(edit box, Frame { ..stray, window: rng.below(400) })
+      }
+    }
+
+    if frame.kind is :syn { syns[frame.sender] = frame } else { latest[frame.sender] = frame }
+    frames = relay(edit box, frame)
+    expect frames == relay(edit undisturbed, frame)
     frames
   })
 }
