@@ -24,5 +24,6 @@
 - A packet whose payload yields nothing to send becomes an empty probe, so that the receiver answers. If the receiver hasn't yet been sent its translated acknowledgment and window, other than on a SYN, a reset or a probe, another empty packet carries those.
 - Bytes after the FIN are dropped. So is the payload of a SYN, which the sender sends again after the handshake, and that of a reset.
 - A reset doesn't release held bytes or close the box. One whose number is outside the bytes in flight stays as far outside them.
-- An acknowledgment of bytes that were sent is believed, whatever its packet's sequence number is. The box doesn't tell forged packets from real ones.
+- The box takes no acknowledgment or window from a reset, or from a SYN whose sender has already sent an ordinary acknowledgment. Both are still passed on.
+- Any other acknowledgment of bytes that were sent is believed, whatever its packet's sequence number is. The box doesn't tell forged packets from real ones.
 - A packet is refused, and changes nothing, if it needs a SYN that hasn't passed, is the SYN of another connection, or acknowledges bytes that were never sent.

@@ -55,6 +55,8 @@ type Direction {
   stream: Stream,
   // Both numberings of the stream begin here. It's known once the SYN has passed.
   first_seq: u32? = none,
+  // Whether the receiver has acknowledged anything in a packet that isn't a SYN or a reset.
+  is_established: Bool = false,
   // The last acknowledgment and window that went this way, not counting those on a SYN, a reset or
   // a probe, which the receiver may ignore.
   last_told: (u32?, Int) = (none, 0),
@@ -229,13 +231,21 @@ fn Direction.check_handshake(self, packet: Packet) fails Refusal {
 fn Direction.take_acknowledgment(edit self, packet: Packet) fails Refusal {
   claim if succeeds { @has_heard(old self, packet) } else { identical(self, old self) }
 
+  var ack = 0
   if packet.ack is some(seq) {
     if @first_seq is none { fail :no_handshake }
     ack = @offset_of(seq, near: @stream.acked)
     if not 0 <= ack <= @stream.sent { fail :ack_of_unsent_bytes }
-    @stream.acknowledge(ack, packet.window)
-  } else if packet.kind is :syn {
-    @stream.acknowledge(0, packet.window)
+  }
+
+  // The sender ignores the window on a late SYN or a reset, and keeps to the offer that it has.
+  match packet.kind {
+    :syn => if not @is_established { @stream.acknowledge(ack, packet.window) }
+    :reset => {}
+    :plain | :fin => if packet.ack is not none {
+      @is_established = true
+      @stream.acknowledge(ack, packet.window)
+    }
   }
 }
 

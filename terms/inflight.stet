@@ -8,7 +8,10 @@ spec fn Middlebox.opposite(self, sender: Side) -> Direction {
 
 // Whether nothing is known yet, so that any stream may follow.
 spec fn Direction.is_unused(self) -> Bool {
-  @first_seq is none and @stream.window_end == 0 and every whole: List<u8> { @stream.may_be(whole) }
+  @first_seq is none
+    and not @is_established
+    and @stream.window_end == 0
+    and every whole: List<u8> { @stream.may_be(whole) }
 }
 
 // The sequence number of an offset.
@@ -68,6 +71,7 @@ spec fn Direction.has_read(self, before: Direction, packet: Packet) -> Bool {
   @stream.list() == before.stream.list()
     and @stream.acked == before.stream.acked
     and @stream.window_end == before.stream.window_end
+    and @is_established == before.is_established
     and @first_seq == (if packet.kind is :syn { some(packet.seq +% 1) } else { before.first_seq })
     and every whole: List<u8> {
       if before.may_be(whole, packet) { @stream.may_be(whole) }
@@ -75,17 +79,21 @@ spec fn Direction.has_read(self, before: Direction, packet: Packet) -> Bool {
 }
 
 // Whether a packet from this direction's receiver has been taken at its word, unless a later one
-// has overtaken it.
+// has overtaken it. A reset doesn't count, and nor does a SYN once the handshake is over.
 spec fn Direction.has_heard(self, before: Direction, packet: Packet) -> Bool {
-  if before.acknowledged_by(packet) is some(ack) and ack >= before.stream.acked {
-    (@stream.acked, @stream.window_end) == (ack, ack + packet.window)
-      and @stream.has_confirmed_all()
-      and @first_seq == before.first_seq
-      and @stream.list() == before.stream.list()
-      and every whole: List<u8> { @stream.may_be(whole) == before.stream.may_be(whole) }
-  } else {
-    identical(self, before)
-  }
+  is_ordinary = packet.kind is :plain | :fin and packet.ack is not none
+  counts = is_ordinary or (packet.kind is :syn and not before.is_established)
+  @is_established == (before.is_established or is_ordinary)
+    and @first_seq == before.first_seq
+    and @last_told == before.last_told
+    and if counts and before.acknowledged_by(packet) is some(ack) and ack >= before.stream.acked {
+      (@stream.acked, @stream.window_end) == (ack, ack + packet.window)
+        and @stream.has_confirmed_all()
+        and @stream.list() == before.stream.list()
+        and every whole: List<u8> { @stream.may_be(whole) == before.stream.may_be(whole) }
+    } else {
+      identical(@stream, before.stream)
+    }
 }
 
 // A SYN's window counts from the start of the stream, even if it acknowledges nothing.
