@@ -119,6 +119,9 @@ pub fn Middlebox.pass<E>(edit self, sender: Side, packet: Packet, send: fn(Packe
     note_sent called and @direction(sender).has_sent_all(before, packet)
   }
 
+  // What counts as sent, and so may be acknowledged, ends where the furthest packet did.
+  claim if succeeds { @direction(sender).has_counted_sent(before) } except [send]
+
   // It only refuses a packet that it can't translate, and that changes nothing.
   claim (fails Refusal(_)) == must_refuse(before, opposite_before, packet)
   claim if fails Refusal(_) { identical(self, old self) and note_sent never called } except [send]
@@ -171,6 +174,7 @@ fn translate<E>(
 
   claim (fails Refusal(_)) == must_refuse(old own, old opposite, packet)
   claim if succeeds { note_sent called and own.has_sent_all(old own, packet) }
+  claim if succeeds { own.has_counted_sent(old own) } except [send]
   claim fails Refusal(_) or own.has_read(old own, packet)
   claim fails Refusal(_) or opposite.has_heard(old opposite, packet)
   claim every note_sent(out) returned _ {
@@ -273,6 +277,8 @@ fn Direction.forward<E>(
   } except [send]
 
   claim if succeeds { note_sent called and @has_forwarded(old self, segment) }
+  claim if succeeds { @has_counted_sent(old self) } except [send]
+  claim @stream.sent >= (old @stream).sent
 
   if @stream.forward(segment) is some(outgoing) {
     return @send_in_parts(@stream.output(segment, outgoing), header, max_payload, send)
@@ -296,11 +302,13 @@ fn Direction.send_in_parts<E>(
   send: fn(Packet) fails E,
 ) fails E {
   proved require @stream.acked <= edited.start <= @stream.window_end - edited.bytes.size
+  proved require edited.is_last or not edited.bytes.is_empty()
 
   claim @has_sent_parts_of(edited, header, max_payload) except [send]
   claim if succeeds {
     note_sent called
       and (has_sent_end() or not edited.is_last)
+      and @has_sent_up_to(edited.start + edited.bytes.size + Int(edited.is_last))
       and every offset in edited.start..edited.start + edited.bytes.size { @has_sent(offset) }
   }
 

@@ -87,7 +87,15 @@ pub fn Stream.is_finished(self) -> Bool {
 pub fn Stream.forward(edit self, segment: Segment) -> Outgoing? {
   claim if result is some(out) {
     @acked <= out.start <= out.end <= @window_end
+      and (out.start < out.end or out.is_last)
       and @bytes_of(segment, out).size == out.end - out.start
+  }
+
+  // The receiver may acknowledge all that it has been sent, and nothing else.
+  claim if result is some(out) {
+    @sent == max(old @sent, out.end + Int(out.is_last))
+  } else {
+    @sent == old @sent
   }
 
   // If the sender keeps to one stream, the receiver only gets parts of what that stream becomes.

@@ -32,6 +32,10 @@ spec fn Direction.arrives_at(self, packet: Packet) -> Int {
 // One that leaves is taken to start at or after what the receiver has acknowledged.
 spec fn Direction.start_of(self, out: Packet) -> Int { @offset_from(@stream.acked, out.seq) }
 
+spec fn Direction.end_of(self, out: Packet) -> Int {
+  @start_of(out) + out.payload.size + Int(out.kind is :fin)
+}
+
 // Whether the sender's stream could be this one, given its packets so far and one more.
 spec fn Direction.may_be(self, whole: [u8], packet: Packet) -> Bool {
   start = @arrives_at(packet)
@@ -69,6 +73,7 @@ spec fn Direction.is_told_in(self, out: Packet, packet: Packet) -> Bool {
 // Whether a packet from this direction's sender has changed only what it may.
 spec fn Direction.has_read(self, before: Direction, packet: Packet) -> Bool {
   @stream.list() == before.stream.list()
+    and @stream.sent >= before.stream.sent
     and @stream.acked == before.stream.acked
     and @stream.window_end == before.stream.window_end
     and @is_established == before.is_established
@@ -89,6 +94,7 @@ spec fn Direction.has_heard(self, before: Direction, packet: Packet) -> Bool {
     and if counts and before.acknowledged_by(packet) is some(ack) and ack >= before.stream.acked {
       (@stream.acked, @stream.window_end) == (ack, ack + packet.window)
         and @stream.has_confirmed_all()
+        and @stream.sent == before.stream.sent
         and @stream.list() == before.stream.list()
         and every whole: List<u8> { @stream.may_be(whole) == before.stream.may_be(whole) }
     } else {
@@ -134,6 +140,16 @@ spec fn Direction.has_forwarded(self, before: Direction, segment: Segment) -> Bo
 
 spec fn Direction.has_sent(self, at: Int) -> Bool {
   any note_sent(out) returned _ { @start_of(out) <= at < @start_of(out) + out.payload.size }
+}
+
+// Whether `sent` has moved on to the end of the furthest payload or FIN, if that's further.
+spec fn Direction.has_counted_sent(self, before: Direction) -> Bool {
+  (@stream.sent == before.stream.sent or @has_sent_up_to(@stream.sent))
+    and every note_sent(out) returned _ { not out.has_data() or @end_of(out) <= @stream.sent }
+}
+
+spec fn Direction.has_sent_up_to(self, end: Int) -> Bool {
+  any note_sent(out) returned _ { out.has_data() and @end_of(out) == end }
 }
 
 spec fn has_sent_end() -> Bool {
