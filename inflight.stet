@@ -114,7 +114,13 @@ pub fn Middlebox.pass<E>(edit self, sender: Side, packet: Packet, send: fn(Packe
   claim fails Refusal(_) or @direction(sender).has_read(before, packet)
   claim fails Refusal(_) or @opposite(sender).has_heard(opposite_before, packet)
 
-  // All that's due goes out, and so does the acknowledgment.
+  // SYNs and resets stay what they are, and nothing else becomes one.
+  claim every note_sent(out) returned _ { out.has_kind_for(packet) } except [send]
+
+  // A new acknowledgment or window goes out in a packet that isn't a probe.
+  claim if succeeds { @direction(sender).has_told_news(before, packet) } except [send]
+
+  // All that's due goes out.
   claim if succeeds {
     note_sent called and @direction(sender).has_sent_all(before, packet)
   }
@@ -175,10 +181,12 @@ fn translate<E>(
   claim (fails Refusal(_)) == must_refuse(old own, old opposite, packet)
   claim if succeeds { note_sent called and own.has_sent_all(old own, packet) }
   claim if succeeds { own.has_counted_sent(old own) } except [send]
+  claim if succeeds { own.has_told_news(old own, packet) } except [send]
   claim fails Refusal(_) or own.has_read(old own, packet)
   claim fails Refusal(_) or opposite.has_heard(old opposite, packet)
   claim every note_sent(out) returned _ {
     opposite.is_told_in(out, packet)
+      and out.has_kind_for(packet)
       and own.has_room_for(out)
       and out.payload.size <= max_payload
       and every whole: List<u8> {
@@ -270,6 +278,7 @@ fn Direction.forward<E>(
   claim every note_sent(out) returned _ {
     (out.ack, out.window) == (header.ack, header.window)
       and out.payload.size <= max_payload
+      and out.kind is :plain | :fin
       and @has_room_for(out)
       and every whole: List<u8> {
         if (old @stream).may_be(whole) and segment.is_part_of(whole) { @is_edited_part(whole, out) }
@@ -278,6 +287,7 @@ fn Direction.forward<E>(
 
   claim if succeeds { note_sent called and @has_forwarded(old self, segment) }
   claim if succeeds { @has_counted_sent(old self) } except [send]
+  claim if succeeds and has_news { @has_sent_in_window() }
   claim @stream.sent >= (old @stream).sent
 
   if @stream.forward(segment) is some(outgoing) {

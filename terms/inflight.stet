@@ -10,6 +10,7 @@ spec fn Middlebox.opposite(self, sender: Side) -> Direction {
 spec fn Direction.is_unused(self) -> Bool {
   @first_seq is none
     and not @is_established
+    and @last_told.0 is none
     and @stream.window_end == 0
     and every whole: List<u8> { @stream.may_be(whole) }
 }
@@ -54,6 +55,14 @@ spec fn has_part(whole: [u8], start: Int, packet: Packet) -> Bool {
 
 spec fn Packet.has_data(self) -> Bool { @kind is :fin or not @payload.is_empty() }
 
+spec fn Packet.has_kind_for(self, original: Packet) -> Bool {
+  match original.kind {
+    :syn => @kind is :syn and @payload.is_empty() and @seq == original.seq
+    :reset => @kind is :reset and @payload.is_empty()
+    :plain | :fin => @kind is :plain | :fin
+  }
+}
+
 spec fn Direction.has_room_for(self, out: Packet) -> Bool {
   not out.has_data() or @start_of(out) + out.payload.size <= @stream.window_end
 }
@@ -68,6 +77,23 @@ spec fn Direction.is_edited_part(self, whole: [u8], out: Packet) -> Bool {
 spec fn Direction.is_told_in(self, out: Packet, packet: Packet) -> Bool {
   out.window == @stream.offered_end - @stream.confirmed
     and if packet.ack is none { out.ack is none } else { out.ack == @number(@stream.confirmed) }
+}
+
+// Whether `last_told` is up to date, unless a packet is a SYN, a reset or the sender's own probe,
+// and has only changed to what a packet in the receiver's window has carried.
+spec fn Direction.has_told_news(self, before: Direction, packet: Packet) -> Bool {
+  is_probe = not packet.has_data() and before.arrives_at(packet) < before.stream.confirmed
+  if packet.kind is :syn | :reset or is_probe {
+    @last_told == before.last_told
+  } else {
+    (packet.ack is none or @last_told == before.last_told or @has_sent_in_window())
+      and every note_sent(out) returned _ { @last_told == (out.ack, out.window) }
+  }
+}
+
+// A packet at the very end of the window counts as being in it.
+spec fn Direction.has_sent_in_window(self) -> Bool {
+  any note_sent(out) returned _ { @start_of(out) <= @stream.window_end }
 }
 
 // Whether a packet from this direction's sender has changed only what it may.
@@ -167,6 +193,6 @@ spec fn Direction.has_sent_parts_of(
     (out.ack, out.window) == (header.ack, header.window)
       and out.payload.size <= max_payload
       and has_part(edited.bytes, @start_of(out) - edited.start, out)
-      and (edited.is_last or out.kind is not :fin)
+      and (out.kind is :plain or (out.kind is :fin and edited.is_last))
   }
 }
