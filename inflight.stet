@@ -96,7 +96,8 @@ pub fn Middlebox.pass<E>(edit self, sender: Side, packet: Packet, send: fn(Packe
     }
   } except [send]
 
-  // No packet has bytes past the receiver's window.
+  // No packet has bytes past the receiver's window, or more than the box was made to allow.
+  claim @max_payload == old @max_payload
   claim every note_sent(out) returned _ {
     @direction(sender).has_room_for(out) and out.payload.size <= @max_payload
   } except [send]

@@ -174,10 +174,7 @@ pub fn Stream.acknowledge(edit self, ack: Int, window: Window) {
   claim if ack >= old @acked { @has_confirmed_all() }
 
   // An open window always leaves the sender room for the next byte that's needed.
-  claim if ack >= old @acked and window > 0 {
-    needed = if ack < @history().edited().size { @confirmed } else { @text().size }
-    @offered_end > min(needed, @confirmed + max_window - 1)
-  }
+  claim if ack >= old @acked and window > 0 { @offers_next_byte() }
 
   // An offer is only taken back if the receiver's window ends earlier than it did.
   claim @offered_end >= old @offered_end or @window_end < old @window_end

@@ -101,7 +101,9 @@ spec fn Direction.has_read(self, before: Direction, packet: Packet) -> Bool {
   @stream.list() == before.stream.list()
     and @stream.sent >= before.stream.sent
     and @stream.acked == before.stream.acked
+    and @stream.confirmed == before.stream.confirmed
     and @stream.window_end == before.stream.window_end
+    and @stream.offered_end == before.stream.offered_end
     and @is_established == before.is_established
     and @first_seq == (if packet.kind is :syn { some(packet.seq +% 1) } else { before.first_seq })
     and every whole: List<u8> {
@@ -120,6 +122,7 @@ spec fn Direction.has_heard(self, before: Direction, packet: Packet) -> Bool {
     and if counts and before.acknowledged_by(packet) is some(ack) and ack >= before.stream.acked {
       (@stream.acked, @stream.window_end) == (ack, ack + packet.window)
         and @stream.has_confirmed_all()
+        and (@stream.offers_next_byte() or packet.window == 0)
         and @stream.sent == before.stream.sent
         and @stream.list() == before.stream.list()
         and every whole: List<u8> { @stream.may_be(whole) == before.stream.may_be(whole) }

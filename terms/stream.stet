@@ -27,6 +27,12 @@ pub spec fn Stream.has_confirmed_all(self) -> Bool {
     and every each in @ledger.pending() { @acked < each.new_end }
 }
 
+// Whether the sender has room for the next byte that's needed, or has the largest window there is.
+pub spec fn Stream.offers_next_byte(self) -> Bool {
+  needed = if @acked < @history().edited().size { @confirmed } else { @text().size }
+  @offered_end > min(needed, @confirmed + max_window - 1)
+}
+
 // Whether these are the last bytes to have been taken in, and all the others have been edited.
 // They have to be the start of a longer name, in a stream that may go on, and not yet confirmed.
 pub spec fn Stream.may_hold(self, bytes: [u8]) -> Bool {
