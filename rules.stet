@@ -107,6 +107,12 @@ type Node {
 
 // Compiles pairs of a name and its replacement.
 pub fn Rules.new(pairs: [(Str, Str)]) -> Rules fails InvalidRules {
+  spec size = pairs.sum(pair => pair.0.size + pair.1.size)
+  claim succeeds
+    == (size <= 1 << 30 and every j in 0..pairs.size {
+      not pairs[j].0.is_empty() and every i in 0..j { pairs[i].0.bytes != pairs[j].0.bytes }
+    })
+
   claim if succeeds {
     result.list().size == pairs.size and every i, (name, replacement) in pairs {
       result.list()[i].name == name.bytes and result.list()[i].replacement == replacement.bytes
