@@ -51,7 +51,7 @@ ack 515
 
 Names match as exact bytes. Where they overlap, the one that starts first wins, and then the longest. Replacements aren't searched again.
 
-A possible partial match is held until the next bytes or the FIN decide it. So if a sender waits for a reply, its message mustn't end with the start of a name. [NOTES.md](NOTES.md) says more on that, and on windows, probes and resets.
+A possible partial match is held until the next bytes or the FIN decide it. So if a sender waits for a reply, its message mustn't end with the start of a name, even one letter of it. A sender that only ever retransmits its first unacknowledged packet can stall there too. [NOTES.md](NOTES.md) says more on that, and on windows, probes and resets.
 
 ## Demo and benchmark
 
@@ -68,7 +68,7 @@ On one core of a noisy machine, in packets of 1460 bytes:
 | 10,000 names, one in every 300 bytes | 0.33 |
 | A long name that nearly matches at every byte | 0.08 |
 
-A connection keeps 40 bytes for each unconfirmed edit, and scratch space for one packet's matches and edited bytes. It stores no payload for retransmissions. Rules take about 35 bytes for each byte of a name, and 1 KiB wherever names part ways, which came to 1.3 GB for a million host names.
+A connection keeps 40 bytes for each unconfirmed edit, and scratch space for one packet's matches and edited bytes. It stores no payload for retransmissions. Only the receiver's window limits the number of edits, and 100 MB of unacknowledged replacements took about 200 MB. To allow less, lower each packet's `window` before you pass it. Rules take about 35 bytes for each byte of a name, and 1 KiB wherever names part ways, which came to 1.3 GB for a million host names.
 
 ## What's proved and what's tested
 
@@ -76,22 +76,24 @@ These are **proved** of each call of `Middlebox.pass`, for any rules, packets an
 - **The right bytes (1, 2).** Every payload that leaves is a part of what replacing the names in the whole stream gives, at the sequence number that it has there, and a FIN only comes at its end. So a retransmission has the same bytes at the same numbers, however it's cut. This supposes that the sender's packets are all parts of one stream, each within 2^31 of what has been confirmed.
 - **No early acknowledgment (3).** A packet that leaves acknowledges a byte only if all that the stream up to there becomes has been acknowledged, including the whole replacement of a name that it's part of. Held bytes are never acknowledged.
 - **Only a partial match is held (4).** Held bytes are the last ones taken in, and are the start of a longer name. None are held after the FIN. New bytes are taken in if they follow on and are inside the offered window. Whatever else a packet brings or releases is sent in that call, if the receiver has room and hasn't acknowledged it, unless `send` fails. A name counts here with its first byte.
-- **Confirmed edits are forgotten (5).** Unless a later one has overtaken it, an acknowledgment confirms all that it can, and takes every edit that it confirms out of the ledger.
-- **Nothing past the window (6).** No payload has a byte past the window that the receiver last gave, or is larger than `max_payload`.
-- **Refusals.** A packet is refused for just the three reasons in NOTES.md, and then nothing changes and nothing is sent.
+- **Confirmed edits are forgotten (5).** Unless a later one has overtaken it, or it's on a reset or a late SYN, an acknowledgment confirms all that it can, and takes every edit that it confirms out of the ledger.
+- **Nothing past the window (6).** No payload is larger than `max_payload`, or has a byte past the receiver's window. That's the last one to arrive with its highest acknowledgment, not counting resets and late SYNs.
+- **News is passed on.** A new acknowledgment or window leaves in a packet that's numbered within the receiver's window or at its end, unless it came on a SYN, a reset or a probe, or `send` fails.
+- **Kinds are kept.** A SYN stays a SYN with the same number, a reset stays a reset, and nothing else becomes either.
+- **Refusals.** A packet is refused for just the three reasons in NOTES.md, and then nothing changes and nothing is sent. Bytes count as sent up to the end of the furthest packet that has left, or further if `send` has failed.
 
-It's also proved that `is_finished` is true just when both edited streams and their FINs have been acknowledged, that an open window leaves the sender room for the next byte that's needed (up to the largest window there is), and that `Rules.from_bytes` refuses just the rules that the table above says it does.
+It's also proved that `is_finished` is true just when both edited streams and their FINs have been acknowledged, that each open window that's taken in leaves the sender room for the next byte that's needed (up to the largest window there is), and that `Rules.new` and `Rules.from_bytes` refuse just the rules that the table above says they do.
 
 The proofs cover the whole way from compiling the names to numbering the packets. [replacing.stet](replacing.stet) defines what replacing means, terms/ has the other words that the claims use, and proofs/ has the reasons. They stop here:
 - They say nothing of a call that panics or never ends, or of a stream of more than 256 TiB.
-- They see the packets that go through `deliver`, which is the one place that calls `send`. They suppose that `send` doesn't itself call `pass`, as it might on a second box.
+- They're checked for the `send` closures in this package, including one in [proved.stet](proved.stet) that fails after any number of packets. They suppose that `send` doesn't itself call `pass`. If yours does, on a second box, catch that box's `Refusal` inside it, since the first box has changed by then.
 
 These are **only tested**, against a plain model that replaces names in the whole stream, between two hosts that talk at once over a network that loses, repeats and reorders packets, and on examples:
-- The whole stream gets through in the end, even with a window of one byte (7).
+- The whole stream gets through in the end, even with a window of one byte, if the sender retransmits all that's unacknowledged (7).
 - Memory stays bounded (5). The ledger stays small, and every byte is right, in a stream of over 4 GiB whose numbers wrap.
 - The offered window is small enough for the edited bytes to fit the receiver's, and large enough to be of use.
 - Retransmitting only a later part of a name sends its replacement again.
-- Packets with no payload or FIN, which are SYNs, resets, probes and lone acknowledgments, have the right kinds and sequence numbers.
+- Resets, probes and lone acknowledgments have exactly the right sequence numbers.
 - Hostile packets can't cause a panic.
 
 Indexes and arithmetic are **checked at run time** where the compiler hasn't proved them safe.

@@ -343,6 +343,7 @@ fn Direction.send_in_parts<E>(
 }
 
 // Every packet leaves through here. Claims can't name a callback's calls, so they use `note_sent`.
+// proved.stet shows that the two get the same packets.
 fn deliver<E>(packet: Packet, send: fn(Packet) fails E) fails E {
   note_sent(packet)
   send(packet)

@@ -86,6 +86,19 @@ test "a packet that yields no bytes becomes a probe" {
   }
 }
 
+// This is the cost of the first open question in NOTES.md.
+test "retransmitting the start of a name gets nowhere until the rest is sent too" {
+  var box = connected()
+  _ = box.show(:server, packet(500, 100, "see old.ex"))
+  for _ in 0..3 {
+    expect box.show(:client, packet(100, 504)) == ["plain 100 ack 504 window 110"]
+    expect box.show(:server, packet(504, 100, "old.ex")) == ["plain 503 ack 100 window 200"]
+  }
+
+  expect box.show(:server, packet(510, 100, "ample"))
+    == ["plain 504 ack 100 window 200 'listings.new.example'"]
+}
+
 test "an acknowledgment gets through although its packet's bytes are held" {
   var box = connected()
   _ = box.show(:client, packet(100, 500, "GET"))
