@@ -1,27 +1,36 @@
 # Notes
 
 ## Open questions
-- **May held bytes be acknowledged, or given up on after a while?** They may turn out to be a name, so either would break one of the spec's promises, and neither is done. The cost is that a sender which stops on a possible partial match, and waits for an acknowledgment or a reply before it sends more, waits forever. With a rule for `old.example`, a reply of `hello` never gets its `o` through. One lost packet can do it too, if it has the second half of a name and the sender only retransmits its first unacknowledged packet, as TCP does after a timeout. Acknowledging the start of a name would cure the second case, and only releasing held bytes after a while would cure the first.
-- **Should a packet that arrives after a gap be kept?** Its new numbers depend on the missing bytes, and the spec says that only a possible partial match is held back. So its bytes are dropped, and the sender has to send them again.
-- **Should names match in any case, or only as whole host names?** The spec says "replacing the names in the whole stream", so they match as exact bytes, anywhere. `OLD.example` isn't `old.example`, and `gold.example` contains it.
-- **Will the box face forged packets, or a sender that lies?** It's built to trust both ends. Someone who guesses an acknowledgment needn't also guess a sequence number, as they would without the box. A retransmission with different bytes can carry a name past unedited. The alternative is to check each packet's number against the window, and to keep a copy of the bytes in flight.
-- **Which window counts, if two packets with the same acknowledgment swap places?** The last to arrive does, so an old window can take back an offer until the next acknowledgment, and cost a retransmission. The alternative is to keep the larger, which would overrun a receiver that really has shrunk its window.
+None.
 
 ## Rules that must always hold
 1. The receiver gets exactly what replacing the names in the whole stream would give.
 2. A retransmission yields the same edited bytes at the same numbers, however it's cut.
-3. A name is never acknowledged to the sender until its entire replacement has been acknowledged.
+3. The last byte of a name is never acknowledged to the sender until its entire replacement has been acknowledged. With `acknowledge_held` off, no byte of it is.
 4. Only a possible partial match is held back.
 5. Confirmed edits are forgotten, so memory doesn't grow with the length of the stream.
 6. The receiver is never sent more than its window has room for.
-7. A sender that keeps sending and retransmitting all that it's offered room for, and ends with a FIN, gets its whole stream through, whatever was lost and however small the window is.
+7. A sender that keeps sending and retransmitting all that it's offered room for, and ends with a FIN, gets its whole stream through, whatever was lost and however small the window is. With `acknowledge_held` on, so does one that repeats only its first unacknowledged packet, or waits for each acknowledgment, unless one name holds another before its own last byte.
+
+## With `acknowledge_held` on
+The setting is chosen when a box is made, covers both directions, and is off by default.
+- Once the receiver has acknowledged all that the bytes before the held ones became, the acknowledgment that's passed to the sender covers the held bytes too. If they contain a whole name, it stops before the last byte of the first such name to end.
+- Nothing else is acknowledged sooner than with the setting off, and the sender's acknowledgment never goes backward. So a SYN or a reset covers no more held bytes than before, and nor does an overtaken acknowledgment if it would have to cover a deleted name too.
+- The offered window ends where it would with the setting off, or is zero if the acknowledgment is past that.
+- The box answers for the held bytes that it has acknowledged. Any later payload or FIN that doesn't follow a gap, new or repeated, also sends whatever they became, as far as that's decided, unacknowledged by the receiver, and fits its window. That holds even if the packet's own bytes are held. If other bytes lie between the two, these go first, in a packet of their own.
+- No more is kept for that than the longest name's length.
+- Probes and resets are judged by what the sender has been told. An empty packet numbered before that is a probe, and the bytes in flight start there.
 
 ## Other rules
+- Held bytes are never given up on. With a rule for `old.example`, the `o` of a last `hello` waits for more bytes or the FIN.
+- Bytes after a gap are dropped, and the sender has to send them again.
+- Names match as exact bytes, anywhere. `OLD.example` isn't `old.example`, and `gold.example` contains it.
+- Of two windows with the same acknowledgment, the last to arrive counts, even if it's the older one.
 - The sender is offered a window small enough to fit the receiver's even if every unseen byte belongs to the name that grows most.
 - While the receiver's window is open at all, the offer has room for the next byte that's needed. A replacement that doesn't fit goes out in parts, as the sender retransmits.
 - An offer is only taken back if the receiver's window ends earlier than it did. New bytes past the offer are dropped.
 - Retransmitting any part of a name sends all of its replacement that's unacknowledged and fits the window.
-- A retransmission is trusted to repeat the original bytes, since no copy of them is kept.
+- Both ends are trusted. No copy of the bytes in flight is kept, so a retransmission with different bytes can carry a name past unedited.
 - An empty replacement deletes its name, which is acknowledged along with the bytes before it.
 - A packet whose payload yields nothing to send becomes an empty probe, so that the receiver answers. If the receiver hasn't yet been sent its translated acknowledgment and window, other than on a SYN, a reset or a probe, another empty packet carries those.
 - A FIN needs no room in the window. A lone acknowledgment is never numbered past the window, so one that follows such a FIN may be ignored, until the FIN is acknowledged.
