@@ -37,6 +37,15 @@ pub fn settled_size(pairs: Pairs, so_far: [u8]) -> Int {
   so_far.size
 }
 
+// How many bytes come before the last byte of the first whole name to end in them.
+pub fn name_free_size(pairs: Pairs, bytes: [u8]) -> Int {
+  for last in 0..bytes.size {
+    if pairs.any(((name, _)) => bytes[..last + 1].ends_with(name)) { return last }
+  }
+
+  bytes.size
+}
+
 // The names have few letters, so they often overlap each other and appear in the replacements.
 pub fn random_pairs(edit rng: Rng) -> Pairs {
   var pairs: Pairs = []

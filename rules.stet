@@ -72,6 +72,8 @@ type Machine {
   // For each rule, the matches that its nodes settle. A node's usually begin with its parent's, so
   // the two share them. Copies would take quadratic space for a name that has many others in it.
   matches: List<List<Match>>,
+  // For each rule, the size of the longest start of its name that has no whole name in it.
+  name_free_sizes: List<u32> = [],
   max_growth: Growth = Growth { from: 1, to: 1 },
   // What each node spells.
   words: ProofOnly<List<List<u8>>> = proof_only([[]]),
@@ -138,6 +140,7 @@ pub fn Rules.from_bytes(take rules: List<Rule>) -> Rules fails InvalidRules {
 
   machine.measure_chains()
   machine.link_fallbacks()
+  machine.measure_names()
   Rules { machine: Frozen.of(machine) }
 }
 
@@ -183,6 +186,13 @@ internal fn Rules.undecided(self, search: Search) -> [u8] {
 
   node = @machine.nodes[search.node]
   if node.depth == 0 { [] } else { @rule(node.rule).name[..node.depth] }
+}
+
+// How many of the undecided bytes come before the last byte of the first whole name to end in them.
+// That's all of them, unless one name holds another.
+internal fn Rules.name_free_size(self, search: Search) -> Int {
+  node = @machine.nodes[search.node]
+  if node.depth == 0 { 0 } else { min(node.depth, @machine.name_free_sizes[node.rule]) }
 }
 
 // Reads the next piece of the stream, and fills `found` with the matches that are now certain.
@@ -551,4 +561,32 @@ fn Machine.set_settled(edit self, id: NodeId, added: [Match], reused: Size = 0) 
   @nodes[id].settled_start = u32(matches.size - reused)
   matches.extend(added)
   @nodes[id].settled_end = u32(matches.size)
+}
+
+fn Machine.measure_names(edit self) {
+  var sizes = List<u32>(), path = List<NodeId>()
+  for rule in @rules {
+    @trace(rule.name, edit path)
+    sizes.push(u32(path.partition_point(id => not @spells_any_name(id))))
+  }
+
+  @name_free_sizes = sizes
+}
+
+// Fills `path` with the node that each byte of a name leads to.
+fn Machine.trace(self, name: [u8], edit path: List<NodeId>) {
+  path.clear()
+  var node = root
+  for byte in name {
+    node = @child(node, byte)
+    path.push(node)
+  }
+}
+
+// Whether there's a whole name anywhere in what a node spells. If so, giving up on all of those
+// bytes would settle a match.
+fn Machine.spells_any_name(self, id: NodeId) -> Bool {
+  var node = id
+  while node != root and @settled(node).is_empty() { node = @nodes[node].fallback }
+  node != root
 }

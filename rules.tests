@@ -45,6 +45,15 @@ test "a long name that's full of a short one takes space in proportion to its si
   expect matches(rules, "x{run}ba?") == in_run + [(run.size + 2, 1)]
 }
 
+test "undecided bytes are free of names until one ends, even one that couldn't win" {
+  rules = Rules.new([("xabcd!", ""), ("abc", ""), ("b", ""), ("old", ""), ("old.org", "")])
+  for (text, size) in [("", 0), ("xa", 2), ("xab", 2), ("xabcd", 2), ("an ol", 2), ("old.o", 2)] {
+    var search = Search.new(), found = List<Match>()
+    rules.scan(edit search, text, edit found)
+    expect rules.name_free_size(search) == size
+  }
+}
+
 test "a name can have any bytes" {
   rules = Rules.from_bytes([Rule { name: [0, 255], replacement: [] }])
   expect matches(rules, [255, 0, 0, 255, 0]) == [(2, 0)]
@@ -108,6 +117,7 @@ test "after each piece, all is settled but a possible partial match" (seed: u64)
 
       settled = model.settled_size(pairs, stream[..end])
       expect rules.undecided(search) == stream[settled..end]
+      expect rules.name_free_size(search) == model.name_free_size(pairs, stream[settled..end])
       expect found == names.filter(((start, _)) => start < settled)
     }
 
