@@ -4,6 +4,9 @@
 // No payload is stored. A retransmission brings the plain text again, and the ledger says where the
 // replacements go. Positions are offsets from the start of the stream (see ledger.stet), and as in
 // TCP, the end of the stream takes up one.
+//
+// Held bytes can be acknowledged before the receiver has them. The sender won't repeat those, so
+// the stream owes them to the receiver. They're the start of a name, so the rules have their text.
 part terms/stream, proofs/stream
 
 import ./ledger { Ledger, Origin }
@@ -19,14 +22,20 @@ pub type Window = Int where 0 <= it <= max_window
 
 pub type Stream {
   rules: Rules,
+  pub readonly acknowledges_held: Bool,
   search: Search = Search.new(),
   ledger: Ledger = Ledger.new(),
   has_ended: Bool = false,
   // The edited offsets up to which the receiver has been sent bytes, and has acknowledged them.
   pub readonly sent: Int = 0,
   pub readonly acked: Int = 0,
-  // The original offset that `acked` stands for, which is what the sender is told.
+  // The original offset that `acked` stands for, and the one that the sender is told. The bytes
+  // between them are owed.
   pub readonly confirmed: Int = 0,
+  pub readonly told: Int = 0,
+  // The search as it was when held bytes were last acknowledged. Its undecided bytes include all
+  // that are owed.
+  kept: Search = Search.new(),
   // Where the receiver's window ends, as an edited offset, and where the one that the sender is
   // offered ends, as an original offset.
   pub readonly window_end: Int = 0,
@@ -57,10 +66,10 @@ pub fn Segment.end(self) -> Int { @start + @bytes.size }
 pub data Outgoing { start: Int, end: Int, is_last: Bool, in_segment: Int? }
 
 // Nothing can pass until a call of `acknowledge` has opened the window.
-pub fn Stream.new(take rules: Rules) -> Stream {
+pub fn Stream.new(take rules: Rules, acknowledges_held: Bool = false) -> Stream {
   claim result.list() == rules.list() and result.text().is_empty() and not result.has_ended
 
-  Stream { rules }
+  Stream { rules, acknowledges_held }
 }
 
 // The bytes that are held back because they may be part of a name.
@@ -72,8 +81,8 @@ pub fn Stream.held(self) -> [u8] {
 
 pub fn Stream.pending_edits(self) -> Size { @ledger.pending().size }
 
-// The window that the sender is told, which counts from `confirmed`.
-pub fn Stream.offered_window(self) -> Window { @offered_end - @confirmed }
+// The window that the sender is told, which counts from `told`.
+pub fn Stream.offered_window(self) -> Window { max(@offered_end - @told, 0) }
 
 // Whether the receiver has acknowledged the end of the stream.
 pub fn Stream.is_finished(self) -> Bool {
@@ -122,10 +131,15 @@ pub fn Stream.forward(edit self, segment: Segment) -> Outgoing? {
   // The missing bytes may hold names, so nothing after a gap can be numbered.
   if segment.start > @received() { return none }
 
-  before = @search
-  start = max(min(segment.start, @settled()), @confirmed)
+  // Owed bytes go out as one with a segment that they lead into.
+  (before, start, split) = if @owes_bytes() and @leads_into(segment) {
+    (@kept, @confirmed, @told)
+  } else {
+    (@search, max(min(segment.start, @settled()), @confirmed), segment.start)
+  }
+
   @read(segment)
-  end = min(segment.end(), @settled())
+  end = min(max(segment.end(), split), @settled())
 
   // Whatever the receiver has no room for goes unacknowledged, so the sender will send it again.
   full_end = @ledger.edited_end(end)
@@ -135,7 +149,7 @@ pub fn Stream.forward(edit self, segment: Segment) -> Outgoing? {
   if new_start >= new_end and not is_last { return none }
 
   @sent = max(@sent, new_end + Int(is_last))
-  source = Source { held: @rules.undecided(before), held_end: before.position, segment }
+  source = Source { held: @rules.undecided(before), held_end: before.position, split, segment }
   in_segment = source.find_unedited(@ledger, new_start, new_end)
   if in_segment is none {
     source.write_edited(edit @buffer, @ledger, @rules, new_start, new_end, proof_only(@text()))
@@ -197,6 +211,7 @@ pub fn Stream.acknowledge(edit self, ack: Int, window: Window) {
   if ack < @acked { return }  // A later one has overtaken it.
   @acked = ack
   @confirmed = @ledger.original(ack)
+  @told = max(@told, @confirmed)
   @ledger.forget(ack)
 
   // An offer is only taken back if the receiver has taken back its own.
@@ -205,10 +220,18 @@ pub fn Stream.acknowledge(edit self, ack: Int, window: Window) {
   @offered_end = min(max(promised, max(@safe_end(), @end_for_progress())), @confirmed + max_window)
 }
 
+// Acknowledges the held bytes, if the stream was made to and all before them is confirmed. It stops
+// short of the last byte of any name, which has to wait for its replacement.
+pub fn Stream.acknowledge_held(edit self) {
+  if not @acknowledges_held or @confirmed != @settled() { return }
+  @kept = @search
+  @told = max(@told, @confirmed + @rules.name_free_size(@search))
+}
+
 // The edited offset for an acknowledgment that travels alone. One that's too old stays too old,
 // since that's how TCP probes its peer. Any other has to be one that the receiver will accept.
 pub fn Stream.position_of_ack(self, offset: Int) -> Int {
-  if offset < @confirmed { @position_of_probe() } else { min(@sent, @window_end) }
+  if offset < @told { @position_of_probe() } else { min(@sent, @window_end) }
 }
 
 // A receiver answers an empty packet at this edited offset with its acknowledgment and window.
@@ -218,7 +241,7 @@ pub fn Stream.position_of_probe(self) -> Int { @acked - 1 }
 // so that a blind guess isn't turned into a good one.
 pub fn Stream.position_of_reset(self, offset: Int) -> Int {
   next = @received() + Int(@has_ended)
-  if offset < @confirmed { return @acked - (@confirmed - offset) }
+  if offset <= @told { return @acked - (@told - offset) }
   if offset >= next { return @sent + (offset - next) }
   @ledger.edited_start(offset).clamp(@acked, @sent)
 }
@@ -242,6 +265,15 @@ fn Stream.end_for_progress(self) -> Int {
 fn Stream.received(self) -> Int { @search.position }
 fn Stream.settled(self) -> Int { @received() - @held().size }
 fn Stream.produced(self) -> Int { @settled() + @ledger.shift }
+
+fn Stream.owes_bytes(self) -> Bool { @confirmed < @told }
+
+// Whether no edited byte lies between what the owed bytes became and what a segment does.
+fn Stream.leads_into(self, segment: Segment) -> Bool {
+  segment.start <= @told
+    or (segment.start <= @settled()
+      and @ledger.edited_start(segment.start) <= @ledger.edited_end(@told))
+}
 
 fn Stream.is_ended_by(self, segment: Segment) -> Bool {
   segment.is_last and @has_ended and segment.end() == @received()
@@ -312,8 +344,9 @@ fn record(edit ledger: Ledger, rules: Rules, found: [Match], change: ProofOnly<C
   proof text_grows(ledger, history, change.after, change.confirmed, change.acked)
 }
 
-// The original bytes that are at hand: a segment, and those that were held back when it came.
-data Source { held: [u8], held_end: Int, segment: Segment }
+// The original bytes that are at hand. Those before `split` are taken from some that are or were
+// held back, and the rest from a segment.
+data Source { held: [u8], held_end: Int, split: Int, segment: Segment }
 
 fn Source.copy_to(self, edit buffer: List<u8>, start: Int, end: Int, text: ProofOnly<List<u8>>) {
   claim buffer.size == old buffer.size + (end - start) and (old buffer).is_prefix_of(buffer)
@@ -323,7 +356,7 @@ fn Source.copy_to(self, edit buffer: List<u8>, start: Int, end: Int, text: Proof
     }
   }
 
-  split = @segment.start.clamp(start, end)
+  split = @split.clamp(start, end)
   held_start = @held_end - @held.size
   if start < split { buffer.extend(@held[start - held_start..split - held_start]) }
   if split < end {

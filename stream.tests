@@ -1,8 +1,9 @@
 import random
 import ./model
 
-fn moving(window: Window = 1000) -> Stream {
-  var stream = Stream.new(Rules.new([("old.example", "listings.new.example"), ("ads.example", "")]))
+fn moving(window: Window = 1000, acknowledges_held: Bool = false) -> Stream {
+  rules = Rules.new([("old.example", "listings.new.example"), ("ads.example", "")])
+  var stream = Stream.new(rules, acknowledges_held)
   stream.acknowledge(0, window)
   stream
 }
@@ -72,6 +73,54 @@ test "bytes after a gap or after the end go nowhere" {
   expect stream.send(0, "uv", is_last: true) == "0:uv"
   expect stream.send(3, "xyz", is_last: true) == "3:xyz$"
   expect stream.send(6, "!", is_last: true) == ""
+}
+
+// A stream that has acknowledged "see old.ex", though the receiver only has "see ".
+fn owing() -> Stream {
+  var stream = moving(acknowledges_held: true)
+  _ = stream.send(0, "see old.ex")
+  stream.acknowledge(4, 1000)
+  stream.acknowledge_held()
+  stream
+}
+
+test "held bytes are acknowledged once all before them is confirmed" {
+  var stream = moving(acknowledges_held: true)
+  _ = stream.send(0, "see old.ex")
+  for (ack, told) in [(3, 3), (4, 10)] {
+    stream.acknowledge(ack, 1000)
+    stream.acknowledge_held()
+    expect stream.confirmed == ack and stream.told == told
+  }
+}
+
+test "owed bytes go out with a segment that repeats them or follows them" {
+  var stream = owing()
+  expect stream.send(10, "it") == "4:old.exit"
+  expect stream.send(10, "i") == "4:old.exi"
+  expect stream.send(6, "d.exit") == "4:old.exit"
+  expect stream.send(5, "l") == "4:old.ex"
+  expect stream.send(0, "se") == "4:old.ex"
+  expect stream.send(13, "late") == ""
+}
+
+test "a name that starts in owed bytes goes out with any part of it, or with what follows it" {
+  var stream = owing()
+  expect stream.send(10, "am") == ""
+  expect stream.send(12, "ple/") == "4:listings.new.example/"
+  expect stream.send(13, "le") == "4:listings.new.example"
+  expect stream.send(15, "/rome") == "4:listings.new.example/rome"
+}
+
+test "owed bytes go out as far as they're decided" {
+  var stream = Stream.new(Rules.new([("aaab", "X")]), acknowledges_held: true)
+  stream.acknowledge(0, 1000)
+  _ = stream.send(0, "aaa")
+  stream.acknowledge_held()
+  expect stream.told == 3
+  expect stream.send(3, "a") == "0:a"
+  expect stream.send(3, "aa") == "0:aa"
+  expect stream.send(3, "aab") == "0:aaX"
 }
 
 test "segments that are cut anywhere yield the model's bytes at the model's offsets" (seed: u64) {
