@@ -64,10 +64,14 @@ type Direction {
 
 // Takes the rules for what each side sends. A packet that would have more than `max_payload` bytes
 // is split. The default is what TCP fits in an Ethernet frame.
+//
+// With `acknowledge_held`, each side is told that its held bytes have arrived, short of the last
+// byte of a name. Without it, a sender that waits for that before it sends more will hang.
 pub fn Middlebox.new(
   take from_client: Rules = Rules.empty(),
   take from_server: Rules = Rules.empty(),
   max_payload: PayloadLimit = 1460,
+  acknowledge_held: Bool = false,
 ) -> Middlebox {
   claim result.from_client.stream.list() == from_client.list()
   claim result.from_server.stream.list() == from_server.list()
@@ -75,8 +79,8 @@ pub fn Middlebox.new(
   claim result.from_client.is_unused() and result.from_server.is_unused()
 
   Middlebox {
-    from_client: Direction { stream: Stream.new(from_client) },
-    from_server: Direction { stream: Stream.new(from_server) },
+    from_client: Direction { stream: Stream.new(from_client, acknowledge_held) },
+    from_server: Direction { stream: Stream.new(from_server, acknowledge_held) },
     max_payload,
   }
 }
@@ -200,7 +204,7 @@ fn translate<E>(
   header = Packet {
     kind: packet.kind,
     seq: packet.seq,
-    ack: if packet.ack is none { none } else { opposite.seq_at(opposite.stream.confirmed) },
+    ack: if packet.ack is none { none } else { opposite.seq_at(opposite.stream.told) },
     window: opposite.stream.offered_window(),
   }
 
@@ -258,6 +262,7 @@ fn Direction.take_acknowledgment(edit self, packet: Packet) fails Refusal {
     :plain | :fin => if packet.ack is not none {
       @is_established = true
       @stream.acknowledge(ack, packet.window)
+      @stream.acknowledge_held()
     }
   }
 }
@@ -291,18 +296,41 @@ fn Direction.forward<E>(
   claim if succeeds and has_news { @has_sent_in_window() }
   claim @stream.sent >= (old @stream).sent
 
-  if @stream.forward(segment) is some(outgoing) {
-    return @send_in_parts(@stream.output(segment, outgoing), header, max_payload, send)
-  }
+  has_sent_owed = @stream.owes_bytes_before(segment) and @send_owed(header, max_payload, send)
+  if @send_edited(segment, header, max_payload, send) or has_sent_owed { return }
 
   // The sender is waiting for an answer, so a probe draws one from the receiver. But a receiver
   // ignores the acknowledgment on a probe, so a new one needs a packet of its own.
   if has_news {
-    seq = @seq_at(@stream.position_of_ack(@stream.confirmed))
+    seq = @seq_at(@stream.position_of_ack(@stream.told))
     deliver(Packet { ..header, kind: :plain, seq }, send)
   }
 
   deliver(Packet { ..header, kind: :plain, seq: @seq_at(@stream.position_of_probe()) }, send)
+}
+
+// Sends what the owed bytes became, and returns whether there was any of that to send. They go with
+// any segment that follows them, even an empty one.
+fn Direction.send_owed<E>(
+  edit self,
+  header: Packet,
+  max_payload: PayloadLimit,
+  send: fn(Packet) fails E,
+) -> Bool fails E {
+  @send_edited(Segment { start: @stream.told, bytes: [] }, header, max_payload, send)
+}
+
+// Takes in a segment, and returns whether the receiver was sent anything for it.
+fn Direction.send_edited<E>(
+  edit self,
+  segment: Segment,
+  header: Packet,
+  max_payload: PayloadLimit,
+  send: fn(Packet) fails E,
+) -> Bool fails E {
+  outgoing = @stream.forward(segment) else return false
+  @send_in_parts(@stream.output(segment, outgoing), header, max_payload, send)
+  true
 }
 
 fn Direction.send_in_parts<E>(

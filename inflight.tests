@@ -86,7 +86,7 @@ test "a packet that yields no bytes becomes a probe" {
   }
 }
 
-// This is the cost of the first open question in NOTES.md.
+// This is the cost of leaving `acknowledge_held` off.
 test "retransmitting the start of a name gets nowhere until the rest is sent too" {
   var box = connected()
   _ = box.show(:server, packet(500, 100, "see old.ex"))
@@ -259,4 +259,147 @@ test "a packet that couldn't be sent can be retransmitted" {
   expect box.pass(:server, packet(500, 100, "old.example"), _ => fail LinkDown {}) fails LinkDown {}
   expect box.show(:server, packet(500, 100, "old.example"))
     == ["plain 500 ack 100 window 200 'listings.new.example'"]
+}
+
+// The connection in README.md, with the same rules for both sides.
+fn opened(acknowledge_held: Bool = true, more: [(Str, Str)] = []) -> Middlebox {
+  var pairs: List<(Str, Str)> = [("old.example", "listings.new.example")]
+  pairs.extend(more)
+  rules = Rules.new(pairs)
+  var box = Middlebox.new(rules, rules, acknowledge_held: acknowledge_held)
+  _ = box.show(:client, Packet { kind: :syn, seq: 99, window: 1000 })
+  _ = box.show(:server, Packet { kind: :syn, seq: 499, ack: 100, window: 1000 })
+  box
+}
+
+// Passes a packet from the server, and returns those that leave as "seq:payload", with $ for a FIN.
+fn Middlebox.serve(edit self, seq: u32, payload: Str, kind: Kind = :plain) -> List<Text> {
+  var lines = List<Text>()
+  @pass(:server, Packet { kind, seq, ack: 100, window: 1000, payload }, out => {
+    lines.push("{out.seq}:{out.payload.utf8_lossy()}{if out.kind is :fin { "$" } else { "" }}")
+  })
+
+  lines
+}
+
+// Passes the client's acknowledgment, and returns the one that the server gets, and its window.
+fn Middlebox.tell(edit self, ack: u32, window: Window = 1000) -> (u32, Int) {
+  var told = List<(u32, Int)>()
+  @pass(:client, Packet { seq: 100, ack, window }, out => {
+    told.push((out.ack else panic("the acknowledgment was left out"), out.window))
+  })
+
+  expect told.size == 1
+  told[0]
+}
+
+// The server has been told that "see old.ex" arrived, and the client has "see ".
+fn told_510() -> Middlebox {
+  var box = opened()
+  expect box.serve(500, "see old.ex") == ["500:see "]
+  expect box.tell(502).0 == 502
+  expect box.tell(504) == (510, 544)
+  box
+}
+
+test "with the setting off, held bytes aren't acknowledged" {
+  var box = opened(acknowledge_held: false)
+  _ = box.serve(500, "see old.ex")
+  expect box.tell(504) == (504, 550)
+}
+
+test "the start of a name is acknowledged, and the rest only with all of its replacement" {
+  var box = told_510()
+  expect box.serve(510, "ample") == ["504:listings.new.example"]
+  expect box.tell(523).0 == 510
+  expect box.serve(510, "ample") == ["523:e"]
+  expect box.tell(524).0 == 515
+}
+
+test "acknowledged bytes that aren't a name are sent until the receiver has them" {
+  var box = told_510()
+  for _ in 0..2 { expect box.serve(510, "it") == ["504:old.exit"] }
+  expect box.tell(506).0 == 510
+  expect box.serve(510, "it") == ["506:d.exit"]
+  expect box.tell(512).0 == 512
+}
+
+test "acknowledged bytes are sent for a packet whose own bytes are held" {
+  var box = told_510()
+  expect box.serve(510, "o") == ["504:old.ex"]
+  expect box.tell(504).0 == 510
+  expect box.serve(510, "o") == ["504:old.ex"]
+  expect box.tell(510).0 == 511 and box.held(:server) == "o"
+}
+
+test "acknowledged bytes are sent with an empty FIN" {
+  var box = opened()
+  expect box.serve(500, "hello") == ["500:hell"]
+  expect box.tell(504).0 == 505
+  for _ in 0..2 { expect box.serve(505, "", :fin) == ["504:o$"] }
+  expect box.tell(505).0 == 505
+  expect box.tell(506).0 == 506
+}
+
+test "the acknowledgment stops before the last byte of a whole name that's held" {
+  var box = opened(more: [("old.example.org", "x.org")])
+  expect box.serve(500, "see old.example.o") == ["500:see "]
+  expect box.tell(504).0 == 514
+  expect box.serve(517, "k") == ["504:listings.new.example.ok"]
+  expect box.tell(524).0 == 515
+  expect box.tell(527).0 == 518
+}
+
+test "an empty packet before what the sender was told is a probe" {
+  var box = told_510()
+  expect box.serve(509, "") == ["503:"]
+  expect box.serve(510, "") == ["504:"]
+}
+
+test "acknowledged bytes go first, in their own packet, if others lie in between" {
+  var box = told_510()
+  _ = box.serve(510, "it")
+  expect box.serve(512, " here") == ["504:old.ex", "512: here"]
+  expect box.serve(517, "old") == ["504:old.ex"]
+  expect box.serve(520, "", :fin) == ["504:old.ex", "517:old$"]
+  expect box.serve(530, "after a gap") == ["503:"]
+}
+
+test "the window is zero if the acknowledgment is past its end" {
+  var box = told_510()
+  expect box.tell(504, window: 0) == (510, 0)
+  expect box.serve(510, "", :fin) == ["503:"]
+  expect box.tell(504, window: 2) == (510, 0)
+  expect box.serve(510, "", :fin) == ["504:ol"]
+}
+
+test "an overtaken acknowledgment covers held bytes, and takes nothing back" {
+  var box = opened()
+  _ = box.serve(500, "see ")
+  expect box.tell(504).0 == 504
+  _ = box.serve(504, "old.ex")
+  expect box.tell(502).0 == 510
+  _ = box.serve(510, "it")
+  expect box.tell(502).0 == 510
+}
+
+test "held bytes that were decided before an acknowledgment came aren't acknowledged early" {
+  var box = opened()
+  _ = box.serve(500, "old.ex")
+  _ = box.serve(506, "it")
+  expect box.tell(500).0 == 500
+}
+
+test "the client's held bytes are acknowledged too" {
+  var box = opened()
+  _ = box.show(:client, packet(100, 500, "GET old"))
+  expect box.show(:server, packet(500, 104)) == ["plain 500 ack 107 window 107"]
+}
+
+test "a reset at what the sender was told is exact for the receiver" {
+  var box = told_510()
+  _ = box.serve(510, "it")
+  for (seq, edited) in [(u32(509), 503), (510, 504), (511, 511), (512, 512)] {
+    expect box.serve(seq, "", :reset) == ["{edited}:"]
+  }
 }

@@ -166,6 +166,12 @@ pub fn Stream.forward(edit self, segment: Segment) -> Outgoing? {
   outgoing
 }
 
+// Whether `forward` would leave out owed bytes that should go with a segment, since bytes that
+// aren't at hand lie between the two.
+pub fn Stream.owes_bytes_before(self, segment: Segment) -> Bool {
+  @owes_bytes() and segment.start <= @received() and not @leads_into(segment)
+}
+
 pub fn Stream.output(self, segment: Segment, outgoing: Outgoing) -> Segment {
   claim result.bytes == @bytes_of(segment, outgoing)
   claim result.start == outgoing.start and result.is_last == outgoing.is_last
