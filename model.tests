@@ -46,6 +46,11 @@ pub fn name_free_size(pairs: Pairs, bytes: [u8]) -> Int {
   bytes.size
 }
 
+// Whether one name holds another before its own last byte.
+pub fn has_inner_name(pairs: Pairs) -> Bool {
+  pairs.any(((name, _)) => name_free_size(pairs, name) < name.size - 1)
+}
+
 // The names have few letters, so they often overlap each other and appear in the replacements.
 pub fn random_pairs(edit rng: Rng) -> Pairs {
   var pairs: Pairs = []

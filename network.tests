@@ -29,9 +29,14 @@ fn Wire.deliver(edit self, edit rng: Rng) -> List<Frame> {
   arriving
 }
 
+// After a timeout, a host may send all that's unacknowledged again, or only the first such packet.
+// One that waits has only one packet in flight at a time.
+type Habit = repeats_all | repeats_first | waits
+
 // Offsets count from the byte after the SYN, and a FIN takes up the one after the last byte.
 data Host {
   side: Side,
+  habit: Habit,
   text: List<u8>,
   first_seq: u32,
   peer_first_seq: u32,
@@ -40,6 +45,8 @@ data Host {
   next: Int = 0,
   highest_sent: Int = 0,
   send_limit: Int = 0,
+  // Where each packet in flight ends, not counting a FIN, unless the host repeats them all.
+  cuts: List<Int> = [],
   // Receiving. The application reads from the buffer in its own time, which reopens the window.
   capacity: Int,
   received: List<u8> = [],
@@ -69,22 +76,36 @@ fn Host.transmit(edit self, edit rng: Rng, edit wire: Wire) {
   // No update is sent when the window opens, so the peer's probes have to find that out.
   if rng.chance(0.5) { @consumed = rng.between(@consumed, @received.size) }
 
-  // After a timeout, it starts again from the first unacknowledged byte, with new cuts.
   is_timeout = @acked <= @text.size and rng.chance(0.25)
-  @next = if is_timeout { @acked } else { max(@next, @acked) }
-  if is_timeout and @send_limit <= @acked { wire.frames.push(@frame(:plain, @acked - 1)) }
+  @next = max(@next, @acked)
+  @cuts.retain(cut => cut > @acked or cut == @text.size)
+  if is_timeout {
+    if @send_limit <= @acked { wire.frames.push(@frame(:plain, @acked - 1)) }
+
+    // A host that repeats all starts again from the first unacknowledged byte, with new cuts.
+    if @habit is :repeats_all { @next = @acked }
+    if @cuts.first() is some(cut) { _ = @send(@acked, cut, edit wire) }
+  }
 
   for _ in 0..8 {
-    end = min(@next + 1 + rng.below(20), min(@send_limit, @text.size))
-    is_last = end == @text.size
-    if end < @next or (end == @next and not is_last) { break }
-    wire.frames.push(@frame(if is_last { :fin } else { :plain }, @next, @text[@next..end]))
-    @next = end + Int(is_last)
+    if @habit is :waits and @next > @acked { break }
+    end = @send(@next, @next + 1 + rng.below(20), edit wire) else break
+    if @habit is not :repeats_all { @cuts.push(end) }
+    @next = end + Int(end == @text.size)
     @highest_sent = max(@highest_sent, @next)
   }
 
   if @owes_ack { wire.frames.push(@frame(:plain, @highest_sent)) }
   @owes_ack = false
+}
+
+// Sends as much of a range as there's room for, if any, and returns where that ends.
+fn Host.send(self, start: Int, cut: Int, edit wire: Wire) -> Int? {
+  end = min(cut, min(@send_limit, @text.size))
+  is_last = end == @text.size
+  if end < start or (end == start and not is_last) { return none }
+  wire.frames.push(@frame(if is_last { :fin } else { :plain }, start, @text[start..end]))
+  end
 }
 
 fn Host.receive(edit self, frame: Frame) {
@@ -125,14 +146,26 @@ fn Truth.check_bytes(self, packet: Packet) {
   if packet.kind is :fin { expect end == @edited.size }
 }
 
-fn Truth.check_ack(self, packet: Packet) {
+fn Truth.check_ack(self, packet: Packet, acknowledge_held: Bool) {
   ack = offset(packet.ack else return, @first_seq)
-  expect ack <= model.arrived(@tokens, @acked) + Int(@acked > @edited.size)
+  arrived = model.arrived(@tokens, @acked) + Int(@acked > @edited.size)
+  if ack <= arrived { return }
+
+  // Only held bytes may be acknowledged before they arrive, and never the last byte of a name.
+  expect acknowledge_held and ack <= @tokens[@tokens.size - 1].end
+  expect not @tokens.any(token => token.rule is not none and arrived < token.end <= ack)
 }
 
-fn random_host(edit rng: Rng, side: Side, pairs: model.Pairs, first_seqs: [u32]) -> Host {
+fn random_host(
+  edit rng: Rng,
+  side: Side,
+  habit: Habit,
+  pairs: model.Pairs,
+  first_seqs: [u32],
+) -> Host {
   Host {
     side,
+    habit,
     text: model.random_stream(edit rng, pairs, rng.below(80)),
     first_seq: first_seqs[Int(side)],
     peer_first_seq: first_seqs[1 - Int(side)],
@@ -154,17 +187,33 @@ fn relay(edit box: Middlebox, frame: Frame) -> List<Frame> {
   frames
 }
 
+// A host that doesn't repeat all can stall if one name holds another, so its names don't.
+fn random_pairs(edit rng: Rng, habit: Habit) -> model.Pairs {
+  var pairs: model.Pairs = []
+  for pair in model.random_pairs(edit rng) {
+    if habit is :repeats_all or not model.has_inner_name(pairs + [pair]) { pairs.push(pair) }
+  }
+
+  pairs
+}
+
 // Runs a whole connection. `pass` takes each frame through the box, and may check more as it does.
-fn converse(seed: u64, pass: fn(edit Middlebox, Frame) -> List<Frame>) {
+fn converse(
+  seed: u64,
+  acknowledge_held: Bool,
+  habit: Habit,
+  pass: fn(edit Middlebox, Frame) -> List<Frame>,
+) {
   var rng = random.new(seed)
-  pairs = [model.random_pairs(edit rng), model.random_pairs(edit rng)]
+  pairs = [random_pairs(edit rng, habit), random_pairs(edit rng, habit)]
   first_seqs = [u32.wrap(-rng.below(200)), u32.wrap((1 << 31) - rng.below(200))]
-  var hosts = Side.all.map(side => random_host(edit rng, side, pairs[Int(side)], first_seqs))
+  var hosts = Side.all.map(side => random_host(edit rng, side, habit, pairs[Int(side)], first_seqs))
   var truths = [Truth.of(pairs[0], hosts[0]), Truth.of(pairs[1], hosts[1])]
 
   max_payload = rng.between(4, 40)
   from_client = Rules.new(model.borrowed(pairs[0]))
-  var box = Middlebox.new(from_client, Rules.new(model.borrowed(pairs[1])), max_payload)
+  from_server = Rules.new(model.borrowed(pairs[1]))
+  var box = Middlebox.new(from_client, from_server, max_payload, acknowledge_held)
   shake_hands(edit hosts, frame => pass(edit box, frame))
 
   var to_box = Wire { loss: 0.3 * rng.float() }, from_box = Wire { loss: 0.3 * rng.float() }
@@ -181,7 +230,7 @@ fn converse(seed: u64, pass: fn(edit Middlebox, Frame) -> List<Frame>) {
       for out in pass(edit box, frame) {
         expect out.payload.size <= max_payload
         truths[own].check_bytes(out.packet())
-        truths[peer].check_ack(out.packet())
+        truths[peer].check_ack(out.packet(), acknowledge_held)
         from_box.frames.push(out)
       }
 
@@ -199,7 +248,11 @@ fn converse(seed: u64, pass: fn(edit Middlebox, Frame) -> List<Frame>) {
 }
 
 test "each host gets the other's edited stream over a bad network" (seed: u64) {
-  converse(seed, relay)
+  converse(seed, each(false, true), :repeats_all, relay)
+}
+
+test "with held bytes acknowledged, a host needn't repeat more than one packet" (seed: u64) {
+  converse(seed, true, each(Habit.repeats_first, Habit.waits), relay)
 }
 
 // The highest acknowledgments that a host has sent and been sent, and the last acknowledgment and
@@ -210,7 +263,7 @@ fn is_before(seq: u32, ack: u32?) -> Bool { offset(seq, ack else seq) < 0 }
 
 test "each new acknowledgment or window leaves in a packet that isn't a probe" (seed: u64) {
   var listeners = [Listener {}, Listener {}]
-  converse(seed, (edit box, frame) => {
+  converse(seed, each(false, true), :repeats_all, (edit box, frame) => {
     if frame.kind is :syn { return relay(edit box, frame) }
 
     (own, peer) = (Int(frame.sender), 1 - Int(frame.sender))
@@ -237,7 +290,7 @@ test "each new acknowledgment or window leaves in a packet that isn't a probe" (
 
 test "after the handshake, a SYN or a reset changes nothing that follows it" (seed: u64) {
   var rng = random.new(~seed), latest = Map<Side, Frame>(), syns = Map<Side, Frame>()
-  converse(seed, (edit box, frame) => {
+  converse(seed, each(false, true), :repeats_all, (edit box, frame) => {
     var undisturbed = copy box
     for side, earlier in latest {
       stray = if rng.chance(0.5) { syns[side] } else { Frame { ..earlier, kind: :reset } }
@@ -257,7 +310,7 @@ test "no packets make it panic, or send past the receiver's window" (seed: u64) 
   var rng = random.new(seed)
   pairs = model.random_pairs(edit rng)
   rules = Rules.new(model.borrowed(pairs))
-  var box = Middlebox.new(rules, rules)
+  var box = Middlebox.new(rules, rules, acknowledge_held: each(false, true))
   box.pass(:client, Packet { kind: :syn, seq: u32.wrap(-1), window: 50 }, _ => {})
   box.pass(:server, Packet { kind: :syn, seq: u32.wrap(-1), ack: 0, window: 50 }, _ => {})
 
@@ -289,7 +342,7 @@ data Stray { sender: Side, kind: Kind, seq: i8, ack: i8?, window: u8, size: u8 }
 
 test "no packets make it panic before or during the handshake" (packets: List<Stray>) {
   rules = Rules.new([("aa", "bbb")])
-  var box = Middlebox.new(rules, rules)
+  var box = Middlebox.new(rules, rules, acknowledge_held: each(false, true))
   for stray in packets {
     packet = Packet {
       kind: stray.kind,
