@@ -18,6 +18,7 @@ The setting is chosen when a box is made, covers both directions, and is off by 
 - Nothing else is acknowledged sooner than with the setting off, and the sender's acknowledgment never goes backward. So a SYN or a reset covers no more held bytes than before, and nor does an overtaken acknowledgment if it would have to cover a deleted name too.
 - The offered window ends where it would with the setting off, or is zero if the acknowledgment is past that.
 - The box answers for the held bytes that it has acknowledged. Any later payload or FIN that doesn't follow a gap, new or repeated, also sends whatever they became, as far as that's decided, unacknowledged by the receiver, and fits its window. That holds even if the packet's own bytes are held. If other bytes lie between the two, these go first, in a packet of their own.
+- A probe sends them too, ahead of itself, but only while the offered window is zero. A sender with no room has nothing else to send, and might get no room until they've arrived (rule 7).
 - No more is kept for that than the longest name's length.
 - Probes and resets are judged by what the sender has been told. An empty packet numbered before that is a probe, and the bytes in flight start there.
 
@@ -27,7 +28,7 @@ The setting is chosen when a box is made, covers both directions, and is off by 
 - Names match as exact bytes, anywhere. `OLD.example` isn't `old.example`, and `gold.example` contains it.
 - Of two windows with the same acknowledgment, the last to arrive counts, even if it's the older one.
 - The sender is offered a window small enough to fit the receiver's even if every unseen byte belongs to the name that grows most.
-- While the receiver's window is open at all, the offer has room for the next byte that's needed. A replacement that doesn't fit goes out in parts, as the sender retransmits.
+- While the receiver's window is open at all, the offer has room for the next byte that's needed, unless the box has already acknowledged that byte. A replacement that doesn't fit goes out in parts, as the sender retransmits.
 - An offer is only taken back if the receiver's window ends earlier than it did. New bytes past the offer are dropped.
 - Retransmitting any part of a name sends all of its replacement that's unacknowledged and fits the window.
 - Both ends are trusted. No copy of the bytes in flight is kept, so a retransmission with different bytes can carry a name past unedited.

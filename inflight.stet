@@ -221,7 +221,11 @@ fn translate<E>(
 
   if packet.kind is :plain and packet.payload.is_empty() {
     position = own.stream.position_of_ack(start)
-    if position != own.stream.position_of_probe() { own.last_told = (header.ack, header.window) }
+
+    // A sender with no room only probes, and might get none until the owed bytes have arrived.
+    is_heard = position != own.stream.position_of_probe()
+      or (own.stream.owes_bytes_without_room() and own.send_owed(header, max_payload, send))
+    if is_heard { own.last_told = (header.ack, header.window) }
     return deliver(Packet { ..header, seq: own.seq_at(position) }, send)
   }
 

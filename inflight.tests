@@ -373,6 +373,16 @@ test "the window is zero if the acknowledgment is past its end" {
   expect box.serve(510, "", :fin) == ["504:ol"]
 }
 
+test "a probe brings acknowledged bytes only if the sender has no room to send anything else" {
+  var box = told_510()
+  _ = box.serve(510, "it")
+  expect box.serve(509, "") == ["503:"]
+  expect box.tell(504, window: 4) == (510, 0)
+  expect box.serve(509, "") == ["504:old.", "503:"]
+  expect box.tell(508, window: 4) == (510, 2)
+  expect box.serve(509, "") == ["507:"]
+}
+
 test "an overtaken acknowledgment covers held bytes, and takes nothing back" {
   var box = opened()
   _ = box.serve(500, "see ")

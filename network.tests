@@ -255,6 +255,11 @@ test "with held bytes acknowledged, a host needn't repeat more than one packet" 
   converse(seed, true, each(Habit.repeats_first, Habit.waits), relay)
 }
 
+test "a host that's left with no room while bytes are owed still gets through" {
+  converse(12884901891, true, :repeats_all, relay)
+  converse(5382, true, each(Habit.repeats_first, Habit.waits), relay)
+}
+
 // The highest acknowledgments that a host has sent and been sent, and the last acknowledgment and
 // window that it was sent in a packet that it wouldn't ignore as too old.
 data Listener { acked: u32? = none, confirmed: u32? = none, told: (u32?, Int)? = none }

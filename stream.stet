@@ -172,6 +172,9 @@ pub fn Stream.owes_bytes_before(self, segment: Segment) -> Bool {
   @owes_bytes() and segment.start <= @received() and not @leads_into(segment)
 }
 
+// Whether bytes are owed while the sender has no room for a payload that they could go with.
+pub fn Stream.owes_bytes_without_room(self) -> Bool { @owes_bytes() and @offered_end <= @told }
+
 pub fn Stream.output(self, segment: Segment, outgoing: Outgoing) -> Segment {
   claim result.bytes == @bytes_of(segment, outgoing)
   claim result.start == outgoing.start and result.is_last == outgoing.is_last
