@@ -76,6 +76,10 @@ pub fn Middlebox.new(
   claim result.from_client.stream.list() == from_client.list()
   claim result.from_server.stream.list() == from_server.list()
   claim result.max_payload == max_payload
+  claim every side: Side {
+    result.direction(side).stream.acknowledges_held == acknowledge_held
+  }
+
   claim result.from_client.is_unused() and result.from_server.is_unused()
 
   Middlebox {
@@ -107,10 +111,12 @@ pub fn Middlebox.pass<E>(edit self, sender: Side, packet: Packet, send: fn(Packe
   } except [send]
 
   // No packet acknowledges a byte until all that it became has been acknowledged, however the
-  // opposite stream goes on.
+  // opposite stream goes on. Only `acknowledge_held` makes an exception, and not for a name's end.
   claim every note_sent(out) returned _ { @opposite(sender).is_told_in(out, packet) } except [send]
   claim every whole: List<u8> {
-    if opposite_before.stream.may_be(whole) { @opposite(sender).stream.has_delivered(whole) }
+    if opposite_before.stream.may_be(whole) {
+      @opposite(sender).stream.has_delivered(whole) and @opposite(sender).stream.owes_no_name(whole)
+    }
   } by {
     stream.confirms_nothing_early(@opposite(sender).stream, whole)
   }
@@ -125,7 +131,7 @@ pub fn Middlebox.pass<E>(edit self, sender: Side, packet: Packet, send: fn(Packe
   // A new acknowledgment or window goes out in a packet that isn't a probe.
   claim if succeeds { @direction(sender).has_told_news(before, packet) } except [send]
 
-  // All that's due goes out.
+  // All that's due or owed goes out.
   claim if succeeds {
     note_sent called and @direction(sender).has_sent_all(before, packet)
   }
@@ -286,13 +292,9 @@ fn Direction.forward<E>(
   }
 
   claim every note_sent(out) returned _ {
-    (out.ack, out.window) == (header.ack, header.window)
-      and out.payload.size <= max_payload
-      and out.kind is :plain | :fin
-      and @has_room_for(out)
-      and every whole: List<u8> {
-        if (old @stream).may_be(whole) and segment.is_part_of(whole) { @is_edited_part(whole, out) }
-      }
+    @is_sent_under(header, max_payload, out) and every whole: List<u8> {
+      if (old @stream).may_be(whole) and segment.is_part_of(whole) { @is_edited_part(whole, out) }
+    }
   } except [send]
 
   claim if succeeds { note_sent called and @has_forwarded(old self, segment) }
@@ -321,6 +323,17 @@ fn Direction.send_owed<E>(
   max_payload: PayloadLimit,
   send: fn(Packet) fails E,
 ) -> Bool fails E {
+  proved require @stream.confirmed < @stream.told
+
+  claim @stream.differs_only_in_sent(old @stream) and @stream.sent >= (old @stream).sent
+  claim every note_sent(out) returned _ {
+    @is_sent_under(header, max_payload, out) and every whole: List<u8> {
+      if (old @stream).may_be(whole) { @is_edited_part(whole, out) }
+    }
+  } except [send]
+
+  claim if succeeds { @has_sent_owed() and @has_reported_sending(old self, result) } except [send]
+
   @send_edited(Segment { start: @stream.told, bytes: [] }, header, max_payload, send)
 }
 
@@ -332,6 +345,28 @@ fn Direction.send_edited<E>(
   max_payload: PayloadLimit,
   send: fn(Packet) fails E,
 ) -> Bool fails E {
+  claim @stream.sent >= (old @stream).sent
+  claim if segment.is_blank() { @stream.differs_only_in_sent(old @stream) }
+  claim every whole: List<u8> {
+    if (old @stream).may_be(whole) and segment.is_part_of(whole) { @stream.may_be(whole) }
+  }
+
+  claim every note_sent(out) returned _ {
+    @is_sent_under(header, max_payload, out) and every whole: List<u8> {
+      if (old @stream).may_be(whole) and segment.is_part_of(whole) { @is_edited_part(whole, out) }
+    }
+  } except [send]
+
+  claim if succeeds {
+    @has_sent_due(old self, segment) and @has_reported_sending(old self, result)
+  } except [send]
+
+  claim if succeeds {
+    every at in @stream.acked..@stream.window_end {
+      if @stream.is_owed_with(old @stream, segment, at) { @has_sent(at) }
+    }
+  }
+
   outgoing = @stream.forward(segment) else return false
   @send_in_parts(@stream.output(segment, outgoing), header, max_payload, send)
   true

@@ -61,6 +61,15 @@ pub spec fn is_partial_match(rules: [Rule], bytes: [u8]) -> Bool {
   }
 }
 
+// Whether no whole name lies between two offsets, even one that another would win over.
+pub spec fn is_name_free(rules: [Rule], text: [u8], start: Int, end: Int) -> Bool {
+  every at in start..end {
+    every rule in rules {
+      at + rule.name.size > end or not appears_at(text, rule.name, at)
+    }
+  }
+}
+
 pub spec fn name_of(rules: [Rule], found: Match) -> [u8] {
   if found.rule < rules.size { rules[found.rule].name } else { [] }
 }

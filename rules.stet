@@ -4,12 +4,12 @@
 // undecided, so those bytes need no buffer, and can only ever be the start of a name. When the next
 // byte leads nowhere, the node says which matches that settles and where to carry on. No byte is
 // read again, so the time is linear in the stream however the names overlap.
-part proofs/trie, proofs/fallbacks
+part proofs/trie, proofs/fallbacks, proofs/inner_names
 
 import ./prefilter { Prefilter }
 import ./replacing {
-  agrees_at, are_matches, are_names, is_covered, is_new_name, is_partial_match, may_start,
-  miss_none,
+  agrees_at, are_matches, are_names, is_covered, is_name_free, is_new_name, is_partial_match,
+  may_start, miss_none,
 }
 
 // A name has to fit in the largest window, since the sender hears nothing until it has sent it all.
@@ -38,6 +38,7 @@ pub type Rules { machine: Frozen<Machine> }
   claim every rule in 0..@machine.rules.size { is_new_name(@machine.rules, rule) }
   claim @machine.has_names(@machine.rules.size) and @machine.names_settle_as_themselves()
   claim every id in 1..@machine.nodes.size { @machine.is_linked(id) }
+  claim are_name_free_sizes(@machine.rules, @machine.rules.size, @machine.name_free_sizes)
 
 // How far the search of one stream has got.
 pub type Search {
@@ -191,7 +192,22 @@ internal fn Rules.undecided(self, search: Search) -> [u8] {
 // How many of the undecided bytes come before the last byte of the first whole name to end in them.
 // That's all of them, unless one name holds another.
 internal fn Rules.name_free_size(self, search: Search) -> Int {
+  proved require @can_resume(search)
+
+  spec start = @settled(search)
+  claim 0 <= result <= search.position - start
+  claim is_name_free(@list(), search.text, start, start + result)
+  claim start + result == search.position
+    or not is_name_free(@list(), search.text, start, start + result + 1)
+
   node = @machine.nodes[search.node]
+  spec size = @machine.name_free_sizes.get(node.rule) else 0
+  proof if node.depth > 0 {
+    spec name = @list()[node.rule].name
+    same_names(@list(), search.text, start, name, min(node.depth, size))
+    same_names(@list(), search.text, start, name, min(node.depth, size + 1))
+  }
+
   if node.depth == 0 { 0 } else { min(node.depth, @machine.name_free_sizes[node.rule]) }
 }
 
@@ -564,10 +580,26 @@ fn Machine.set_settled(edit self, id: NodeId, added: [Match], reused: Size = 0) 
 }
 
 fn Machine.measure_names(edit self) {
+  proved require @has_names(@rules.size) and every id in 1..@nodes.size { @is_linked(id) }
+
+  claim are_name_free_sizes(@rules, @rules.size, @name_free_sizes)
+
   var sizes = List<u32>(), path = List<NodeId>()
-  for rule in @rules {
+  for done, rule in @rules {
+    invariant are_name_free_sizes(@rules, done, sizes)
+
     @trace(rule.name, edit path)
-    sizes.push(u32(path.partition_point(id => not @spells_any_name(id))))
+    prove every k in 0..path.size {
+      is_name_free(@rules, @words[path[k]], 0, k + 1) == is_name_free(@rules, rule.name, 0, k + 1)
+    } by {
+      same_names(@rules, @words[path[k]], 0, rule.name, k + 1)
+    }
+
+    size = path.partition_point(id => not @spells_any_name(id))
+    prove appears_at(rule.name, rule.name, 0) and not is_name_free(@rules, rule.name, 0, path.size)
+    prove is_name_free(@rules, rule.name, 0, size)
+    prove not is_name_free(@rules, rule.name, 0, size + 1)
+    sizes.push(u32(size))
   }
 
   @name_free_sizes = sizes
@@ -575,9 +607,15 @@ fn Machine.measure_names(edit self) {
 
 // Fills `path` with the node that each byte of a name leads to.
 fn Machine.trace(self, name: [u8], edit path: List<NodeId>) {
+  proved require @words.has(name)
+
+  claim @is_path(path, name)
+
   path.clear()
   var node = root
-  for byte in name {
+  for depth, byte in name {
+    invariant node < @nodes.size and @words[node] == name[..depth] and @is_path(path, name[..depth])
+
     node = @child(node, byte)
     path.push(node)
   }
@@ -586,7 +624,18 @@ fn Machine.trace(self, name: [u8], edit path: List<NodeId>) {
 // Whether there's a whole name anywhere in what a node spells. If so, giving up on all of those
 // bytes would settle a match.
 fn Machine.spells_any_name(self, id: NodeId) -> Bool {
+  proved require id < @nodes.size and every other in 1..@nodes.size { @is_linked(other) }
+
+  claim result != @is_name_free(id)
+
   var node = id
-  while node != root and @settled(node).is_empty() { node = @nodes[node].fallback }
+  while node != root and @settled(node).is_empty() {
+    invariant node < @nodes.size and @is_name_free(node) == @is_name_free(id)
+
+    proof names_settle(self, node)
+    node = @nodes[node].fallback
+  }
+
+  proof if node != root { names_settle(self, node) }
   node != root
 }

@@ -11,7 +11,8 @@ part terms/stream, proofs/stream
 
 import ./ledger { Ledger, Origin }
 import ./replacing {
-  History, are_names, end_of, is_partial_match, may_be_whole, replaced, replaced_between,
+  History, are_names, end_of, is_name_free, is_partial_match, may_be_whole, replaced,
+  replaced_between,
 }
 import ./rules { Match, Rule, Rules, Search }
 
@@ -54,7 +55,12 @@ pub type Stream {
   claim 0 <= @confirmed <= @history().settled + Int(@has_ended)
   claim @history().edited_size(@confirmed) <= @acked
   claim 0 <= @acked <= @sent <= @history().settled + @ledger.shift + Int(@has_ended)
-  claim @acked <= @window_end <= @acked + max_window and @offered_end <= @confirmed + max_window
+  claim @acked <= @window_end <= @acked + max_window
+  claim @confirmed <= @offered_end <= @confirmed + max_window
+
+  // The sender is told just what's confirmed, or else a little more that has no whole name in it.
+  claim @owes_no_name(@text())
+  claim @rules.can_resume(@kept) and @kept.text.is_prefix_of(@text())
 
 // Consecutive bytes of a stream, and whether it ends after them.
 pub data Segment { start: Int, bytes: [u8], is_last: Bool = false }
@@ -68,6 +74,7 @@ pub data Outgoing { start: Int, end: Int, is_last: Bool, in_segment: Int? }
 // Nothing can pass until a call of `acknowledge` has opened the window.
 pub fn Stream.new(take rules: Rules, acknowledges_held: Bool = false) -> Stream {
   claim result.list() == rules.list() and result.text().is_empty() and not result.has_ended
+  claim result.acknowledges_held == acknowledges_held
 
   Stream { rules, acknowledges_held }
 }
@@ -120,13 +127,18 @@ pub fn Stream.forward(edit self, segment: Segment) -> Outgoing? {
     replacing.is_final(@history(), @has_ended, whole, 0)
   }
 
-  // It takes in all that was offered room, and sends all that's due.
+  // It takes in all that was offered room, and sends all that's due or owed.
   claim @has_taken_in(old self, segment)
   claim every at in @acked..@window_end {
     if @is_due(old self, segment, at) { result is some(out) and out.start <= at < out.end }
   }
 
   claim if @is_end_due(segment) { result is some(out) and out.is_last }
+  claim every at in @acked..@window_end {
+    if @is_owed_with(old self, segment, at) { result is some(out) and out.start <= at < out.end }
+  }
+
+  claim if segment.is_blank() { @differs_only_in_sent(old self) }
 
   // The missing bytes may hold names, so nothing after a gap can be numbered.
   if segment.start > @received() { return none }
@@ -193,7 +205,7 @@ pub fn Stream.acknowledge(edit self, ack: Int, window: Window) {
   claim if ack < old @acked { identical(self, old self) } else { @window_end == ack + window }
 
   // All that has arrived is confirmed, and nothing is ever taken back.
-  claim @confirmed >= old @confirmed
+  claim @confirmed >= old @confirmed and @told == max(old @told, @confirmed)
   claim if ack >= old @acked { @has_confirmed_all() }
 
   // An open window always leaves the sender room for the next byte that's needed.
@@ -224,14 +236,17 @@ pub fn Stream.acknowledge(edit self, ack: Int, window: Window) {
   @ledger.forget(ack)
 
   // An offer is only taken back if the receiver has taken back its own.
-  promised = if ack + window < @window_end { @confirmed } else { max(@offered_end, @confirmed) }
+  @offered_end = if ack + window < @window_end { @confirmed } else { max(@offered_end, @confirmed) }
   @window_end = ack + window
-  @offered_end = min(max(promised, max(@safe_end(), @end_for_progress())), @confirmed + max_window)
+  wanted = max(@safe_end(), @end_for_progress())
+  @offered_end = min(max(@offered_end, wanted), @confirmed + max_window)
 }
 
 // Acknowledges the held bytes, if the stream was made to and all before them is confirmed. It stops
 // short of the last byte of any name, which has to wait for its replacement.
 pub fn Stream.acknowledge_held(edit self) {
+  claim @differs_only_in_told(old self) and @has_told_held(old @told)
+
   if not @acknowledges_held or @confirmed != @settled() { return }
   @kept = @search
   @told = max(@told, @confirmed + @rules.name_free_size(@search))
@@ -293,6 +308,7 @@ fn Stream.read(edit self, segment: Segment) {
   proved require segment.start <= @search.position
 
   claim @has_taken_in(old self, segment)
+  claim if segment.is_blank() { identical(self, old self) }
   claim @history().follows((old self).history()) and (old self).text().is_prefix_of(@text())
   claim every whole: List<u8> {
     if (old self).may_be(whole) and segment.is_part_of(whole) { @may_be(whole) }

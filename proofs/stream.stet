@@ -116,7 +116,7 @@ proof fn match_is_recorded(
 pub proof fn confirms_nothing_early(stream: Stream, whole: [u8]) {
   require stream.may_be(whole)
 
-  claim stream.has_delivered(whole)
+  claim stream.has_delivered(whole) and stream.owes_no_name(whole)
 
   spec history = stream.history()
   replacing.is_final(history, stream.has_ended, whole, min(stream.confirmed, history.settled))

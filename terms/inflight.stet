@@ -25,7 +25,7 @@ spec fn Direction.offset_from(self, lowest: Int, seq: u32) -> Int {
   lowest + (Int(seq) - @number(lowest)).floor_mod(1 << 32)
 }
 
-// A packet that arrives is within 2^31 of what its sender has been told, on either side.
+// A packet that arrives is within 2^31 of what has been confirmed, on either side.
 spec fn Direction.arrives_at(self, packet: Packet) -> Int {
   @offset_from(@stream.confirmed - (1 << 31), packet.seq)
 }
@@ -72,23 +72,32 @@ spec fn Direction.is_edited_part(self, whole: [u8], out: Packet) -> Bool {
   not out.has_data() or has_part(replaced(@stream.list(), whole), @start_of(out), out)
 }
 
-// Whether a packet tells this direction's sender just what's confirmed and offered. It has an
+// Whether a packet tells this direction's sender just what's acknowledged and offered. It has an
 // acknowledgment if the packet that it stands for had one.
 spec fn Direction.is_told_in(self, out: Packet, packet: Packet) -> Bool {
-  out.window == @stream.offered_end - @stream.confirmed
-    and if packet.ack is none { out.ack is none } else { out.ack == @number(@stream.confirmed) }
+  out.window == max(@stream.offered_end - @stream.told, 0)
+    and if packet.ack is none { out.ack is none } else { out.ack == @number(@stream.told) }
 }
 
-// Whether `last_told` is up to date, unless a packet is a SYN, a reset or the sender's own probe,
-// and has only changed to what a packet in the receiver's window has carried.
+// Whether `last_told` is up to date, unless a packet is a SYN, a reset or a probe that brought no
+// owed bytes, and has only changed to what a packet in the receiver's window has carried.
 spec fn Direction.has_told_news(self, before: Direction, packet: Packet) -> Bool {
-  is_probe = not packet.has_data() and before.arrives_at(packet) < before.stream.confirmed
-  if packet.kind is :syn | :reset or is_probe {
+  is_bare_probe = before.is_probe(packet) and not (before.is_shut_out() and has_sent_data())
+  if packet.kind is :syn | :reset or is_bare_probe {
     @last_told == before.last_told
   } else {
     (packet.ack is none or @last_told == before.last_told or @has_sent_in_window())
       and every note_sent(out) returned _ { @last_told == (out.ack, out.window) }
   }
+}
+
+spec fn Direction.is_probe(self, packet: Packet) -> Bool {
+  packet.kind is :plain and packet.payload.is_empty() and @arrives_at(packet) < @stream.told
+}
+
+// Whether bytes are owed, and the sender is offered no room.
+spec fn Direction.is_shut_out(self) -> Bool {
+  @stream.confirmed < @stream.told and @stream.offered_end <= @stream.told
 }
 
 // A packet at the very end of the window counts as being in it.
@@ -102,6 +111,8 @@ spec fn Direction.has_read(self, before: Direction, packet: Packet) -> Bool {
     and @stream.sent >= before.stream.sent
     and @stream.acked == before.stream.acked
     and @stream.confirmed == before.stream.confirmed
+    and @stream.told == before.stream.told
+    and @stream.acknowledges_held == before.stream.acknowledges_held
     and @stream.window_end == before.stream.window_end
     and @stream.offered_end == before.stream.offered_end
     and @is_established == before.is_established
@@ -119,6 +130,12 @@ spec fn Direction.has_heard(self, before: Direction, packet: Packet) -> Bool {
   @is_established == (before.is_established or is_ordinary)
     and @first_seq == before.first_seq
     and @last_told == before.last_told
+    and @stream.acknowledges_held == before.stream.acknowledges_held
+    and (if is_ordinary {
+      @stream.has_told_held(before.stream.told)
+    } else {
+      @stream.told == max(before.stream.told, @stream.confirmed)
+    })
     and if counts and before.acknowledged_by(packet) is some(ack) and ack >= before.stream.acked {
       (@stream.acked, @stream.window_end) == (ack, ack + packet.window)
         and @stream.has_confirmed_all()
@@ -126,6 +143,8 @@ spec fn Direction.has_heard(self, before: Direction, packet: Packet) -> Bool {
         and @stream.sent == before.stream.sent
         and @stream.list() == before.stream.list()
         and every whole: List<u8> { @stream.may_be(whole) == before.stream.may_be(whole) }
+    } else if is_ordinary {
+      @stream.differs_only_in_told(before.stream)
     } else {
       identical(@stream, before.stream)
     }
@@ -156,10 +175,22 @@ spec fn Direction.has_sent_all(self, before: Direction, packet: Packet) -> Bool 
       bytes: packet.payload,
       is_last: packet.kind is :fin,
     })
+  } else {
+    if before.is_probe(packet) and before.is_shut_out() { @has_sent_owed() }
   }
 }
 
 spec fn Direction.has_forwarded(self, before: Direction, segment: Segment) -> Bool {
+  @has_sent_due(before, segment) and (segment.start > before.stream.text().size or @has_sent_owed())
+}
+
+spec fn Direction.has_sent_owed(self) -> Bool {
+  every at in @stream.acked..@stream.window_end {
+    if @stream.owes(at) { @has_sent(at) }
+  }
+}
+
+spec fn Direction.has_sent_due(self, before: Direction, segment: Segment) -> Bool {
   @stream.has_taken_in(before.stream, segment)
     and (has_sent_end() or not @stream.is_end_due(segment))
     and every at in @stream.acked..@stream.window_end {
@@ -181,6 +212,10 @@ spec fn Direction.has_sent_up_to(self, end: Int) -> Bool {
   any note_sent(out) returned _ { out.has_data() and @end_of(out) == end }
 }
 
+spec fn has_sent_data() -> Bool {
+  any note_sent(out) returned _ { out.has_data() }
+}
+
 spec fn has_sent_end() -> Bool {
   any note_sent(out) returned _ { out.kind is :fin }
 }
@@ -198,4 +233,22 @@ spec fn Direction.has_sent_parts_of(
       and has_part(edited.bytes, @start_of(out) - edited.start, out)
       and (out.kind is :plain or (out.kind is :fin and edited.is_last))
   }
+}
+
+// Whether a packet has a header's acknowledgment and window, and keeps to the limits.
+spec fn Direction.is_sent_under(self, header: Packet, max_payload: Int, out: Packet) -> Bool {
+  (out.ack, out.window) == (header.ack, header.window)
+    and out.payload.size <= max_payload
+    and out.kind is :plain | :fin
+    and @has_room_for(out)
+}
+
+// Whether a call has truly said if it sent anything, and has counted what it did.
+spec fn Direction.has_reported_sending(self, before: Direction, has_sent: Bool) -> Bool {
+  @has_counted_sent(before)
+    and if has_sent {
+      note_sent called and has_sent_data() and @has_sent_in_window()
+    } else {
+      note_sent never called
+    }
 }

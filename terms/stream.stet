@@ -7,6 +7,8 @@ pub spec fn Segment.is_part_of(self, whole: [u8]) -> Bool {
   appears_at(whole, @bytes, @start) and (@start + @bytes.size == whole.size or not @is_last)
 }
 
+pub spec fn Segment.is_blank(self) -> Bool { @bytes.is_empty() and not @is_last }
+
 pub spec fn Stream.list(self) -> [Rule] { @rules.list() }
 
 // The sender's bytes that have been taken in.
@@ -21,9 +23,62 @@ pub spec fn Stream.has_delivered(self, whole: [u8]) -> Bool {
   replaced_between(@list(), whole, 0, @confirmed).size + max(@confirmed - whole.size, 0) <= @acked
 }
 
+// Whether the sender has been told just what's confirmed, unless the stream acknowledges held
+// bytes. Then it may have been told of fewer bytes more than a name has, with no whole name among
+// them.
+pub spec fn Stream.owes_no_name(self, whole: [u8]) -> Bool {
+  @told == @confirmed
+    or (@acknowledges_held
+      and @confirmed < @told <= whole.size
+      and is_name_free(@list(), whole, @confirmed, @told)
+      and any rule in @list() { @told - @confirmed < rule.name.size })
+}
+
+// Whether the sender has been told of the held bytes, up to the last byte of the first name to end
+// in them, if that's due. Otherwise it's told what's confirmed, or what it was told before.
+pub spec fn Stream.has_told_held(self, told_before: Int) -> Bool {
+  if @acknowledges_held and @confirmed == @history().settled {
+    @told >= told_before
+      and (@told == @text().size or not is_name_free(@list(), @text(), @confirmed, @told + 1))
+  } else {
+    @told == max(told_before, @confirmed)
+  }
+}
+
+// Whether a stream has done no more than acknowledge held bytes, and only if it was made to.
+pub spec fn Stream.differs_only_in_told(self, before: Stream) -> Bool {
+  identical(self, before)
+    or (before.acknowledges_held
+      and identical(before, Stream { ..self, told: before.told, kept: before.kept }))
+}
+
+// Whether an edited byte comes from one that's owed and decided, or comes before those.
+pub spec fn Stream.owes(self, at: Int) -> Bool {
+  @confirmed < @told and at < @history().edited_size(min(@told, @history().settled))
+}
+
+// Whether an edited byte is owed and goes out as one with a segment. The others that are owed were
+// decided before it came, and lie apart from it.
+pub spec fn Stream.is_owed_with(self, before: Stream, segment: Segment, at: Int) -> Bool {
+  segment.start <= before.text().size
+    and @owes(at)
+    and (before.has_nothing_between(segment.start) or not before.owes(at))
+}
+
+// Whether no edited byte lies between what the owed bytes became and an original offset.
+pub spec fn Stream.has_nothing_between(self, offset: Int) -> Bool {
+  offset <= @told
+    or (offset <= @history().settled and @ledger.edited_start(offset) <= @ledger.edited_end(@told))
+}
+
+pub spec fn Stream.differs_only_in_sent(self, before: Stream) -> Bool {
+  identical(before, Stream { ..self, sent: before.sent, buffer: before.buffer })
+}
+
 // Whether everything that has been delivered is confirmed, and its edits are forgotten.
 pub spec fn Stream.has_confirmed_all(self) -> Bool {
   @acked < @history().edited_size(@confirmed + 1)
+    and (@acked < @history().edited().size or @confirmed >= @history().settled)
     and every each in @ledger.pending() { @acked < each.new_end }
 }
 
