@@ -588,17 +588,17 @@ fn Machine.measure_names(edit self) {
   for done, rule in @rules {
     invariant are_name_free_sizes(@rules, done, sizes)
 
-    @trace(rule.name, edit path)
+    @find_path(rule.name, edit path)
     prove every k in 0..path.size {
       is_name_free(@rules, @words[path[k]], 0, k + 1) == is_name_free(@rules, rule.name, 0, k + 1)
-    } by {
-      same_names(@rules, @words[path[k]], 0, rule.name, k + 1)
     }
 
     size = path.partition_point(id => not @spells_any_name(id))
     prove appears_at(rule.name, rule.name, 0) and not is_name_free(@rules, rule.name, 0, path.size)
+
+    // The search ends where a start that has no name in it is followed by one that has.
     prove is_name_free(@rules, rule.name, 0, size)
-    prove not is_name_free(@rules, rule.name, 0, size + 1)
+      and not is_name_free(@rules, rule.name, 0, size + 1)
     sizes.push(u32(size))
   }
 
@@ -606,16 +606,14 @@ fn Machine.measure_names(edit self) {
 }
 
 // Fills `path` with the node that each byte of a name leads to.
-fn Machine.trace(self, name: [u8], edit path: List<NodeId>) {
+fn Machine.find_path(self, name: [u8], edit path: List<NodeId>) {
   proved require @words.has(name)
 
   claim @is_path(path, name)
 
   path.clear()
   var node = root
-  for depth, byte in name {
-    invariant node < @nodes.size and @words[node] == name[..depth] and @is_path(path, name[..depth])
-
+  for byte in name {
     node = @child(node, byte)
     path.push(node)
   }
@@ -636,6 +634,5 @@ fn Machine.spells_any_name(self, id: NodeId) -> Bool {
     node = @nodes[node].fallback
   }
 
-  proof if node != root { names_settle(self, node) }
   node != root
 }
