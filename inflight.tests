@@ -413,3 +413,13 @@ test "a reset at what the sender was told is exact for the receiver" {
     expect box.serve(seq, "", :reset) == ["{edited}:"]
   }
 }
+
+// This is the limit that README.md gives for the setting.
+test "where one name holds another, repeating the first packet gets nowhere" {
+  var box = opened(more: [("old.example.org", "x.org")])
+  _ = box.serve(500, "see old.example.o")
+  for _ in 0..3 {
+    expect box.tell(504).0 == 514
+    expect box.serve(514, "e.o") == ["503:"]
+  }
+}
