@@ -44,14 +44,28 @@ ack 515
 | Call | What it does |
 |-|-|
 | `Rules.new(pairs)`, `Rules.from_bytes(rules)` | Compiles the names and their replacements, for any number of connections to share. Fails if a name is empty or repeated, or if they total more than 1 GiB. |
-| `Middlebox.new(from_client, from_server, max_payload)` | Makes the state of one connection. By default a direction isn't edited, and payloads are split at 1460 bytes. |
+| `Middlebox.new(from_client, from_server, max_payload, acknowledge_held)` | Makes the state of one connection. By default a direction isn't edited, payloads are split at 1460 bytes, and held bytes aren't acknowledged. |
 | `box.pass(sender, packet, send)` | Translates a packet, and calls `send` with each result. Every packet of the connection has to go through it, in both directions. If it fails with a `Refusal`, catch that, drop the packet and carry on. |
 | `box.held(sender)`, `box.pending_edits(sender)` | The bytes that are held back, and the number of entries in the ledger. |
 | `box.is_finished()` | Whether both FINs have been acknowledged. |
 
 Names match as exact bytes. Where they overlap, the one that starts first wins, and then the longest. Replacements aren't searched again.
 
-A possible partial match is held until the next bytes or the FIN decide it. So if a sender waits for a reply, its message mustn't end with the start of a name, even one letter of it. A sender that only ever retransmits its first unacknowledged packet can stall there too. [NOTES.md](NOTES.md) says more on that, and on windows, probes and resets.
+A possible partial match is held until the next bytes or the FIN decide it. So if a sender waits for a reply, its message mustn't end with the start of a name, even one letter of it. [NOTES.md](NOTES.md) says more on that, and on windows, probes and resets.
+
+## Acknowledging held bytes
+
+```stet
+var box = Middlebox.new(from_server: rules, acknowledge_held: true)
+```
+
+**Turn this on if either end behaves like real TCP:** if after a timeout it repeats only its first unacknowledged packet, or if it waits for an acknowledgment before it sends more. With the setting off, such a sender can hang for good on a packet that ends in the start of a name, since it's never told that those bytes arrived.
+
+With it on, held bytes are acknowledged once the receiver has acknowledged all that comes before them. In the example above, an acknowledgment of "see " before "ample" came would tell the server 510. The box then answers for those bytes, and sends whatever they became with each later payload or FIN, until the receiver has acknowledged it. A name counts as acknowledged when its last byte is, and that still waits for the entire replacement.
+
+**What it costs.** The sender may believe that bytes have arrived while they're still held, and they never will if the connection is reset or goes quiet. That's always fewer bytes than the longest name has. They may also be sent several times over, once with each packet that passes before the receiver acknowledges them.
+
+**Its limit.** Where one name holds another before its own last byte, as `old.example.org` holds `old.example`, such a sender can still stall. If a packet ends in "old.example.o", the acknowledgment has to stop before the shorter name's last byte. Nor does the setting release anything sooner: the "o" of a last "hello" is acknowledged, but still waits for more bytes or the FIN.
 
 ## Demo and benchmark
 
@@ -68,13 +82,15 @@ On one core of a noisy machine, in packets of 1460 bytes:
 | 10,000 names, one in every 300 bytes | 0.33 |
 | A long name that nearly matches at every byte | 0.08 |
 
-A connection keeps 40 bytes for each unconfirmed edit, and scratch space for one packet's matches and edited bytes. It stores no payload for retransmissions. Only the receiver's window limits the number of edits, and 100 MB of unacknowledged replacements took about 200 MB. To allow less, lower each packet's `window` before you pass it. Rules take about 35 bytes for each byte of a name, and 1 KiB wherever names part ways, which came to 1.3 GB for a million host names.
+A connection keeps 40 bytes for each unconfirmed edit, and scratch space for one packet's matches and edited bytes. It stores no payload for retransmissions, not even held bytes that it has acknowledged, which it reads from the name that they begin. Only the receiver's window limits the number of edits, and 100 MB of unacknowledged replacements took about 200 MB. To allow less, lower each packet's `window` before you pass it. Rules take about 35 bytes for each byte of a name, and 1 KiB wherever names part ways, which came to 1.3 GB for a million host names.
 
 ## What's proved and what's tested
 
 These are **proved** of each call of `Middlebox.pass`, for any rules, packets and cuts. The numbers are those of the rules in [NOTES.md](NOTES.md).
 - **The right bytes (1, 2).** Every payload that leaves is a part of what replacing the names in the whole stream gives, at the sequence number that it has there, and a FIN only comes at its end. So a retransmission has the same bytes at the same numbers, however it's cut. This supposes that the sender's packets are all parts of one stream, each within 2^31 of what has been confirmed.
-- **No early acknowledgment (3).** A packet that leaves acknowledges a byte only if all that the stream up to there becomes has been acknowledged, including the whole replacement of a name that it's part of. Held bytes are never acknowledged.
+- **No early acknowledgment (3).** With `acknowledge_held` off, a packet that leaves acknowledges a byte only if all that the stream up to there becomes has been acknowledged, including the whole replacement of a name that it's part of. Held bytes are never acknowledged. With it on, the acknowledgment may go further, but by less than the longest name's length, and never over a whole name. So a name's last byte always waits for its entire replacement.
+- **Held bytes are acknowledged, with the setting on.** When the receiver has acknowledged all that the earlier bytes became, the sender's acknowledgment covers the held ones, up to the last byte of the first whole name to end in them. It goes ahead in no other case, and never goes backward. NOTES.md has the exceptions for SYNs, resets and overtaken acknowledgments.
+- **The box answers for them.** Each payload or FIN that doesn't follow a gap also sends all that those bytes became, as far as that's decided, unacknowledged and inside the receiver's window, unless `send` fails. So does a probe while the offered window is zero.
 - **Only a partial match is held (4).** Held bytes are the last ones taken in, and are the start of a longer name. None are held after the FIN. New bytes are taken in if they follow on and are inside the offered window. Whatever else a packet brings or releases is sent in that call, if the receiver has room and hasn't acknowledged it, unless `send` fails. A name counts here with its first byte.
 - **Confirmed edits are forgotten (5).** Unless a later one has overtaken it, or it's on a reset or a late SYN, an acknowledgment confirms all that it can, and takes every edit that it confirms out of the ledger.
 - **Nothing past the window (6).** No payload is larger than `max_payload`, or has a byte past the receiver's window. That's the last one to arrive with its highest acknowledgment, not counting resets and late SYNs.
@@ -82,14 +98,15 @@ These are **proved** of each call of `Middlebox.pass`, for any rules, packets an
 - **Kinds are kept.** A SYN stays a SYN with the same number, a reset stays a reset, and nothing else becomes either.
 - **Refusals.** A packet is refused for just the three reasons in NOTES.md, and then nothing changes and nothing is sent. Bytes count as sent up to the end of the furthest packet that has left, or further if `send` has failed.
 
-It's also proved that `is_finished` is true just when both edited streams and their FINs have been acknowledged, that each open window that's taken in leaves the sender room for the next byte that's needed (up to the largest window there is), and that `Rules.new` and `Rules.from_bytes` refuse just the rules that the table above says they do.
+It's also proved that `is_finished` is true just when both edited streams and their FINs have been acknowledged, that each open window that's taken in leaves the sender room for the next byte that's needed (up to the largest window there is, and unless the box has already acknowledged that byte), and that `Rules.new` and `Rules.from_bytes` refuse just the rules that the table above says they do.
 
 The proofs cover the whole way from compiling the names to numbering the packets. [replacing.stet](replacing.stet) defines what replacing means, terms/ has the other words that the claims use, and proofs/ has the reasons. They stop here:
 - They say nothing of a call that panics or never ends, or of a stream of more than 256 TiB.
 - They're checked for the `send` closures in this package, including one in [proved.stet](proved.stet) that fails after any number of packets. They suppose that `send` doesn't itself call `pass`. If yours does, on a second box, catch that box's `Refusal` inside it, since the first box has changed by then.
 
 These are **only tested**, against a plain model that replaces names in the whole stream, between two hosts that talk at once over a network that loses, repeats and reorders packets, and on examples:
-- The whole stream gets through in the end, even with a window of one byte, if the sender retransmits all that's unacknowledged (7).
+- The whole stream gets through in the end, even with a window of one byte, if the sender retransmits all that's unacknowledged (7). With `acknowledge_held` on, and short of its limit, it also does if the sender repeats only its first unacknowledged packet, or waits for each acknowledgment.
+- With the setting on, the offered window ends where it would with it off, and no byte leaves twice in one call.
 - Memory stays bounded (5). The ledger stays small, and every byte is right, in a stream of over 4 GiB whose numbers wrap.
 - The offered window is small enough for the edited bytes to fit the receiver's, and large enough to be of use.
 - Retransmitting only a later part of a name sends its replacement again.
