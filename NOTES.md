@@ -4,13 +4,15 @@
 None.
 
 ## Rules that must always hold
-1. The receiver gets exactly what replacing the names in the whole stream would give.
+1. The receiver gets exactly what replacing the names in the whole stream would give, whatever order the packets come in.
 2. A retransmission yields the same edited bytes at the same numbers, however it's cut.
 3. The last byte of a name is never acknowledged to the sender until its entire replacement has been acknowledged. With `acknowledge_held` off, no byte of it is.
-4. Only a possible partial match is held back.
+4. Of the bytes that don't follow a gap, only a possible partial match is held back.
 5. Confirmed edits are forgotten, so memory doesn't grow with the length of the stream.
 6. The receiver is never sent more than its window has room for.
 7. A sender that keeps sending and retransmitting all that it's offered room for, and ends with a FIN, gets its whole stream through, whatever was lost and however small the window is. With `acknowledge_held` on, so does one that repeats only its first unacknowledged packet, or waits for each acknowledgment, unless one name holds another before its own last byte.
+8. No more early bytes are ever kept for a direction than `max_early`.
+9. While that limit, the offer and the receiver's window have room, order alone never makes a sender repeat anything. A byte that isn't held leaves as soon as it and every byte before it have each reached the box once.
 
 ## With `acknowledge_held` on
 The setting is chosen when a box is made, covers both directions, and is off by default.
@@ -19,12 +21,22 @@ The setting is chosen when a box is made, covers both directions, and is off by 
 - The offered window ends where it would with the setting off, or is zero if the acknowledgment is past that.
 - The box answers for the held bytes that it has acknowledged. Any later payload or FIN that doesn't follow a gap, new or repeated, also sends whatever they became, as far as that's decided, unacknowledged by the receiver, and fits its window. That holds even if the packet's own bytes are held. If other bytes lie between the two, these go first, in a packet of their own.
 - A probe sends them too, ahead of itself, but only while the offered window is zero. A sender with no room has nothing else to send, and might get no room until they've arrived (rule 7).
-- No more is kept for that than the longest name's length.
+- No more is stored for that than the longest name's length.
 - Probes and resets are judged by what the sender has been told. An empty packet numbered before that is a probe, and the bytes in flight start there.
+
+## With `max_early` above 0
+A byte is early if it arrives while one before it is still missing. The limit is chosen when a box is made, and applies to each direction. The default is 0, which keeps nothing, not even a FIN.
+- Early bytes are kept if they're inside the window that the sender has been offered, even if that's only part of a packet. Each counts once. Over the limit, those furthest along in the stream are dropped.
+- An early FIN is remembered if it's numbered no later than the end of the offer, even if its packet's bytes are dropped. It doesn't count toward the limit, and does nothing until every byte before it has been taken in.
+- When an offer is taken back, the kept bytes outside it are dropped, and so is a FIN past its end.
+- Keeping a byte changes nothing that leaves: no probe, acknowledgment or window. Kept bytes aren't held bytes.
+- Nothing is kept from a SYN, a reset or a refused packet. When the stream ends, all that's kept is dropped, and no more is kept.
+- A payload that doesn't follow a gap is treated as if it also carried the kept bytes that it reaches or overlaps, up to the next gap, and the FIN if it or they reach that. They're then no longer kept, even if the receiver has no room for them or `send` fails.
+- If a sender contradicts itself, a packet that doesn't follow a gap wins over what's kept: its own bytes and FIN count, and a remembered FIN that it runs past is forgotten. Among early packets, the first copy of a byte counts, and the FIN with the lowest number. Kept bytes after that FIN are dropped when it takes effect.
 
 ## Other rules
 - Held bytes are never given up on. With a rule for `old.example`, the `o` of a last `hello` waits for more bytes or the FIN.
-- Bytes after a gap are dropped, and the sender has to send them again.
+- Bytes after a gap that aren't kept are dropped, and the sender has to send them again.
 - Names match as exact bytes, anywhere. `OLD.example` isn't `old.example`, and `gold.example` contains it.
 - Of two windows with the same acknowledgment, the last to arrive counts, even if it's the older one.
 - The sender is offered a window small enough to fit the receiver's even if every unseen byte belongs to the name that grows most.
