@@ -9,6 +9,7 @@ pub module
 
 part terms/inflight
 
+import ./early { Early }
 import ./replacing { replaced }
 import ./rules
 import ./stream { Segment, Stream }
@@ -53,6 +54,7 @@ pub type Middlebox { from_client: Direction, from_server: Direction, max_payload
 
 type Direction {
   stream: Stream,
+  early: Early,
   // Both numberings of the stream begin here. It's known once the SYN has passed.
   first_seq: u32? = none,
   // Whether the receiver has acknowledged anything in a packet that isn't a SYN or a reset.
@@ -67,11 +69,15 @@ type Direction {
 //
 // With `acknowledge_held`, each side is told that its held bytes have arrived, short of the last
 // byte of a name. Without it, a sender that waits for that before it sends more will hang.
+//
+// Up to `max_early` bytes that arrive ahead of a gap are kept for each side, and leave once the gap
+// is filled. Any others have to be sent again.
 pub fn Middlebox.new(
   take from_client: Rules = Rules.empty(),
   take from_server: Rules = Rules.empty(),
   max_payload: PayloadLimit = 1460,
   acknowledge_held: Bool = false,
+  max_early: Size = 0,
 ) -> Middlebox {
   claim result.from_client.stream.list() == from_client.list()
   claim result.from_server.stream.list() == from_server.list()
@@ -82,9 +88,10 @@ pub fn Middlebox.new(
 
   claim result.from_client.is_unused() and result.from_server.is_unused()
 
+  early = Early.new(max_early)
   Middlebox {
-    from_client: Direction { stream: Stream.new(from_client, acknowledge_held) },
-    from_server: Direction { stream: Stream.new(from_server, acknowledge_held) },
+    from_client: Direction { stream: Stream.new(from_client, acknowledge_held), early },
+    from_server: Direction { stream: Stream.new(from_server, acknowledge_held), early },
     max_payload,
   }
 }
@@ -155,6 +162,9 @@ pub fn Middlebox.held(self, sender: Side) -> [u8] {
 
   @direction(sender).stream.held()
 }
+
+// The number of bytes from one side that are kept because they arrived ahead of a gap.
+pub fn Middlebox.kept_early(self, sender: Side) -> Size { @direction(sender).early.count() }
 
 // The number of entries in the ledger for what one side has sent.
 pub fn Middlebox.pending_edits(self, sender: Side) -> Size {
@@ -237,13 +247,11 @@ fn translate<E>(
 
   has_news = header.ack is not none and own.last_told != (header.ack, header.window)
   own.last_told = (header.ack, header.window)
-  own.forward(
-    Segment { start, bytes: packet.payload, is_last: packet.kind is :fin },
-    header,
-    has_news,
-    max_payload,
-    send,
-  )
+
+  arrived = Segment { start, bytes: packet.payload, is_last: packet.kind is :fin }
+  joined = own.early.reassemble(own.stream, arrived)
+  segment = if joined is some(longer) { longer.segment() } else { arrived }
+  own.forward(segment, header, has_news, max_payload, send)
 }
 
 fn Direction.check_handshake(self, packet: Packet) fails Refusal {
@@ -275,6 +283,8 @@ fn Direction.take_acknowledgment(edit self, packet: Packet) fails Refusal {
       @stream.acknowledge_held()
     }
   }
+
+  @early.fit_offer(@stream.offered_end)
 }
 
 fn Direction.forward<E>(

@@ -262,11 +262,15 @@ test "a packet that couldn't be sent can be retransmitted" {
 }
 
 // The connection in README.md, with the same rules for both sides.
-fn opened(acknowledge_held: Bool = true, more: [(Str, Str)] = []) -> Middlebox {
+fn opened(
+  acknowledge_held: Bool = true,
+  more: [(Str, Str)] = [],
+  max_early: Size = 0,
+) -> Middlebox {
   var pairs: List<(Str, Str)> = [("old.example", "listings.new.example")]
   pairs.extend(more)
   rules = Rules.new(pairs)
-  var box = Middlebox.new(rules, rules, acknowledge_held: acknowledge_held)
+  var box = Middlebox.new(rules, rules, acknowledge_held: acknowledge_held, max_early: max_early)
   _ = box.show(:client, Packet { kind: :syn, seq: 99, window: 1000 })
   _ = box.show(:server, Packet { kind: :syn, seq: 499, ack: 100, window: 1000 })
   box
@@ -422,4 +426,183 @@ test "where one name holds another, repeating the first packet gets nowhere" {
     expect box.tell(504).0 == 514
     expect box.serve(514, "e.o") == ["503:"]
   }
+}
+
+// The server's offer ends at 1050, and the client has been sent its acknowledgment and window.
+fn keeping(max_early: Size = 100, acknowledge_held: Bool = false) -> Middlebox {
+  var box = opened(acknowledge_held, max_early: max_early)
+  _ = box.serve(500, "")
+  box
+}
+
+// Passes a packet that follows a gap at 500, and returns how many of the server's bytes are kept.
+fn Middlebox.serve_early(edit self, seq: u32, payload: Str, kind: Kind = :plain) -> Size {
+  expect @serve(seq, payload, kind) == ["499:"] and @held(:server).is_empty()
+  @kept_early(:server)
+}
+
+test "by default no early byte is kept, and no early FIN" {
+  var box = keeping(0)
+  expect box.serve_early(510, "ample now") == 0
+  expect box.serve_early(510, "", :fin) == 0
+  expect box.serve(500, "see old.ex") == ["500:see "]
+  expect Middlebox.new().from_server.early.limit == 0
+}
+
+test "a name is found across two packets that were swapped" {
+  var box = keeping()
+  expect box.serve_early(510, "ample now") == 9
+  expect box.tell(500) == (500, 550)
+  expect box.serve(500, "see old.ex") == ["500:see listings.new.example now"]
+  expect box.kept_early(:server) == 0
+  expect box.tell(523).0 == 504
+  expect box.serve(510, "ample now") == ["523:e now"]
+  expect box.tell(528).0 == 519
+}
+
+test "early bytes count once, and leave up to the next gap" {
+  var box = keeping()
+  expect box.serve_early(502, "cde") == 3
+  expect box.serve_early(503, "def") == 4
+  expect box.serve_early(508, "ij") == 6
+  expect box.serve(500, "abc") == ["500:abcdef"] and box.kept_early(:server) == 2
+  expect box.serve(506, "gh") == ["506:ghij"] and box.kept_early(:server) == 0
+}
+
+test "over the limit, the furthest early bytes are dropped" {
+  var box = keeping(5)
+  expect box.serve_early(506, "ghij") == 4
+  expect box.serve_early(502, "cde") == 5
+  expect box.serve(500, "ab") == ["500:abcde"] and box.kept_early(:server) == 2
+  expect box.serve(505, "f") == ["505:fgh"] and box.kept_early(:server) == 0
+}
+
+test "an early FIN doesn't count toward the limit" {
+  var box = keeping(2)
+  expect box.serve_early(503, "lo", :fin) == 2
+  expect box.serve(500, "hel") == ["500:hello$"]
+  expect box.tell(506).0 == 506
+}
+
+test "early bytes are only kept while they're inside the offer" {
+  var box = keeping()
+  expect box.serve_early(1048, "wxyz") == 2
+  expect box.serve_early(502, "cdefgh") == 8
+  expect box.tell(500, window: 10) == (500, 5) and box.kept_early(:server) == 3
+  expect box.serve(500, "ab") == ["500:abcde"] and box.kept_early(:server) == 0
+}
+
+test "early bytes aren't acknowledged as held ones are" {
+  var box = keeping(acknowledge_held: true)
+  expect box.serve_early(504, "old.ex") == 6
+  expect box.serve_early(512, "ple") == 9
+  expect box.tell(500).0 == 500
+  expect box.serve(500, "see ") == ["500:see "]
+  expect box.held(:server) == "old.ex" and box.kept_early(:server) == 3
+  expect box.tell(504) == (510, 544)
+  expect box.serve(510, "am") == ["504:listings.new.example"] and box.kept_early(:server) == 0
+  expect box.tell(523).0 == 510
+  expect box.tell(524).0 == 515
+}
+
+test "an early FIN waits for every byte before it, even its own that were dropped" {
+  var box = keeping(1)
+  expect box.serve_early(503, "lo", :fin) == 1
+  expect box.serve(500, "hel") == ["500:hell"]
+  expect box.serve(504, "o") == ["504:o$"]
+}
+
+test "an early FIN is remembered up to the end of the offer, as that is and as it becomes" {
+  (fin, out) = each((u32(505), "500:abcde$"), (u32(506), "500:abcdef"))
+  var box = keeping()
+  if each(true, false) {
+    _ = box.tell(500, window: 10)
+    _ = box.serve_early(fin, "", :fin)
+  } else {
+    _ = box.serve_early(fin, "", :fin)
+    _ = box.tell(500, window: 10)
+  }
+
+  expect box.tell(500) == (500, 550)
+  expect box.serve(500, "abcdef"[..fin - 500]) == [out]
+}
+
+test "a window that the box ignores drops no early bytes" {
+  var box = keeping()
+  _ = box.serve(500, "ab")
+  _ = box.tell(502)
+  _ = box.serve(510, "klm")
+  _ = box.tell(501, window: 0)
+  _ = box.show(:client, Packet { kind: :reset, seq: 100, ack: 502, window: 0 })
+  _ = box.show(:client, Packet { kind: :syn, seq: 99, window: 0 })
+  expect box.kept_early(:server) == 3
+}
+
+test "a SYN that takes back the offer during the handshake drops early bytes" {
+  var box = keeping()
+  expect box.serve_early(502, "cdefgh") == 6
+  _ = box.show(:client, Packet { kind: :syn, seq: 99, window: 10 })
+  expect box.kept_early(:server) == 3
+}
+
+test "nothing is kept from a SYN, a reset or a refused packet" {
+  var box = keeping()
+  _ = box.serve(499, "abcdef", :syn)
+  _ = box.serve(502, "cdef", :reset)
+  expect box.show(:server, packet(502, 101, "cdef", :fin)) fails :ack_of_unsent_bytes
+  expect box.kept_early(:server) == 0 and box.serve(500, "ab") == ["500:ab"]
+}
+
+test "nothing is kept once the stream has ended" {
+  var box = keeping()
+  _ = box.serve_early(502, "cd")
+  expect box.serve_early(506, "gh") == 4
+  if each(true, false) {
+    expect box.serve(500, "abc", :fin) == ["500:abc$"]
+  } else {
+    expect box.serve_early(503, "", :fin) == 4
+    expect box.serve(500, "ab") == ["500:abc$"]
+  }
+
+  expect box.kept_early(:server) == 0 and box.serve_early(506, "gh") == 0
+}
+
+test "a FIN among the bytes that were taken in drops no early bytes" {
+  var box = keeping()
+  _ = box.serve(500, "abc")
+  _ = box.serve_early(504, "ef")
+  expect box.serve(500, "ab", :fin) == ["500:ab"]
+  expect box.serve(503, "d") == ["503:def"]
+}
+
+test "a packet that fills a gap wins over early bytes and an early FIN that it contradicts" {
+  var box = keeping()
+  _ = box.serve_early(501, "B", :fin)
+  _ = box.serve_early(502, "CDe")
+  expect box.serve(500, "abcd") == ["500:abcde"]
+  _ = box.serve_early(506, "g", :fin)
+  expect box.serve(505, "f") == ["505:fg$"]
+}
+
+test "of several early FINs, the one with the lowest number counts" {
+  var box = keeping()
+  for seq in [u32(504), 502, 503] { _ = box.serve_early(seq, "", :fin) }
+  expect box.serve(500, "ab") == ["500:ab$"]
+}
+
+test "early bytes that couldn't be sent are no longer kept, and can be retransmitted" {
+  var box = keeping()
+  _ = box.serve_early(504, "example")
+  expect box.pass(:server, packet(500, 100, "old."), _ => fail LinkDown {}) fails LinkDown {}
+  expect box.kept_early(:server) == 0
+  expect box.serve(504, "example") == ["500:listings.new.example"]
+}
+
+test "each side has its own limit on early bytes" {
+  var box = keeping(3)
+  _ = box.serve_early(502, "cdef")
+  _ = box.show(:client, packet(101, 500, "ET /"))
+  expect box.kept_early(:client) == 3 and box.kept_early(:server) == 3
+  expect box.show(:client, packet(100, 500, "G")) == ["plain 100 ack 500 window 110 'GET '"]
+  expect box.kept_early(:client) == 0 and box.kept_early(:server) == 3
 }

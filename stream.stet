@@ -26,7 +26,7 @@ pub type Stream {
   pub readonly acknowledges_held: Bool,
   search: Search = Search.new(),
   ledger: Ledger = Ledger.new(),
-  has_ended: Bool = false,
+  pub readonly has_ended: Bool = false,
   // The edited offsets up to which the receiver has been sent bytes, and has acknowledged them.
   pub readonly sent: Int = 0,
   pub readonly acked: Int = 0,
@@ -286,7 +286,7 @@ fn Stream.end_for_progress(self) -> Int {
 
 // The original bytes are known up to `received`, and their edited form is known up to `settled`.
 // That form ends at the edited offset `produced`.
-fn Stream.received(self) -> Int { @search.position }
+pub fn Stream.received(self) -> Int { @search.position }
 fn Stream.settled(self) -> Int { @received() - @held().size }
 fn Stream.produced(self) -> Int { @settled() + @ledger.shift }
 

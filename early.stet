@@ -1,0 +1,74 @@
+// The bytes and the FIN that have arrived ahead of a gap in one stream. The stream knows nothing of
+// them until they're joined to the segment that fills the gap.
+import ./sparse { SparseBytes }
+import ./stream { Segment, Stream }
+
+pub type Early {
+  pub readonly limit: Size,
+  bytes: SparseBytes = SparseBytes.new(),
+  // The original offset at which an early FIN said that the stream ends.
+  fin: Int? = none,
+}
+
+// A segment that owns its bytes.
+pub data Joined { start: Int, bytes: List<u8>, is_last: Bool = false }
+
+pub fn Joined.segment(self) -> Segment {
+  Segment { start: @start, bytes: @bytes, is_last: @is_last }
+}
+
+pub fn Early.new(limit: Size) -> Early { Early { limit } }
+
+// The number of bytes that are kept.
+pub fn Early.count(self) -> Size { @bytes.size }
+
+// Looks at a segment before its stream does. One that follows a gap is kept. One that reaches
+// what's kept is returned with that joined on, and the stream should be given the result instead.
+pub fn Early.reassemble(edit self, stream: Stream, segment: Segment) -> Joined? {
+  if @limit == 0 or stream.has_ended or segment.end() < stream.received() { return none }
+  if segment.start > stream.received() {
+    @keep(segment, stream.offered_end)
+  } else if segment.is_last {
+    @clear()
+  } else if @is_reached_at(segment.end()) {
+    return @join(segment)
+  }
+
+  none
+}
+
+// Drops whatever is outside the sender's offer.
+pub fn Early.fit_offer(edit self, offered_end: Int) {
+  @bytes.drop_from(offered_end)
+  if @fin is some(fin) and fin > offered_end { @fin = none }
+}
+
+fn Early.keep(edit self, segment: Segment, offered_end: Int) {
+  end = min(segment.end(), offered_end)
+  if segment.start < end {
+    @bytes.add(segment.start, segment.bytes[..end - segment.start], @limit)
+  }
+
+  if segment.is_last and end == segment.end() { @fin = min(@fin else end, end) }
+}
+
+fn Early.is_reached_at(self, offset: Int) -> Bool {
+  @bytes.starts_by(offset) or (@fin is some(fin) and fin <= offset)
+}
+
+fn Early.join(edit self, segment: Segment) -> Joined {
+  // A sender that goes on past its FIN has taken it back.
+  if @fin is some(fin) and fin < segment.end() { @fin = none }
+
+  var joined = Joined { start: segment.start, bytes: copy segment.bytes }
+  @bytes.take_run(segment.end(), edit joined.bytes)
+  if @fin is some(fin) and fin <= joined.start + joined.bytes.size {
+    joined.bytes.truncate(fin - joined.start)
+    joined.is_last = true
+    @clear()
+  }
+
+  joined
+}
+
+fn Early.clear(edit self) { self = Early.new(@limit) }
