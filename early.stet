@@ -25,7 +25,9 @@ pub fn Early.count(self) -> Size { @bytes.size }
 // Looks at a segment before its stream does. One that follows a gap is kept. One that reaches
 // what's kept is returned with that joined on, and the stream should be given the result instead.
 pub fn Early.reassemble(edit self, stream: Stream, segment: Segment) -> Joined? {
-  if @limit == 0 or stream.has_ended or segment.end() < stream.received() { return none }
+  proved require @limit > 0
+
+  if stream.has_ended or segment.end() < stream.received() { return none }
   if segment.start > stream.received() {
     @keep(segment, stream.offered_end)
   } else if segment.is_last {

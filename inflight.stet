@@ -248,9 +248,11 @@ fn translate<E>(
   has_news = header.ack is not none and own.last_told != (header.ack, header.window)
   own.last_told = (header.ack, header.window)
 
-  arrived = Segment { start, bytes: packet.payload, is_last: packet.kind is :fin }
-  joined = own.early.reassemble(own.stream, arrived)
-  segment = if joined is some(longer) { longer.segment() } else { arrived }
+  segment = Segment { start, bytes: packet.payload, is_last: packet.kind is :fin }
+  if own.early.limit > 0 and own.early.reassemble(own.stream, segment) is some(joined) {
+    return own.forward(joined.segment(), header, has_news, max_payload, send)
+  }
+
   own.forward(segment, header, has_news, max_payload, send)
 }
 
@@ -284,7 +286,7 @@ fn Direction.take_acknowledgment(edit self, packet: Packet) fails Refusal {
     }
   }
 
-  @early.fit_offer(@stream.offered_end)
+  if @early.limit > 0 { @early.fit_offer(@stream.offered_end) }
 }
 
 fn Direction.forward<E>(
