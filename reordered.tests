@@ -1,0 +1,168 @@
+// A box that keeps early bytes is compared, packet by packet, with one that doesn't and is given
+// the packets that a plain model has joined. It's also given whole streams in any order.
+import random { Rng }
+import ./inflight { Kind, Middlebox, Packet, Rules, Side }
+import ./model
+
+// The server's numbers wrap early in its stream.
+const first_seq = -20
+
+fn offset(seq: u32) -> Int { i32.wrap(Int(seq) - first_seq) }
+
+fn opened(pairs: model.Pairs, acknowledge_held: Bool, max_early: Size) -> Middlebox {
+  rules = Rules.new(model.borrowed(pairs))
+  var box = Middlebox.new(Rules.empty(), rules, 7, acknowledge_held, max_early)
+  box.pass(:client, Packet { kind: :syn, seq: 0, window: 0 }, _ => {})
+  box.pass(:server, Packet { kind: :syn, seq: u32.wrap(first_seq - 1), ack: 1, window: 0 }, _ => {})
+  box
+}
+
+data Sent { kind: Kind, seq: u32, ack: u32?, window: Int, payload: List<u8> }
+
+fn relay(edit box: Middlebox, sender: Side, packet: Packet) -> List<Sent> {
+  var all = List<Sent>()
+  box.pass(sender, packet, out => {
+    Packet { kind, seq, ack, window, payload } = out
+    all.push(Sent { kind, seq, ack, window, payload: copy payload })
+  })
+
+  all
+}
+
+// Some of the server's bytes, and whether its FIN follows them.
+data Part { start: Int, bytes: List<u8>, has_fin: Bool }
+
+fn Part.of(text: [u8], start: Int, size: Int) -> Part {
+  end = min(start + size, text.size)
+  Part { start, bytes: copy text[start..end], has_fin: start + size > text.size }
+}
+
+fn Part.end(self) -> Int { @start + @bytes.size }
+
+fn Part.packet(self, window: Int) -> Packet {
+  kind = if @has_fin { Kind.fin } else { Kind.plain }
+  Packet { kind, seq: u32.wrap(first_seq + @start), ack: 1, window, payload: @bytes }
+}
+
+// The rules in NOTES.md for early bytes, one byte at a time.
+data Keeper {
+  limit: Int,
+  received: Int = 0,
+  has_ended: Bool = false,
+  offered_end: Int = 0,
+  kept: Map<Int, u8> = Map(),
+  fin: Int? = none,
+}
+
+fn Keeper.offer(edit self, end: Int) {
+  @offered_end = end
+  @kept.retain((at, _) => at < end)
+  if @fin is some(fin) and fin > end { @fin = none }
+}
+
+fn Keeper.keep(edit self, part: Part) {
+  for k, byte in part.bytes {
+    if part.start + k < @offered_end { _ = @kept.get_or_insert(part.start + k, byte) }
+  }
+
+  for rank, at in @kept.keys().sorted() {
+    if rank >= @limit { @kept.swap_remove(at) }
+  }
+
+  is_lowest = not (@fin is some(fin) and fin < part.end())
+  if @limit > 0 and part.has_fin and part.end() <= @offered_end and is_lowest { @fin = part.end() }
+}
+
+// Keeps a part, or adds to it what it should be treated as carrying.
+fn Keeper.receive(edit self, edit part: Part) {
+  if @has_ended { return }
+  if part.start > @received { return @keep(part) }
+
+  while not part.has_fin {
+    if @fin == part.end() {
+      part.has_fin = true
+    } else {
+      part.bytes.push(@kept.get(part.end()) else break)
+    }
+  }
+
+  received = max(@received, min(part.end(), @offered_end))
+  has_ended = part.has_fin and part.end() == received
+  @kept.retain((at, _) => at >= received and not has_ended)
+  if @fin is some(fin) and fin <= received { @fin = none }
+  @received = received
+  @has_ended = has_ended
+}
+
+// A part near an offset. A sender that lies may change its bytes, or put its FIN anywhere.
+fn random_part(edit rng: Rng, text: [u8], near: Int, lies: Bool) -> Part {
+  start = near + if rng.chance(0.3) { -rng.below(4) } else { rng.between(-8, 25) }
+  var part = Part.of(text, start.clamp(0, text.size), 1 + rng.below(8))
+  if lies and rng.chance(0.3) { part.bytes.reverse() }
+  if lies and rng.chance(0.05) { part.has_fin = true }
+  part
+}
+
+test "a packet that fills a gap is treated as if it had carried the kept bytes" (seed: u64) {
+  var rng = random.new(seed)
+  (acknowledge_held, lies) = (each(false, true), each(false, true))
+  pairs = model.random_pairs(edit rng)
+  text = model.random_stream(edit rng, pairs, 30)
+  limit = rng.below(25)
+
+  var on = opened(pairs, acknowledge_held, limit), off = opened(pairs, acknowledge_held, 0)
+  var keeper = Keeper { limit }, sent = 0
+  for _ in 0..300 {
+    window = rng.below(if rng.chance(0.3) { 20 } else { 200 })
+    if rng.chance(0.3) {
+      packet = Packet { seq: 1, ack: u32.wrap(first_seq + max(sent - rng.below(3), 0)), window }
+      told = relay(edit off, :client, packet)
+      expect relay(edit on, :client, packet) == told
+      keeper.offer(
+        offset(told[0].ack else panic("the acknowledgment was left out")) + told[0].window
+      )
+    } else {
+      var part = random_part(edit rng, text, keeper.received, lies)
+      packets = relay(edit on, :server, part.packet(window))
+      keeper.receive(edit part)
+      expect packets == relay(edit off, :server, part.packet(window))
+      for out in packets {
+        sent = max(sent, offset(out.seq) + out.payload.size + Int(out.kind is :fin))
+      }
+    }
+
+    expect on.kept_early(:server) == keeper.kept.size and on.held(:server) == off.held(:server)
+  }
+}
+
+test "with room, each packet is needed once, in any order, and no byte waits" (seed: u64) {
+  var rng = random.new(seed)
+  pairs = model.random_pairs(edit rng)
+  text = model.random_stream(edit rng, pairs, 30)
+  tokens = model.tokens(pairs, text)
+
+  // The parts cover the text and its FIN, and some of them overlap.
+  var parts = List<Part>(), start = 0
+  while start <= text.size {
+    size = 1 + rng.below(8)
+    parts.push(Part.of(text, start, size))
+    start += if rng.chance(0.7) { size } else { rng.below(size) }
+  }
+
+  rng.shuffle(edit parts)
+  var box = opened(pairs, each(false, true), text.size), arrived = List<u8>(), has_fin = false
+  var missing = List.filled_by(text.size + 1, at => at)
+  for part in parts {
+    ack = u32.wrap(first_seq + arrived.size)
+    _ = relay(edit box, :client, Packet { seq: 1, ack, window: 10_000 })
+    for out in relay(edit box, :server, part.packet(0)) {
+      expect out.payload.is_empty() or offset(out.seq) == arrived.size
+      arrived.extend(out.payload)
+      if out.kind is :fin { has_fin = true }
+    }
+
+    missing.retain(at => not part.start <= at < part.end() + Int(part.has_fin))
+    settled = missing.first().map(gap => model.settled_size(pairs, text[..gap])) else text.size
+    expect arrived == model.output(tokens, 0, settled) and has_fin == missing.is_empty()
+  }
+}
