@@ -201,6 +201,7 @@ fn random_pairs(edit rng: Rng, habit: Habit) -> model.Pairs {
 fn converse(
   seed: u64,
   acknowledge_held: Bool,
+  max_early: Size,
   habit: Habit,
   pass: fn(edit Middlebox, Frame) -> List<Frame>,
 ) {
@@ -213,7 +214,7 @@ fn converse(
   max_payload = rng.between(4, 40)
   from_client = Rules.new(model.borrowed(pairs[0]))
   from_server = Rules.new(model.borrowed(pairs[1]))
-  var box = Middlebox.new(from_client, from_server, max_payload, acknowledge_held)
+  var box = Middlebox.new(from_client, from_server, max_payload, acknowledge_held, max_early)
   shake_hands(edit hosts, frame => pass(edit box, frame))
 
   var to_box = Wire { loss: 0.3 * rng.float() }, from_box = Wire { loss: 0.3 * rng.float() }
@@ -237,6 +238,7 @@ fn converse(
       // Each byte of the window accounts for at most a replacement and a run of deletions. The
       // rest is for a partial match, which may hold several names.
       expect box.pending_edits(frame.sender) <= 2 * hosts[peer].capacity + 6
+      expect box.kept_early(frame.sender) <= max_early
     }
 
     for frame in from_box.deliver(edit rng) { hosts[1 - Int(frame.sender)].receive(frame) }
@@ -245,19 +247,20 @@ fn converse(
   expect hosts.all(host => host.is_done()) and box.is_finished()
   expect hosts[1].received == truths[0].edited and hosts[0].received == truths[1].edited
   expect Side.all.all(side => box.pending_edits(side) == 0 and box.held(side).is_empty())
+  expect Side.all.all(side => box.kept_early(side) == 0)
 }
 
 test "each host gets the other's edited stream over a bad network" (seed: u64) {
-  converse(seed, each(false, true), :repeats_all, relay)
+  converse(seed, each(false, true), each(0, 10, 1000), :repeats_all, relay)
 }
 
 test "with held bytes acknowledged, a host needn't repeat more than one packet" (seed: u64) {
-  converse(seed, true, each(Habit.repeats_first, Habit.waits), relay)
+  converse(seed, true, each(0, 10, 1000), each(Habit.repeats_first, Habit.waits), relay)
 }
 
 test "a host that's left with no room while bytes are owed still gets through" {
-  converse(12884901891, true, :repeats_all, relay)
-  converse(5382, true, each(Habit.repeats_first, Habit.waits), relay)
+  converse(12884901891, true, 0, :repeats_all, relay)
+  converse(5382, true, 0, each(Habit.repeats_first, Habit.waits), relay)
 }
 
 // The highest acknowledgments that a host has sent and been sent, and the last acknowledgment and
@@ -268,7 +271,7 @@ fn is_before(seq: u32, ack: u32?) -> Bool { offset(seq, ack else seq) < 0 }
 
 test "each new acknowledgment or window leaves in a packet that isn't a probe" (seed: u64) {
   var listeners = [Listener {}, Listener {}]
-  converse(seed, each(false, true), :repeats_all, (edit box, frame) => {
+  converse(seed, each(false, true), each(0, 10, 1000), :repeats_all, (edit box, frame) => {
     if frame.kind is :syn { return relay(edit box, frame) }
 
     (own, peer) = (Int(frame.sender), 1 - Int(frame.sender))
@@ -295,7 +298,7 @@ test "each new acknowledgment or window leaves in a packet that isn't a probe" (
 
 test "after the handshake, a SYN or a reset changes nothing that follows it" (seed: u64) {
   var rng = random.new(~seed), latest = Map<Side, Frame>(), syns = Map<Side, Frame>()
-  converse(seed, each(false, true), :repeats_all, (edit box, frame) => {
+  converse(seed, each(false, true), each(0, 10, 1000), :repeats_all, (edit box, frame) => {
     var undisturbed = copy box
     for side, earlier in latest {
       stray = if rng.chance(0.5) { syns[side] } else { Frame { ..earlier, kind: :reset } }
@@ -315,7 +318,8 @@ test "no packets make it panic, or send past the receiver's window" (seed: u64) 
   var rng = random.new(seed)
   pairs = model.random_pairs(edit rng)
   rules = Rules.new(model.borrowed(pairs))
-  var box = Middlebox.new(rules, rules, acknowledge_held: each(false, true))
+  max_early = each(0, 10)
+  var box = Middlebox.new(rules, rules, acknowledge_held: each(false, true), max_early: max_early)
   box.pass(:client, Packet { kind: :syn, seq: u32.wrap(-1), window: 50 }, _ => {})
   box.pass(:server, Packet { kind: :syn, seq: u32.wrap(-1), ack: 0, window: 50 }, _ => {})
 
@@ -339,6 +343,8 @@ test "no packets make it panic, or send past the receiver's window" (seed: u64) 
       expect end <= window_ends[own]
       sent[own] = max(sent[own], end)
     }) catch _ {}
+
+    expect box.kept_early(Side.all[own]) <= max_early
   }
 }
 
@@ -347,7 +353,8 @@ data Stray { sender: Side, kind: Kind, seq: i8, ack: i8?, window: u8, size: u8 }
 
 test "no packets make it panic before or during the handshake" (packets: List<Stray>) {
   rules = Rules.new([("aa", "bbb")])
-  var box = Middlebox.new(rules, rules, acknowledge_held: each(false, true))
+  max_early = each(0, 10)
+  var box = Middlebox.new(rules, rules, acknowledge_held: each(false, true), max_early: max_early)
   for stray in packets {
     packet = Packet {
       kind: stray.kind,
