@@ -1,5 +1,7 @@
 // The bytes and the FIN that have arrived ahead of a gap in one stream. The stream knows nothing of
 // them until they're joined to the segment that fills the gap.
+part terms/early
+
 import ./sparse { SparseBytes }
 import ./stream { Segment, Stream }
 
@@ -9,6 +11,10 @@ pub type Early {
   // The original offset at which an early FIN said that the stream ends.
   fin: Int? = none,
 }
+  claim @bytes.size <= @limit
+  claim if @limit == 0 {
+    @is_empty() and every whole: List<u8> { @is_part_of(whole) }
+  }
 
 // A segment that owns its bytes.
 pub data Joined { start: Int, bytes: List<u8>, is_last: Bool = false }
@@ -17,7 +23,12 @@ pub fn Joined.segment(self) -> Segment {
   Segment { start: @start, bytes: @bytes, is_last: @is_last }
 }
 
-pub fn Early.new(limit: Size) -> Early { Early { limit } }
+pub fn Early.new(limit: Size) -> Early {
+  claim result.limit == limit and result.is_empty()
+  claim every whole: List<u8> { result.is_part_of(whole) }
+
+  Early { limit }
+}
 
 // The number of bytes that are kept.
 pub fn Early.count(self) -> Size { @bytes.size }
@@ -26,6 +37,19 @@ pub fn Early.count(self) -> Size { @bytes.size }
 // what's kept is returned with that joined on, and the stream should be given the result instead.
 pub fn Early.reassemble(edit self, stream: Stream, segment: Segment) -> Joined? {
   proved require @limit > 0
+
+  claim @limit == old @limit and @has_reassembled(old self, stream, segment)
+  claim if result is some(joined) {
+    (old self).extends(stream, segment, joined.segment())
+  } else {
+    (old self).extends(stream, segment, segment)
+  }
+
+  claim every whole: List<u8> {
+    if (old self).is_part_of(whole) and segment.is_part_of(whole) {
+      @is_part_of(whole) and if result is some(joined) { joined.segment().is_part_of(whole) }
+    }
+  }
 
   if stream.has_ended or segment.end() < stream.received() { return none }
   if segment.start > stream.received() {
@@ -41,11 +65,20 @@ pub fn Early.reassemble(edit self, stream: Stream, segment: Segment) -> Joined? 
 
 // Drops whatever is outside the sender's offer.
 pub fn Early.fit_offer(edit self, offered_end: Int) {
+  claim @has_fitted(old self, offered_end)
+
   @bytes.drop_from(offered_end)
   if @fin is some(fin) and fin > offered_end { @fin = none }
 }
 
 fn Early.keep(edit self, segment: Segment, offered_end: Int) {
+  proved require @limit > 0
+
+  claim @has_kept(old self, segment, offered_end)
+  claim every whole: List<u8> {
+    if (old self).is_part_of(whole) and segment.is_part_of(whole) { @is_part_of(whole) }
+  }
+
   end = min(segment.end(), offered_end)
   if segment.start < end {
     @bytes.add(segment.start, segment.bytes[..end - segment.start], @limit)
@@ -59,12 +92,19 @@ fn Early.is_reached_at(self, offset: Int) -> Bool {
 }
 
 fn Early.join(edit self, segment: Segment) -> Joined {
+  claim (old self).runs_on(segment, result.segment()) and @is_left_by(old self, result.segment())
+  claim every whole: List<u8> {
+    if (old self).is_part_of(whole) and segment.is_part_of(whole) {
+      @is_part_of(whole) and result.segment().is_part_of(whole)
+    }
+  }
+
   // A sender that goes on past its FIN has taken it back.
   if @fin is some(fin) and fin < segment.end() { @fin = none }
 
   var joined = Joined { start: segment.start, bytes: copy segment.bytes }
-  @bytes.take_run(segment.end(), edit joined.bytes)
-  if @fin is some(fin) and fin <= joined.start + joined.bytes.size {
+  gap = @bytes.take_run(segment.end(), edit joined.bytes)
+  if @fin is some(fin) and fin <= gap {
     joined.bytes.truncate(fin - joined.start)
     joined.is_last = true
     @clear()

@@ -51,6 +51,8 @@ pub Refusal is Shown {
 
 // The state of one connection.
 pub type Middlebox { from_client: Direction, from_server: Direction, max_payload: PayloadLimit }
+  // Nothing stays kept once it could be taken in, or when it's outside the offer or past the end.
+  claim @from_client.keeps_only_early() and @from_server.keeps_only_early()
 
 type Direction {
   stream: Stream,
@@ -84,6 +86,7 @@ pub fn Middlebox.new(
   claim result.max_payload == max_payload
   claim every side: Side {
     result.direction(side).stream.acknowledges_held == acknowledge_held
+      and result.direction(side).early.limit == max_early
   }
 
   claim result.from_client.is_unused() and result.from_server.is_unused()
@@ -132,6 +135,9 @@ pub fn Middlebox.pass<E>(edit self, sender: Side, packet: Packet, send: fn(Packe
   claim fails Refusal(_) or @direction(sender).has_read(before, packet)
   claim fails Refusal(_) or @opposite(sender).has_heard(opposite_before, packet)
 
+  // Early bytes are kept as far as the limit and the offer allow, until a packet reaches them.
+  claim fails Refusal(_) or @direction(sender).has_reassembled(before, packet)
+
   // SYNs and resets stay what they are, and nothing else becomes one.
   claim every note_sent(out) returned _ { out.has_kind_for(packet) } except [send]
 
@@ -164,7 +170,11 @@ pub fn Middlebox.held(self, sender: Side) -> [u8] {
 }
 
 // The number of bytes from one side that are kept because they arrived ahead of a gap.
-pub fn Middlebox.kept_early(self, sender: Side) -> Size { @direction(sender).early.count() }
+pub fn Middlebox.kept_early(self, sender: Side) -> Size {
+  claim result <= @direction(sender).early.limit
+
+  @direction(sender).early.count()
+}
 
 // The number of entries in the ledger for what one side has sent.
 pub fn Middlebox.pending_edits(self, sender: Side) -> Size {
@@ -195,6 +205,9 @@ fn translate<E>(
   max_payload: PayloadLimit,
   send: fn(Packet) fails E,
 ) {
+  proved require own.keeps_only_early() and opposite.keeps_only_early()
+
+  claim own.keeps_only_early() and opposite.keeps_only_early()
   claim if fails Refusal(_) {
     identical(own, old own) and identical(opposite, old opposite) and note_sent never called
   } except [send]
@@ -204,6 +217,7 @@ fn translate<E>(
   claim if succeeds { own.has_counted_sent(old own) } except [send]
   claim if succeeds { own.has_told_news(old own, packet) } except [send]
   claim fails Refusal(_) or own.has_read(old own, packet)
+  claim fails Refusal(_) or own.has_reassembled(old own, packet)
   claim fails Refusal(_) or opposite.has_heard(old opposite, packet)
   claim every note_sent(out) returned _ {
     opposite.is_told_in(out, packet)
@@ -267,6 +281,7 @@ fn Direction.check_handshake(self, packet: Packet) fails Refusal {
 // Takes in what a packet from this direction's receiver says.
 fn Direction.take_acknowledgment(edit self, packet: Packet) fails Refusal {
   claim if succeeds { @has_heard(old self, packet) } else { identical(self, old self) }
+  claim if (old self).keeps_only_early() { @keeps_only_early() }
 
   var ack = 0
   if packet.ack is some(seq) {
@@ -312,6 +327,7 @@ fn Direction.forward<E>(
   claim if succeeds { note_sent called and @has_forwarded(old self, segment) }
   claim if succeeds { @has_counted_sent(old self) } except [send]
   claim if succeeds and has_news { @has_sent_in_window() }
+  claim @stream.has_taken_in(old @stream, segment) or @stream.differs_only_in_sent(old @stream)
   claim @stream.sent >= (old @stream).sent
 
   has_sent_owed = @stream.owes_bytes_before(segment) and @send_owed(header, max_payload, send)
@@ -358,6 +374,7 @@ fn Direction.send_edited<E>(
   send: fn(Packet) fails E,
 ) -> Bool fails E {
   claim @stream.sent >= (old @stream).sent
+  claim @stream.has_taken_in(old @stream, segment)
   claim if segment.is_blank() { @stream.differs_only_in_sent(old @stream) }
   claim every whole: List<u8> {
     if (old @stream).may_be(whole) and segment.is_part_of(whole) { @stream.may_be(whole) }

@@ -2,7 +2,7 @@ import random
 
 fn SparseBytes.run_from(edit self, start: Int) -> List<u8> {
   var run = List<u8>()
-  @take_run(start, edit run)
+  _ = @take_run(start, edit run)
   run
 }
 

@@ -12,8 +12,16 @@ spec fn Direction.is_unused(self) -> Bool {
     and not @is_established
     and @last_told.0 is none
     and @stream.window_end == 0
-    and every whole: List<u8> { @stream.may_be(whole) }
+    and @early.is_empty()
+    and every whole: List<u8> { @agrees_with(whole) }
 }
+
+// Whether the sender's stream could be this one, given what has been taken in and what's kept.
+spec fn Direction.agrees_with(self, whole: [u8]) -> Bool {
+  @stream.may_be(whole) and @early.is_part_of(whole)
+}
+
+spec fn Direction.keeps_only_early(self) -> Bool { @early.lies_ahead_in(@stream) }
 
 // The sequence number of an offset.
 spec fn Direction.number(self, offset: Int) -> u32 {
@@ -40,7 +48,7 @@ spec fn Direction.end_of(self, out: Packet) -> Int {
 // Whether the sender's stream could be this one, given its packets so far and one more.
 spec fn Direction.may_be(self, whole: [u8], packet: Packet) -> Bool {
   start = @arrives_at(packet)
-  @stream.may_be(whole) and match packet.kind {
+  @agrees_with(whole) and match packet.kind {
     :syn | :reset => true
     :plain => packet.payload.is_empty() or has_part(whole, start, packet)
     :fin => has_part(whole, start, packet)
@@ -115,10 +123,11 @@ spec fn Direction.has_read(self, before: Direction, packet: Packet) -> Bool {
     and @stream.acknowledges_held == before.stream.acknowledges_held
     and @stream.window_end == before.stream.window_end
     and @stream.offered_end == before.stream.offered_end
+    and @early.limit == before.early.limit
     and @is_established == before.is_established
     and @first_seq == (if packet.kind is :syn { some(packet.seq +% 1) } else { before.first_seq })
     and every whole: List<u8> {
-      if before.may_be(whole, packet) { @stream.may_be(whole) }
+      if before.may_be(whole, packet) { @agrees_with(whole) }
     }
 }
 
@@ -130,6 +139,7 @@ spec fn Direction.has_heard(self, before: Direction, packet: Packet) -> Bool {
   @is_established == (before.is_established or is_ordinary)
     and @first_seq == before.first_seq
     and @last_told == before.last_told
+    and @early.has_fitted(before.early, @stream.offered_end)
     and @stream.acknowledges_held == before.stream.acknowledges_held
     and (if is_ordinary {
       @stream.has_told_held(before.stream.told)
@@ -170,13 +180,34 @@ spec fn must_refuse(own: Direction, opposite: Direction, packet: Packet) -> Bool
 spec fn Direction.has_sent_all(self, before: Direction, packet: Packet) -> Bool {
   start = before.arrives_at(packet)
   if packet.has_data() and packet.kind is :plain | :fin {
-    -(1 << 63) <= start < 1 << 63 and @has_forwarded(before, Segment {
+    -(1 << 63) <= start < 1 << 63 and @has_forwarded_joined(before, Segment {
       start,
       bytes: packet.payload,
       is_last: packet.kind is :fin,
     })
   } else {
     if before.is_probe(packet) and before.is_shut_out() { @has_sent_owed() }
+  }
+}
+
+// Whether a segment has been forwarded as if it had carried the kept bytes that it reaches.
+spec fn Direction.has_forwarded_joined(self, before: Direction, segment: Segment) -> Bool {
+  any joined: Segment {
+    before.early.extends(before.stream, segment, joined) and @has_forwarded(before, joined)
+  }
+}
+
+// Whether only a payload or a FIN has changed what's kept, and has done so as NOTES.md says.
+spec fn Direction.has_reassembled(self, before: Direction, packet: Packet) -> Bool {
+  start = before.arrives_at(packet)
+  if packet.has_data() and packet.kind is :plain | :fin {
+    -(1 << 63) <= start < 1 << 63 and @early.has_reassembled(before.early, before.stream, Segment {
+      start,
+      bytes: packet.payload,
+      is_last: packet.kind is :fin,
+    })
+  } else {
+    identical(@early, before.early)
   }
 }
 
