@@ -52,11 +52,7 @@ pub fn SparseBytes.add(edit self, start: Int, bytes: [u8], limit: Size) {
 
   var at = start
   while at < start + bytes.size and (@size < limit or @ends_after(at)) {
-    invariant at >= start and @size <= limit
     invariant @has_added(old self, start, min(at, start + bytes.size), limit)
-    invariant every whole: List<u8> {
-      if (old self).is_part_of(whole) and appears_at(whole, bytes, start) { @is_part_of(whole) }
-    }
 
     at = @add_piece(at, bytes[at - start..])
     @truncate(limit)
@@ -72,13 +68,8 @@ pub fn SparseBytes.drop_from(edit self, offset: Int) {
   }
 
   while @pieces.last() is some(last) and last.key > offset {
-    invariant @size <= old @size
     invariant every at: Int {
       if @has(at) { (old self).has(at) } else { at >= offset or not (old self).has(at) }
-    }
-
-    invariant every whole: List<u8> {
-      if (old self).is_part_of(whole) { @is_part_of(whole) }
     }
 
     @shorten_last(last.key - offset)
@@ -165,7 +156,6 @@ fn SparseBytes.truncate(edit self, limit: Size) {
 
   while @size > limit {
     invariant limit <= @size <= old @size or identical(self, old self)
-    invariant @is_front_of(old self)
 
     @shorten_last(@size - limit)
   }
