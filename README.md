@@ -44,9 +44,10 @@ ack 515
 | Call | What it does |
 |-|-|
 | `Rules.new(pairs)`, `Rules.from_bytes(rules)` | Compiles the names and their replacements, for any number of connections to share. Fails if a name is empty or repeated, or if they total more than 1 GiB. |
-| `Middlebox.new(from_client, from_server, max_payload, acknowledge_held)` | Makes the state of one connection. By default a direction isn't edited, payloads are split at 1460 bytes, and held bytes aren't acknowledged. |
+| `Middlebox.new(from_client, from_server, max_payload, acknowledge_held, max_early)` | Makes the state of one connection. By default a direction isn't edited, payloads are split at 1460 bytes, held bytes aren't acknowledged, and bytes that arrive ahead of a gap are dropped. |
 | `box.pass(sender, packet, send)` | Translates a packet, and calls `send` with each result. Every packet of the connection has to go through it, in both directions. If it fails with a `Refusal`, catch that, drop the packet and carry on. |
 | `box.held(sender)`, `box.pending_edits(sender)` | The bytes that are held back, and the number of entries in the ledger. |
+| `box.kept_early(sender)` | The number of bytes that are kept because they arrived ahead of a gap. |
 | `box.is_finished()` | Whether both FINs have been acknowledged. |
 
 Names match as exact bytes. Where they overlap, the one that starts first wins, and then the longest. Replacements aren't searched again.
@@ -67,6 +68,29 @@ With it on, held bytes are acknowledged once the receiver has acknowledged all t
 
 **Its limit.** Where one name holds another before its own last byte, as `old.example.org` holds `old.example`, such a sender can still stall. If a packet ends in "old.example.o", the acknowledgment has to stop before the shorter name's last byte. Nor does the setting release anything sooner: the "o" of a last "hello" is acknowledged, but still waits for more bytes or the FIN.
 
+## Keeping early bytes
+
+```stet
+var box = Middlebox.new(from_server: rules, max_early: 256 << 10)
+```
+
+A byte is early if it arrives while one before it is still missing. By default it's dropped, so one lost or overtaken packet makes the sender repeat all that was behind it. With `max_early`, the box keeps up to that many early bytes for each direction, and an early FIN, if they're inside the window that the sender was offered. They leave with the packet that fills the gap, as if it had carried them. Until then they aren't acknowledged, and the sender still gets its duplicate acknowledgments.
+
+**Choosing the limit.** Use the largest window that your receivers advertise. A sender can have a whole window in flight behind one lost packet, and a higher limit is never reached. If packets are only ever swapped, a few packets' worth will do. Any limit is safe: over it, the bytes furthest along are dropped, and the sender repeats them.
+
+**What it costs.** Memory is only taken for bytes that are kept, whatever the limit or the width of a gap.
+
+| Early packets | Memory for each kept byte |
+|-|-:|
+| Of 1460 bytes | 1.5 bytes |
+| Of one byte each, which is the worst case | up to about 80 bytes (50 to 70 were measured) |
+
+So **at worst a connection's kept bytes take about 160 times its limit**, if both ends are hostile. That's 40 MiB for the limit above, where ordinary packets take at most 0.75 MiB.
+
+Filling a gap also costs what one packet with all of those bytes would: a copy of them during that call, and the scratch space and ledger entries that are described below. The scratch space stays with the connection. For a page of nothing but `old.example`, the peak was 8 bytes for each kept byte, and it's higher for names that are shorter or grow more.
+
+A million early packets of one byte each take 0.2 s in rising or falling order, and 1 s if they're shuffled.
+
 ## Demo and benchmark
 
     stet build demo/main.stet -o tmp/demo && tmp/demo      # traces a split name, a loss and a retransmission
@@ -86,12 +110,14 @@ A connection keeps 40 bytes for each unconfirmed edit, and scratch space for one
 
 ## What's proved and what's tested
 
-These are **proved** of each call of `Middlebox.pass`, for any rules, packets and cuts. The numbers are those of the rules in [NOTES.md](NOTES.md).
+These are **proved** of each call of `Middlebox.pass`, for any rules, packets, cuts and order, and any `max_early`. The numbers are those of the rules in [NOTES.md](NOTES.md).
 - **The right bytes (1, 2).** Every payload that leaves is a part of what replacing the names in the whole stream gives, at the sequence number that it has there, and a FIN only comes at its end. So a retransmission has the same bytes at the same numbers, however it's cut. This supposes that the sender's packets are all parts of one stream, each within 2^31 of what has been confirmed.
 - **No early acknowledgment (3).** With `acknowledge_held` off, a packet that leaves acknowledges a byte only if all that the stream up to there becomes has been acknowledged, including the whole replacement of a name that it's part of. Held bytes are never acknowledged. With it on, the acknowledgment may go further, but by less than the longest name's length, and never over a whole name. So a name's last byte always waits for its entire replacement.
 - **Held bytes are acknowledged, with the setting on.** When the receiver has acknowledged all that the earlier bytes became, the sender's acknowledgment covers the held ones, up to the last byte of the first whole name to end in them. It goes ahead in no other case, and never goes backward. NOTES.md has the exceptions for SYNs, resets and overtaken acknowledgments.
 - **The box answers for them.** Each payload or FIN that doesn't follow a gap also sends all that those bytes became, as far as that's decided, unacknowledged and inside the receiver's window, unless `send` fails. So does a probe while the offered window is zero.
 - **Only a partial match is held (4).** Held bytes are the last ones taken in, and are the start of a longer name. None are held after the FIN. New bytes are taken in if they follow on and are inside the offered window. Whatever else a packet brings or releases is sent in that call, if the receiver has room and hasn't acknowledged it, unless `send` fails. A name counts here with its first byte.
+- **Early bytes are kept (8).** No more are ever kept than `max_early`, and with 0 not even a FIN is. Each early byte inside the offer is kept, unless the limit is used up by bytes before it, and so is the lowest early FIN up to the offer's end. Nothing else is, and nothing from a SYN or a reset. They stay until a packet reaches them, the offer is taken back from them, the stream ends, or earlier bytes need their room.
+- **They leave when the gap is filled (9).** A packet that doesn't follow a gap counts as bringing the kept bytes that it reaches, up to the next gap, and the FIN if they reach it. So those are taken in and sent in that call, as above. Whatever is still kept has a missing byte before it.
 - **Confirmed edits are forgotten (5).** Unless a later one has overtaken it, or it's on a reset or a late SYN, an acknowledgment confirms all that it can, and takes every edit that it confirms out of the ledger.
 - **Nothing past the window (6).** No payload is larger than `max_payload`, or has a byte past the receiver's window. That's the last one to arrive with its highest acknowledgment, not counting resets and late SYNs.
 - **News is passed on.** A new acknowledgment or window leaves in a packet that's numbered within the receiver's window or at its end, unless it came on a SYN, a reset or a probe, or `send` fails.
@@ -107,6 +133,8 @@ The proofs cover the whole way from compiling the names to numbering the packets
 These are **only tested**, against a plain model that replaces names in the whole stream, between two hosts that talk at once over a network that loses, repeats and reorders packets, and on examples:
 - The whole stream gets through in the end, even with a window of one byte, if the sender retransmits all that's unacknowledged (7). With `acknowledge_held` on, and short of its limit, it also does if the sender repeats only its first unacknowledged packet, or waits for each acknowledgment.
 - With the setting on, the offered window ends where it would with it off, and no byte leaves twice in one call.
+- With `max_early`, the very same packets leave as from a box without it that's given the joined packets. So keeping a byte changes no probe, acknowledgment or window.
+- Kept bytes take the time and memory given above, and `kept_early` is their exact number.
 - Memory stays bounded (5). The ledger stays small, and every byte is right, in a stream of over 4 GiB whose numbers wrap.
 - The offered window is small enough for the edited bytes to fit the receiver's, and large enough to be of use.
 - Retransmitting only a later part of a name sends its replacement again.
