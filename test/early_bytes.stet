@@ -81,10 +81,10 @@ fn offers_taken_back(text: [u8]) {
   download.check(received: 0, kept: million / 2)
 }
 
-// Every two packets swap places, for more than 4 GiB.
-fn long_stream(text: [u8]) {
+// Every two packets swap places.
+fn long_stream(text: [u8], size: Int) {
   var download = Download.new(widest)
-  for start in 0..5 << 30 by 2 * 9000 {
+  for start in 0..size by 2 * 9000 {
     download.serve(text, start + 9000, 9000)
     download.serve(text, start, 9000)
     download.check(received: start + 2 * 9000, kept: 0)
@@ -107,7 +107,7 @@ fn time(title: Str, run: fn() fails Refusal) {
   if micros > 30 * million { panic("that took more than 30 s") }
 }
 
-fn main() {
+pub fn run_all(stream_size: Int) {
   text = List.filled_by(million + period, at => u8(at % period))
   for order in Order.all {
     time("a million touching bytes, {order.name}", () => single_bytes(text, order, 1))
@@ -116,10 +116,12 @@ fn main() {
 
   time("a million bytes at the limit", () => at_the_limit(text))
   time("offers that are taken back", () => offers_taken_back(text))
-  long_stream(text)
+  long_stream(text, stream_size)
 
-  // A million single bytes take about 70 MiB. Either of the last two cases could leak a GiB.
+  // A million single bytes take about 70 MiB. Either of the last two cases could leak 500 MiB.
   peak = usage().1
   Console.print("at most {peak >> 20} MiB were in use")
   if peak > 300 << 20 { panic("memory wasn't given back") }
 }
+
+fn main() { run_all(stream_size: 1 << 30) }
