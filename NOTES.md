@@ -4,10 +4,10 @@
 None.
 
 ## Rules that must always hold
-1. The receiver gets exactly what replacing the names in the whole stream would give, whatever order the packets come in.
+1. The receiver gets exactly what replacing the names in the whole stream would give, whatever order the packets come in. The one exception is `stop_editing`: the names are then replaced as if the stream had ended at the call, and the rest arrives just as it was sent.
 2. A retransmission yields the same edited bytes at the same numbers, however it's cut.
 3. The last byte of a name is never acknowledged to the sender until its entire replacement has been acknowledged. With `acknowledge_held` off, no byte of it is.
-4. Of the bytes that don't follow a gap, only a possible partial match is held back.
+4. Of the bytes that don't follow a gap, only a possible partial match is held back, or what was one when editing stopped. No later byte is ever held.
 5. Confirmed edits are forgotten, so memory doesn't grow with the length of the stream.
 6. The receiver is never sent more than its window has room for.
 7. A sender that keeps sending and retransmitting all that it's offered room for, and ends with a FIN, gets its whole stream through, whatever was lost and however small the window is. With `acknowledge_held` on, so does one that repeats only its first unacknowledged packet, or waits for each acknowledgment, unless one name holds another before its own last byte.
@@ -34,12 +34,19 @@ A byte is early if it arrives while one before it is still missing. The limit is
 - A payload that doesn't follow a gap is treated as if it also carried the kept bytes that it reaches or overlaps, up to the next gap, and the FIN if it or they reach that. They're then no longer kept, even if the receiver has no room for them or `send` fails.
 - If a sender contradicts itself, a packet that doesn't follow a gap wins over what's kept: its own bytes and FIN count, and a remembered FIN that it runs past is forgotten. Among early packets, the first copy of a byte counts, and the FIN with the lowest number. Kept bytes after that FIN are dropped when it takes effect.
 
+## After `stop_editing`
+The call is for one side of one connection, and lasts for the rest of it. It sends nothing, can't fail and may come at any time. A second call changes nothing.
+- Editing stops after the last byte that the box has taken in. Any later byte passes as it is, even one that came before the call and was kept as early, or was dropped. Any earlier byte is still retransmitted as it was edited.
+- Bytes that are held at the call are decided as a FIN would decide them. They stay held until a payload or FIN reaches their end with no gap before it, and leave with it. That may be a retransmission, or a payload that's past the offer, but not a probe.
+- Until then they're acknowledged as any held bytes are, and their names aren't counted by `pending_edits`.
+- From the next window that the box takes from the receiver, the offer allows for no growth in bytes that are still to come. Held bytes count as just what they'll become. So the window of an opening SYN is offered in full, but an overtaken acknowledgment, a late SYN or a reset changes no offer.
+
 ## Other rules
 - Held bytes are never given up on. With a rule for `old.example`, the `o` of a last `hello` waits for more bytes or the FIN.
 - Bytes after a gap that aren't kept are dropped, and the sender has to send them again.
 - Names match as exact bytes, anywhere. `OLD.example` isn't `old.example`, and `gold.example` contains it.
 - Of two windows with the same acknowledgment, the last to arrive counts, even if it's the older one.
-- The sender is offered a window small enough to fit the receiver's even if every unseen byte belongs to the name that grows most.
+- While its bytes are edited, the sender is offered a window small enough to fit the receiver's even if every unseen byte belongs to the name that grows most.
 - While the receiver's window is open at all, the offer has room for the next byte that's needed, unless the box has already acknowledged that byte. A replacement that doesn't fit goes out in parts, as the sender retransmits.
 - An offer is only taken back if the receiver's window ends earlier than it did. New bytes past the offer are dropped.
 - Retransmitting any part of a name sends all of its replacement that's unacknowledged and fits the window.
