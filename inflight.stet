@@ -162,6 +162,18 @@ pub fn Middlebox.pass<E>(edit self, sender: Side, packet: Packet, send: fn(Packe
   }
 }
 
+// Stops replacing the names in what one side sends, for the rest of the connection. Its packets
+// still have to pass through the box, since the two ends no longer agree on the numbers.
+//
+// Held bytes are decided as a FIN would decide them, and leave with the next payload or FIN that
+// reaches their end with no gap before it.
+pub fn Middlebox.stop_editing(edit self, sender: Side) {
+  match sender {
+    :client => @from_client.stream.stop_editing()
+    :server => @from_server.stream.stop_editing()
+  }
+}
+
 // The bytes from one side that are held back because they may be part of a name.
 pub fn Middlebox.held(self, sender: Side) -> [u8] {
   claim @direction(sender).stream.may_hold(result)

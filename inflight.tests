@@ -606,3 +606,111 @@ test "each side has its own limit on early bytes" {
   expect box.show(:client, packet(100, 500, "G")) == ["plain 100 ack 500 window 110 'GET '"]
   expect box.kept_early(:client) == 0 and box.kept_early(:server) == 3
 }
+
+test "bytes that are held when editing stops can't join later ones to make a name" {
+  var box = keeping(0)
+  expect box.serve(500, "see old.ex") == ["500:see "]
+  box.stop_editing(:server)
+  expect box.held(:server) == "old.ex"
+  expect box.serve(510, "ample") == ["504:old.example"] and box.held(:server).is_empty()
+  expect box.tell(509).0 == 509
+}
+
+// Editing has stopped while "old.example" is held at 500, as the start of a longer name.
+fn stopped_on_name(acknowledge_held: Bool = false) -> Middlebox {
+  var box = opened(acknowledge_held, [("old.example.org", "org.new.example")])
+  _ = box.serve(500, "")
+  expect box.serve(500, "old.example") == ["499:"]
+  box.stop_editing(:server)
+  expect box.held(:server) == "old.example"
+  box
+}
+
+test "a whole name that's held when editing stops is replaced" {
+  var box = stopped_on_name()
+  expect box.serve(511, ".org") == ["500:listings.new.example.org"]
+  expect box.tell(524).0 == 515
+}
+
+test "after a stop, held bytes leave with any payload or FIN that reaches their end" {
+  expect stopped_on_name().serve(510, "e") == ["500:listings.new.example"]
+  expect stopped_on_name().serve(511, "", :fin) == ["500:listings.new.example$"]
+}
+
+test "after a stop, nothing else releases held bytes" {
+  var box = stopped_on_name()
+  for (seq, text) in [(u32(500), "old.exampl"), (512, "org"), (499, "")] {
+    expect box.serve(seq, text) == ["499:"]
+  }
+
+  expect box.serve(511, "") == ["500:"]
+  expect box.serve(511, ".org", :reset) == ["500:"]
+  expect box.serve(499, "old.example.org", :syn) == ["499:"]
+  expect box.show(:server, packet(511, 101, ".org")) fails :ack_of_unsent_bytes
+  expect box.tell(500).0 == 500
+  expect box.held(:server) == "old.example" and box.pending_edits(:server) == 0
+}
+
+test "after a stop, a sender with no room releases held bytes by a payload, but not by a probe" {
+  var box = told_510()
+  box.stop_editing(:server)
+  expect box.tell(504, window: 0) == (510, 0)
+  expect box.serve(509, "") == ["503:"] and box.held(:server) == "old.ex"
+  expect box.serve(510, "a") == ["503:"] and box.held(:server).is_empty()
+  expect box.tell(504, window: 6) == (510, 0)
+  expect box.serve(509, "") == ["504:old.ex", "503:"]
+}
+
+test "a name that's held when editing stops is acknowledged only with all of its replacement" {
+  var box = stopped_on_name(acknowledge_held: true)
+  expect box.tell(500).0 == 510
+  expect box.serve(510, "e") == ["500:listings.new.example"]
+  expect box.tell(519).0 == 510
+  expect box.tell(520).0 == 511
+}
+
+test "a retransmission is edited up to the first stop, and not after it" {
+  var box = keeping(0)
+  _ = box.serve(500, "old.example ")
+  box.stop_editing(:server)
+  expect box.serve(512, "old.example") == ["521:old.example"]
+  box.stop_editing(:server)
+  expect box.serve(500, "old.example old.example") == ["500:listings.new.example old.example"]
+}
+
+test "early bytes that are kept when editing stops pass as they are" {
+  var box = keeping()
+  expect box.serve_early(504, "old.example") == 11
+  box.stop_editing(:server)
+  expect box.kept_early(:server) == 11
+  expect box.serve(500, "see ") == ["500:see old.example"] and box.kept_early(:server) == 0
+}
+
+test "editing stops for one side of one connection, even before the handshake" {
+  rules = Rules.new([("old.example", "listings.new.example")])
+  for stopped in [Side.server, Side.client] {
+    var box = Middlebox.new(rules, rules)
+    for _ in 0..2 { box.stop_editing(stopped) }
+    _ = box.show(:client, Packet { kind: :syn, seq: 99, window: 1000 })
+    _ = box.serve(499, "", :syn)
+    _ = box.serve(500, "")
+
+    for (sender, seq, ack) in [
+      (Side.server, u32(500), u32(100)),
+      (Side.client, u32(100), u32(500)),
+    ] {
+      text = if sender == stopped { "old.example" } else { "listings.new.example" }
+      lines = box.show(sender, Packet { seq, ack, window: 1000, payload: "old.example" })
+      expect lines is [line] and line.starts_with("plain {seq} ") and line.ends_with(" '{text}'")
+    }
+  }
+}
+
+test "editing can be stopped after the FIN" {
+  var box = keeping(0)
+  _ = box.serve(500, "old.example", :fin)
+  box.stop_editing(:server)
+  expect box.serve(511, "more") == ["499:"]
+  expect box.serve(500, "old.example", :fin) == ["500:listings.new.example$"]
+  expect box.tell(521).0 == 512
+}

@@ -288,6 +288,17 @@ internal fn Rules.finish(self, edit search: Search, edit found: List<Match>) {
   }
 }
 
+// Moves past a piece of the stream without looking for names in it.
+internal fn Rules.pass_over(self, edit search: Search, piece: [u8]) {
+  proved require @can_resume(search) and @settled(search) == search.position
+
+  claim @can_resume(search) and search.text == (old search).text + piece
+  claim @settled(search) == search.position
+
+  search.position += piece.size
+  search.text = proof_only(search.text + piece)
+}
+
 fn Machine.new(take rules: List<Rule>) -> Machine {
   claim result.rules == rules and result.is_unlinked() and result.has_names(0)
 

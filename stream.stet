@@ -27,6 +27,8 @@ pub type Stream {
   search: Search = Search.new(),
   ledger: Ledger = Ledger.new(),
   pub readonly has_ended: Bool = false,
+  // The original offset from which names are left as they are, if editing has stopped.
+  pub readonly stopped_at: Int? = none,
   // The edited offsets up to which the receiver has been sent bytes, and has acknowledged them.
   pub readonly sent: Int = 0,
   pub readonly acked: Int = 0,
@@ -96,6 +98,12 @@ pub fn Stream.is_finished(self) -> Bool {
   claim result == @is_delivered()
 
   @acked > @produced()
+}
+
+// Leaves the names as they are in all that hasn't been taken in yet.
+pub fn Stream.stop_editing(edit self) {
+  if @stopped_at is not none { return }
+  @stopped_at = @received()
 }
 
 // Takes in one of the sender's segments. If the receiver should get something for it, `output`
@@ -315,6 +323,7 @@ fn Stream.read(edit self, segment: Segment) {
   }
 
   if @has_ended { return }
+  if @stopped_at is not none { return @read_unedited(segment) }
 
   // A sender that ignored its window could otherwise make the ledger as large as it liked.
   end = min(segment.end(), @offered_end)
@@ -339,6 +348,29 @@ fn Stream.read(edit self, segment: Segment) {
     record(edit @ledger, @rules, @found, proof_only(change))
     @has_ended = true
   }
+}
+
+// Takes in the new bytes of a segment as they are. If it reaches the end of the bytes that were
+// held when editing stopped, those are settled first, as the stream's end would settle them.
+fn Stream.read_unedited(edit self, segment: Segment) {
+  // An empty segment only asks for owed bytes, as a probe does, and mustn't release held ones.
+  if segment.end() < @received() or (segment.bytes.is_empty() and not segment.is_last) { return }
+
+  if not @held().is_empty() {
+    spec before = @history()
+    @rules.finish(edit @search, edit @found)
+    @matches = proof_only(@matches + @found)
+    spec after = history_of(@rules, @search, @matches)
+    spec change = Change { before, after, confirmed: @confirmed, acked: @acked }
+    record(edit @ledger, @rules, @found, proof_only(change))
+  }
+
+  end = min(segment.end(), @offered_end)
+  if end > @received() {
+    @rules.pass_over(edit @search, segment.bytes[@received() - segment.start..end - segment.start])
+  }
+
+  @has_ended = segment.is_last and segment.end() == @received()
 }
 
 fn record(edit ledger: Ledger, rules: Rules, found: [Match], change: ProofOnly<Change>) {
