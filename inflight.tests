@@ -629,7 +629,7 @@ fn stopped_on_name(acknowledge_held: Bool = false) -> Middlebox {
 test "a whole name that's held when editing stops is replaced" {
   var box = stopped_on_name()
   expect box.serve(511, ".org") == ["500:listings.new.example.org"]
-  expect box.tell(524).0 == 515
+  expect box.tell(524) == (515, 1000)
 }
 
 test "after a stop, held bytes leave with any payload or FIN that reaches their end" {
@@ -713,4 +713,56 @@ test "editing can be stopped after the FIN" {
   expect box.serve(511, "more") == ["499:"]
   expect box.serve(500, "old.example", :fin) == ["500:listings.new.example$"]
   expect box.tell(521).0 == 512
+}
+
+test "a side that's stopped from the start has nothing held, and is offered the whole window" {
+  var box = keeping(0)
+  box.stop_editing(:server)
+  expect box.serve(500, "see old.example") == ["500:see old.example"]
+  expect box.serve(515, " hello") == ["515: hello"] and box.held(:server).is_empty()
+  expect box.tell(521) == (521, 1000)
+}
+
+test "after an edit and a stop, the window is whole and the numbers are still translated" {
+  var box = keeping(0)
+  expect box.serve(500, "see old.example ") == ["500:see listings.new.example "]
+  expect box.tell(525) == (516, 550)
+  box.stop_editing(:server)
+  expect box.tell(525) == (516, 1000)
+  expect box.serve(516, "old.example", :fin) == ["525:old.example$"]
+  expect box.tell(537).0 == 528
+}
+
+test "after a stop, the offer counts held bytes as just what they'll become" {
+  var box = stopped_on_name()
+  box.stop_editing(:server)
+  for (window, offered) in [(1000, 991), (22, 13), (5, 12), (0, 0)] {
+    expect box.tell(500, window) == (500, offered)
+  }
+
+  box = keeping(0)
+  _ = box.serve(500, "old.example old.ex")
+  box.stop_editing(:server)
+  for window in [1000, 5] { expect box.tell(520, window) == (511, window) }
+}
+
+test "after a stop, the offer stays as it was until the box takes a window" {
+  var box = keeping()
+  _ = box.serve(500, "ab")
+  expect box.tell(502) == (502, 550)
+  box.stop_editing(:server)
+  expect box.tell(501) == (502, 550)
+  _ = box.serve(1050, "wxyz")
+  expect box.kept_early(:server) == 2
+  expect box.tell(502) == (502, 1000)
+  _ = box.serve(1050, "wxyz")
+  expect box.kept_early(:server) == 4
+}
+
+test "a SYN's window is offered in full, but only to the side that's stopped" {
+  rules = Rules.new([("old.example", "listings.new.example")])
+  var box = Middlebox.new(rules, rules)
+  box.stop_editing(:server)
+  expect box.show(:client, Packet { kind: :syn, seq: 99, window: 200 }) == ["syn 99 window 200"]
+  expect box.show(:server, packet(499, 100, kind: :syn)) == ["syn 499 ack 100 window 110"]
 }

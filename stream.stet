@@ -29,6 +29,9 @@ pub type Stream {
   pub readonly has_ended: Bool = false,
   // The original offset from which names are left as they are, if editing has stopped.
   pub readonly stopped_at: Int? = none,
+  // The edits in the bytes that were held then, until those are released. They're only for sizing
+  // the offer, and leave out the ledger's shift.
+  held_edits: Ledger = Ledger.new(),
   // The edited offsets up to which the receiver has been sent bytes, and has acknowledged them.
   pub readonly sent: Int = 0,
   pub readonly acked: Int = 0,
@@ -104,6 +107,14 @@ pub fn Stream.is_finished(self) -> Bool {
 pub fn Stream.stop_editing(edit self) {
   if @stopped_at is not none { return }
   @stopped_at = @received()
+
+  // The bytes stay held for now, so it's a copy of the search that's finished.
+  var search = copy @search, found = List<Match>()
+  @rules.finish(edit search, edit found)
+  for each in found {
+    rule = @rules.rule(each.rule)
+    @held_edits.record(each.start, rule.name.size, rule.replacement.size, each.rule)
+  }
 }
 
 // Takes in one of the sender's segments. If the receiver should get something for it, `output`
@@ -279,10 +290,12 @@ pub fn Stream.position_of_reset(self, offset: Int) -> Int {
 }
 
 // The original offset up to which the edited bytes are sure to fit in the receiver's window. The
-// ledger has the answer for settled bytes, and any others might all be names.
+// ledger has the answer for settled bytes, and until editing stops, any others might all be names.
 fn Stream.safe_end(self) -> Int {
   room = @window_end - @produced()
-  if room < 0 { @ledger.original(@window_end) } else { @settled() + @rules.sure_to_fit(room) }
+  if room < 0 { return @ledger.original(@window_end) }
+  if @stopped_at is not none { return @held_edits.original(@settled() + room) }
+  @settled() + @rules.sure_to_fit(room)
 }
 
 // The least that the sender has to be offered if the stream is to move. Without this, a name whose
@@ -363,6 +376,7 @@ fn Stream.read_unedited(edit self, segment: Segment) {
     spec after = history_of(@rules, @search, @matches)
     spec change = Change { before, after, confirmed: @confirmed, acked: @acked }
     record(edit @ledger, @rules, @found, proof_only(change))
+    @held_edits = Ledger.new()
   }
 
   end = min(segment.end(), @offered_end)
