@@ -43,14 +43,23 @@ test "the setting changes only the acknowledgment, and what's sent to answer for
   var rng = random.new(seed)
   pairs = model.random_pairs(edit rng)
   text = model.random_stream(edit rng, pairs, 30)
-  tokens = model.tokens(pairs, text)
-  edited = model.output(tokens, 0, text.size)
+  var tokens = model.tokens(pairs, text)
+  var edited = model.output(tokens, 0, text.size)
+  may_stop = each(false, true)
   rules = Rules.new(model.borrowed(pairs))
 
   var on = opened(rules, true), off = opened(rules, false)
   var received = 0, settled = 0, sent = 0, acked = 0, window_end = 0
-  var told = 0, confirmed = 0, offered_end = 0
+  var told = 0, confirmed = 0, offered_end = 0, has_stopped = false
   for _ in 0..200 {
+    if may_stop and not has_stopped and rng.chance(0.03) {
+      on.stop_editing(:server)
+      off.stop_editing(:server)
+      has_stopped = true
+      tokens = model.tokens_with_stop(pairs, text, received)
+      edited = model.output(tokens, 0, text.size)
+    }
+
     if rng.chance(0.5) {
       acked = if rng.chance(0.5) { sent } else { rng.between(acked, sent) }
       window_end = acked + rng.below(if rng.chance(0.3) { 4 } else { 100 })
@@ -68,9 +77,11 @@ test "the setting changes only the acknowledgment, and what's sent to answer for
     end = min(start + 1 + rng.below(6), text.size)
     var due = Set.of(serve(edit off, text, start, end, edited))
     if start <= received {
-      received = max(received, min(end, offered_end))
-      has_ended = received == text.size
-      settled = if has_ended { received } else { model.settled_size(pairs, text[..received]) }
+      if end >= received {
+        received = max(received, min(end, offered_end))
+        holds_none = has_stopped or received == text.size
+        settled = if holds_none { received } else { model.settled_size(pairs, text[..received]) }
+      }
 
       // Whatever the acknowledged bytes became is due too, as far as it's decided and fits.
       if confirmed < told {
@@ -78,7 +89,9 @@ test "the setting changes only the acknowledgment, and what's sent to answer for
         for at in acked..min(owed_end, window_end) { due.add(at) }
 
         // The other box has to have sent those bytes, or it would refuse their acknowledgment.
-        _ = serve(edit off, text, confirmed, min(told, text.size - 1), edited)
+        // It's given no held bytes, since after a stop that could release them.
+        _ = serve(edit off, text, confirmed, min(min(told, settled), text.size - 1), edited)
+        expect off.held(:server) == text[settled..received]
       }
     }
 

@@ -25,6 +25,17 @@ pub fn tokens(pairs: Pairs, stream: [u8]) -> List<Token> {
   all
 }
 
+// Cuts up a stream whose editing stops at an offset. It's as if the stream ended there, and each
+// later byte stands for itself.
+pub fn tokens_with_stop(pairs: Pairs, stream: [u8], stop: Int) -> List<Token> {
+  var all = tokens(pairs, stream[..stop])
+  for start in stop..stream.size {
+    all.push(Token { start, end: start + 1, rule: none, output: [stream[start]] })
+  }
+
+  all
+}
+
 // Where the possible partial match at the end of an unfinished stream starts, or else its size.
 pub fn settled_size(pairs: Pairs, so_far: [u8]) -> Int {
   for token in tokens(pairs, so_far) {

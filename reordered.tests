@@ -105,7 +105,7 @@ fn random_part(edit rng: Rng, text: [u8], near: Int, lies: Bool) -> Part {
 
 test "a packet that fills a gap is treated as if it had carried the kept bytes" (seed: u64) {
   var rng = random.new(seed)
-  (acknowledge_held, lies) = (each(false, true), each(false, true))
+  (acknowledge_held, lies, may_stop) = (each(false, true), each(false, true), each(false, true))
   pairs = model.random_pairs(edit rng)
   text = model.random_stream(edit rng, pairs, 30)
   limit = rng.below(25)
@@ -113,6 +113,11 @@ test "a packet that fills a gap is treated as if it had carried the kept bytes" 
   var on = opened(pairs, acknowledge_held, limit), off = opened(pairs, acknowledge_held, 0)
   var keeper = Keeper { limit }, sent = 0
   for _ in 0..300 {
+    if may_stop and rng.chance(0.05) {
+      on.stop_editing(:server)
+      off.stop_editing(:server)
+    }
+
     window = rng.below(if rng.chance(0.3) { 20 } else { 200 })
     if rng.chance(0.3) {
       packet = Packet { seq: 1, ack: u32.wrap(first_seq + max(sent - rng.below(3), 0)), window }
