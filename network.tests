@@ -131,19 +131,41 @@ fn Host.receive(edit self, frame: Frame) {
   }
 }
 
-// What the model says of one side's stream, and the most of it that the box has seen acknowledged.
-data Truth { tokens: List<Token>, edited: List<u8>, first_seq: u32, acked: Int = 0 }
+// What the model says of one side's stream, and the most of it that the box has sent, and has seen
+// acknowledged.
+data Truth {
+  tokens: List<Token>,
+  edited: List<u8>,
+  first_seq: u32,
+  sent: Int = 0,
+  acked: Int = 0,
+  has_stopped: Bool = false,
+}
 
 fn Truth.of(pairs: model.Pairs, host: Host) -> Truth {
   tokens = model.tokens(pairs, host.text)
   Truth { tokens, edited: model.output(tokens, 0, host.text.size), first_seq: host.first_seq }
 }
 
-fn Truth.check_bytes(self, packet: Packet) {
+fn Truth.stop(edit self, edit box: Middlebox, pairs: model.Pairs, host: Host) {
+  box.stop_editing(host.side)
+  if @has_stopped { return }
+
+  // A reset stays as far past the bytes in flight, which shows how many the box has taken in.
+  far = host.text.size + 1
+  reset = relay(edit box, Frame { ..host.frame(:reset, far), ack: none })[0]
+  taken_in = min(far - (offset(reset.seq, @first_seq) - @sent), host.text.size)
+  @tokens = model.tokens_with_stop(pairs, host.text, taken_in)
+  @edited = model.output(@tokens, 0, host.text.size)
+  @has_stopped = true
+}
+
+fn Truth.check_bytes(edit self, packet: Packet) {
   start = offset(packet.seq, @first_seq)
   end = start + packet.payload.size
   if start < end { expect packet.payload == @edited[start..end] }
   if packet.kind is :fin { expect end == @edited.size }
+  if start < end or packet.kind is :fin { @sent = max(@sent, end + Int(packet.kind is :fin)) }
 }
 
 fn Truth.check_ack(self, packet: Packet, acknowledge_held: Bool) {
@@ -198,12 +220,14 @@ fn random_pairs(edit rng: Rng, habit: Habit) -> model.Pairs {
 }
 
 // Runs a whole connection. `pass` takes each frame through the box, and may check more as it does.
+// After each, the editing of its side stops with the chance `stop_chance`.
 fn converse(
   seed: u64,
   acknowledge_held: Bool,
   max_early: Size,
   habit: Habit,
   pass: fn(edit Middlebox, Frame) -> List<Frame>,
+  stop_chance: F64 = 0.0,
 ) {
   var rng = random.new(seed)
   pairs = [random_pairs(edit rng, habit), random_pairs(edit rng, habit)]
@@ -239,6 +263,9 @@ fn converse(
       // rest is for a partial match, which may hold several names.
       expect box.pending_edits(frame.sender) <= 2 * hosts[peer].capacity + 6
       expect box.kept_early(frame.sender) <= max_early
+      if stop_chance > 0.0 and rng.chance(stop_chance) {
+        truths[own].stop(edit box, pairs[own], hosts[own])
+      }
     }
 
     for frame in from_box.deliver(edit rng) { hosts[1 - Int(frame.sender)].receive(frame) }
@@ -256,6 +283,15 @@ test "each host gets the other's edited stream over a bad network" (seed: u64) {
 
 test "with held bytes acknowledged, a host needn't repeat more than one packet" (seed: u64) {
   converse(seed, true, each(0, 10, 1000), each(Habit.repeats_first, Habit.waits), relay)
+}
+
+test "each host gets the rest of a stream as it was sent, once editing stops" (seed: u64) {
+  converse(seed, each(false, true), each(0, 10, 1000), :repeats_all, relay, stop_chance: 0.03)
+}
+
+test "a host that repeats only one packet gets through when editing stops" (seed: u64) {
+  habit = each(Habit.repeats_first, Habit.waits)
+  converse(seed, true, each(0, 10, 1000), habit, relay, stop_chance: 0.03)
 }
 
 test "a host that's left with no room while bytes are owed still gets through" {
@@ -325,7 +361,10 @@ test "no packets make it panic, or send past the receiver's window" (seed: u64) 
 
   // Most numbers are close to ones that the box has given out, so that the streams move along.
   var confirmed = [0, 0], sent = [0, 0], window_ends = [50, 50]
+  may_stop = each(false, true)
   for _ in 0..300 {
+    if may_stop and rng.chance(0.02) { box.stop_editing(Side.all[rng.below(2)]) }
+
     own = rng.below(2)
     peer = 1 - own
     seq = if rng.chance(0.05) { rng.below(1 << 32) } else { confirmed[own] + rng.between(-5, 10) }
@@ -355,7 +394,10 @@ test "no packets make it panic before or during the handshake" (packets: List<St
   rules = Rules.new([("aa", "bbb")])
   max_early = each(0, 10)
   var box = Middlebox.new(rules, rules, acknowledge_held: each(false, true), max_early: max_early)
-  for stray in packets {
+  stop_before = each(none, some(0), some(2))
+  for index, stray in packets {
+    if stop_before == index { box.stop_editing(stray.sender) }
+
     packet = Packet {
       kind: stray.kind,
       seq: u32.wrap(stray.seq),
