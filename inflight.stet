@@ -10,7 +10,6 @@ pub module
 part terms/inflight
 
 import ./early { Early }
-import ./replacing { replaced }
 import ./rules
 import ./stream { Segment, Stream }
 
@@ -168,6 +167,10 @@ pub fn Middlebox.pass<E>(edit self, sender: Side, packet: Packet, send: fn(Packe
 // Held bytes are decided as a FIN would decide them, and leave with the next payload or FIN that
 // reaches their end with no gap before it.
 pub fn Middlebox.stop_editing(edit self, sender: Side) {
+  claim @direction(sender).has_only_stopped((old self).direction(sender))
+  claim identical(@opposite(sender), (old self).opposite(sender))
+  claim @max_payload == old @max_payload
+
   match sender {
     :client => @from_client.stream.stop_editing()
     :server => @from_server.stream.stop_editing()

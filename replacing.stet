@@ -9,6 +9,20 @@ pub spec fn replaced(rules: [Rule], whole: [u8]) -> [u8] {
   replaced_between(rules, whole, 0, whole.size)
 }
 
+// What a whole stream becomes if its editing may stop at an offset. Names are replaced as if the
+// stream ended there, and the rest is left as it is.
+pub spec fn replaced_until(rules: [Rule], whole: [u8], stop: Int?) -> [u8] {
+  opaque
+
+  end = editing_end(whole, stop)
+  replaced(rules, whole[..end]) + whole[end..]
+}
+
+// Where the part of a stream whose names are replaced ends.
+pub spec fn editing_end(whole: [u8], stop: Int?) -> Int {
+  if stop is some(at) and 0 <= at <= whole.size { at } else { whole.size }
+}
+
 // What a part of a stream becomes. A name that starts in it gives all of its replacement.
 pub spec fn replaced_between(rules: [Rule], whole: [u8], start: Int, end: Int) -> [u8] {
   decreases max(whole.size - start, 0)

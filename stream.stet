@@ -11,8 +11,8 @@ part terms/stream, proofs/stream
 
 import ./ledger { Ledger, Origin }
 import ./replacing {
-  History, are_names, end_of, is_name_free, is_partial_match, may_be_whole, replaced,
-  replaced_between,
+  History, are_names, editing_end, end_of, is_name_free, is_partial_match, may_be_whole,
+  replaced_between, replaced_until,
 }
 import ./rules { Match, Rule, Rules, Search }
 
@@ -52,7 +52,7 @@ pub type Stream {
   // Every match so far, including the forgotten ones.
   matches: ProofOnly<List<Match>> = proof_only([]),
 }
-  claim @rules.can_resume(@search) and @history().is_right(@has_ended)
+  claim @rules.can_resume(@search) and @history().is_right_until(@stopped_at, @has_ended)
   claim ledger_agrees(@ledger, @history(), @confirmed)
     and ledger_rebuilds(@ledger, @history(), @acked)
 
@@ -67,6 +67,10 @@ pub type Stream {
   claim @owes_no_name(@text())
   claim @rules.can_resume(@kept) and @kept.text.is_prefix_of(@text())
 
+  // Held edits are only kept from a stop until their bytes are released.
+  claim (@stopped_at is some(at) and @history().settled < at)
+    or (@held_edits.pending().is_empty() and @held_edits.shift == 0)
+
 // Consecutive bytes of a stream, and whether it ends after them.
 pub data Segment { start: Int, bytes: [u8], is_last: Bool = false }
 
@@ -79,7 +83,7 @@ pub data Outgoing { start: Int, end: Int, is_last: Bool, in_segment: Int? }
 // Nothing can pass until a call of `acknowledge` has opened the window.
 pub fn Stream.new(take rules: Rules, acknowledges_held: Bool = false) -> Stream {
   claim result.list() == rules.list() and result.text().is_empty() and not result.has_ended
-  claim result.acknowledges_held == acknowledges_held
+  claim result.acknowledges_held == acknowledges_held and result.stopped_at is none
 
   Stream { rules, acknowledges_held }
 }
@@ -105,6 +109,8 @@ pub fn Stream.is_finished(self) -> Bool {
 
 // Leaves the names as they are in all that hasn't been taken in yet.
 pub fn Stream.stop_editing(edit self) {
+  claim @has_only_stopped(old self)
+
   if @stopped_at is not none { return }
   @stopped_at = @received()
 
@@ -138,12 +144,12 @@ pub fn Stream.forward(edit self, segment: Segment) -> Outgoing? {
     if (old self).may_be(whole) and segment.is_part_of(whole) {
       @may_be(whole)
         and if result is some(out) {
-          appears_at(replaced(@list(), whole), @bytes_of(segment, out), out.start)
-            and (out.end == replaced(@list(), whole).size or not out.is_last)
+          appears_at(@edited_form(whole), @bytes_of(segment, out), out.start)
+            and (out.end == @edited_form(whole).size or not out.is_last)
         }
     }
   } by {
-    replacing.is_final(@history(), @has_ended, whole, 0)
+    replacing.is_final_until(@history(), @stopped_at, @has_ended, whole, 0)
   }
 
   // It takes in all that was offered room, and sends all that's due or owed.
@@ -229,6 +235,9 @@ pub fn Stream.acknowledge(edit self, ack: Int, window: Window) {
 
   // An open window always leaves the sender room for the next byte that's needed.
   claim if ack >= old @acked and window > 0 { @offers_next_byte() }
+
+  // Bytes that won't be edited need no room to grow.
+  claim if ack >= old @acked { @offers_all_room() }
 
   // An offer is only taken back if the receiver's window ends earlier than it did.
   claim @offered_end >= old @offered_end or @window_end < old @window_end
@@ -366,6 +375,15 @@ fn Stream.read(edit self, segment: Segment) {
 // Takes in the new bytes of a segment as they are. If it reaches the end of the bytes that were
 // held when editing stopped, those are settled first, as the stream's end would settle them.
 fn Stream.read_unedited(edit self, segment: Segment) {
+  proved require segment.start <= @search.position and @stopped_at is not none and not @has_ended
+
+  claim @has_taken_in(old self, segment)
+  claim if segment.is_blank() { identical(self, old self) }
+  claim @history().follows((old self).history()) and (old self).text().is_prefix_of(@text())
+  claim every whole: List<u8> {
+    if (old self).may_be(whole) and segment.is_part_of(whole) { @may_be(whole) }
+  }
+
   // An empty segment only asks for owed bytes, as a probe does, and mustn't release held ones.
   if segment.end() < @received() or (segment.bytes.is_empty() and not segment.is_last) { return }
 
@@ -375,13 +393,16 @@ fn Stream.read_unedited(edit self, segment: Segment) {
     @matches = proof_only(@matches + @found)
     spec after = history_of(@rules, @search, @matches)
     spec change = Change { before, after, confirmed: @confirmed, acked: @acked }
+    proof replacing.add_matches(before, after, true, @found)
     record(edit @ledger, @rules, @found, proof_only(change))
     @held_edits = Ledger.new()
   }
 
   end = min(segment.end(), @offered_end)
   if end > @received() {
+    spec before = @history()
     @rules.pass_over(edit @search, segment.bytes[@received() - segment.start..end - segment.start])
+    proof text_grows(@ledger, before, history_of(@rules, @search, @matches), @confirmed, @acked)
   }
 
   @has_ended = segment.is_last and segment.end() == @received()

@@ -9,6 +9,21 @@ pub spec fn History.is_right(self, has_ended: Bool) -> Bool {
     and (@settled == @text.size or not has_ended)
 }
 
+// The same, if editing may have stopped. Nothing more is read until the bytes that were held then
+// are settled, and from that point the matches are those of a stream that ended at the stop.
+pub spec fn History.is_right_until(self, stop: Int?, has_ended: Bool) -> Bool {
+  at = stop else return @is_right(has_ended)
+  if @settled < at {
+    at == @text.size and not has_ended and @is_right(false)
+  } else {
+    0 <= at and @settled == @text.size and @ended_at(at).is_right(true)
+  }
+}
+
+pub spec fn History.ended_at(self, end: Int) -> History {
+  History { ..self, text: between(@text, 0, end), settled: end }
+}
+
 pub spec fn History.edited(self) -> [u8] { spliced(@rules, @text, @found, @settled) }
 pub spec fn History.edited_size(self, end: Int) -> Int { spliced_size(@rules, @found, end) }
 
@@ -167,4 +182,28 @@ pub proof fn is_final(history: History, has_ended: Bool, whole: [u8], end: Int) 
   replaced_is_spliced(rules, whole, history.found, history.settled, whole.size)
   spliced_ignores_rest(rules, history.text, whole, history.found, history.settled)
   size_of_spliced(rules, whole, history.found, end)
+}
+
+// The same, if editing may have stopped.
+pub proof fn is_final_until(history: History, stop: Int?, has_ended: Bool, whole: [u8], end: Int) {
+  require every rule in 0..history.rules.size { is_new_name(history.rules, rule) }
+  require history.is_right_until(stop, has_ended), may_be_whole(history.text, has_ended, whole)
+  require 0 <= end <= history.settled
+
+  spec rules = history.rules
+  spec cut = editing_end(whole, stop)
+  claim history.edited().is_prefix_of(replaced_until(rules, whole, stop))
+  claim if has_ended { history.edited() == replaced_until(rules, whole, stop) }
+  claim history.edited_size(end)
+    == replaced_between(rules, whole[..cut], 0, min(end, cut)).size + max(end - cut, 0)
+
+  unfold replaced_until(rules, whole, stop)
+  if stop is none or history.settled < cut {
+    is_final(history, has_ended, whole[..cut], end)
+  } else {
+    is_final(history.ended_at(cut), true, whole[..cut], min(end, cut))
+    spliced_ignores_rest(rules, history.text[..cut], history.text, history.found, cut)
+    spliced_goes_on(rules, history.text, history.found, cut, history.settled)
+    spliced_goes_on(rules, history.text, history.found, cut, max(end, cut))
+  }
 }

@@ -119,5 +119,6 @@ pub proof fn confirms_nothing_early(stream: Stream, whole: [u8]) {
   claim stream.has_delivered(whole) and stream.owes_no_name(whole)
 
   spec history = stream.history()
-  replacing.is_final(history, stream.has_ended, whole, min(stream.confirmed, history.settled))
+  spec end = min(stream.confirmed, history.settled)
+  replacing.is_final_until(history, stream.stopped_at, stream.has_ended, whole, end)
 }

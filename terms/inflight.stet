@@ -12,6 +12,7 @@ spec fn Direction.is_unused(self) -> Bool {
     and not @is_established
     and @last_told.0 is none
     and @stream.window_end == 0
+    and @stream.stopped_at is none
     and @early.is_empty()
     and every whole: List<u8> { @agrees_with(whole) }
 }
@@ -22,6 +23,11 @@ spec fn Direction.agrees_with(self, whole: [u8]) -> Bool {
 }
 
 spec fn Direction.keeps_only_early(self) -> Bool { @early.lies_ahead_in(@stream) }
+
+spec fn Direction.has_only_stopped(self, before: Direction) -> Bool {
+  @stream.has_only_stopped(before.stream)
+    and identical(before, Direction { ..self, stream: before.stream })
+}
 
 // The sequence number of an offset.
 spec fn Direction.number(self, offset: Int) -> u32 {
@@ -77,7 +83,7 @@ spec fn Direction.has_room_for(self, out: Packet) -> Bool {
 
 // Whether a packet is a part of what a whole stream becomes, and has the right number for that.
 spec fn Direction.is_edited_part(self, whole: [u8], out: Packet) -> Bool {
-  not out.has_data() or has_part(replaced(@stream.list(), whole), @start_of(out), out)
+  not out.has_data() or has_part(@stream.edited_form(whole), @start_of(out), out)
 }
 
 // Whether a packet tells this direction's sender just what's acknowledged and offered. It has an
@@ -116,6 +122,9 @@ spec fn Direction.has_sent_in_window(self) -> Bool {
 // Whether a packet from this direction's sender has changed only what it may.
 spec fn Direction.has_read(self, before: Direction, packet: Packet) -> Bool {
   @stream.list() == before.stream.list()
+    and @stream.stopped_at == before.stream.stopped_at
+    and ((packet.has_data() and packet.kind is :plain | :fin)
+      or @stream.holds_the_same_as(before.stream))
     and @stream.sent >= before.stream.sent
     and @stream.acked == before.stream.acked
     and @stream.confirmed == before.stream.confirmed
@@ -141,6 +150,8 @@ spec fn Direction.has_heard(self, before: Direction, packet: Packet) -> Bool {
     and @last_told == before.last_told
     and @early.has_fitted(before.early, @stream.offered_end)
     and @stream.acknowledges_held == before.stream.acknowledges_held
+    and @stream.stopped_at == before.stream.stopped_at
+    and @stream.holds_the_same_as(before.stream)
     and (if is_ordinary {
       @stream.has_told_held(before.stream.told)
     } else {
@@ -150,6 +161,7 @@ spec fn Direction.has_heard(self, before: Direction, packet: Packet) -> Bool {
       (@stream.acked, @stream.window_end) == (ack, ack + packet.window)
         and @stream.has_confirmed_all()
         and (@stream.offers_next_byte() or packet.window == 0)
+        and @stream.offers_all_room()
         and @stream.sent == before.stream.sent
         and @stream.list() == before.stream.list()
         and every whole: List<u8> { @stream.may_be(whole) == before.stream.may_be(whole) }

@@ -17,10 +17,17 @@ pub spec fn Stream.text(self) -> [u8] { @search.text }
 // Whether the sender's stream could still turn out to be this one.
 pub spec fn Stream.may_be(self, whole: [u8]) -> Bool { may_be_whole(@text(), @has_ended, whole) }
 
+// What the receiver should get for a whole stream, unless editing is stopped later.
+pub spec fn Stream.edited_form(self, whole: [u8]) -> [u8] {
+  replaced_until(@list(), whole, @stopped_at)
+}
+
 // Whether the receiver has acknowledged all that the confirmed part of a stream becomes. That
 // includes the whole replacement of any name that starts there, and the end if that's confirmed.
 pub spec fn Stream.has_delivered(self, whole: [u8]) -> Bool {
-  replaced_between(@list(), whole, 0, @confirmed).size + max(@confirmed - whole.size, 0) <= @acked
+  end = editing_end(whole, @stopped_at)
+  edited = replaced_between(@list(), whole[..end], 0, min(@confirmed, end))
+  edited.size + max(@confirmed - end, 0) <= @acked
 }
 
 // Whether the sender has been told just what's confirmed, unless the stream acknowledges held
@@ -75,6 +82,10 @@ pub spec fn Stream.differs_only_in_sent(self, before: Stream) -> Bool {
   identical(before, Stream { ..self, sent: before.sent, buffer: before.buffer })
 }
 
+pub spec fn Stream.holds_the_same_as(self, before: Stream) -> Bool {
+  @text() == before.text() and @history().settled == before.history().settled
+}
+
 // Whether everything that has been delivered is confirmed, and its edits are forgotten.
 pub spec fn Stream.has_confirmed_all(self) -> Bool {
   @acked < @history().edited_size(@confirmed + 1)
@@ -88,13 +99,33 @@ pub spec fn Stream.offers_next_byte(self) -> Bool {
   @offered_end > min(needed, @confirmed + max_window - 1)
 }
 
+// Whether the sender is offered all of the receiver's room, up to the largest window there is, if
+// editing has stopped and nothing is held.
+pub spec fn Stream.offers_all_room(self) -> Bool {
+  room = @window_end - @history().edited().size
+  if @stopped_at is not none and @history().settled == @text().size and room >= 0 {
+    @offered_end >= min(@text().size + room, @confirmed + max_window)
+  }
+}
+
+// Whether editing has stopped after the bytes that were taken in, and nothing else has changed. If
+// it had stopped already, nothing has changed at all.
+pub spec fn Stream.has_only_stopped(self, before: Stream) -> Bool {
+  if before.stopped_at is not none { return identical(self, before) }
+  @stopped_at is some(at)
+    and at == @text().size
+    and identical(before, Stream { ..self, stopped_at: none, held_edits: before.held_edits })
+}
+
 // Whether these are the last bytes to have been taken in, and all the others have been edited.
 // They have to be the start of a longer name, in a stream that may go on, and not yet confirmed.
+// None of them may have come after editing stopped.
 pub spec fn Stream.may_hold(self, bytes: [u8]) -> Bool {
   settled = @history().settled
   0 <= settled <= @text().size
     and bytes == @text()[settled..]
     and is_partial_match(@list(), bytes)
+    and (if @stopped_at is some(at) { bytes.is_empty() or at == @text().size })
     and if @has_ended { bytes.is_empty() } else { @confirmed <= settled }
 }
 
@@ -107,12 +138,24 @@ pub spec fn Stream.is_delivered(self) -> Bool {
 pub spec fn Stream.has_taken_in(self, before: Stream, segment: Segment) -> Bool {
   known = before.text().size
   end = segment.start + segment.bytes.size
-  if before.has_ended or segment.start > known {
-    @text() == before.text() and @has_ended == before.has_ended
-  } else {
-    @text().size == max(known, min(end, before.offered_end))
-      and @has_ended == (segment.is_last and end == @text().size)
-  }
+  @has_kept_to_stop(before, segment)
+    and if before.has_ended or segment.start > known {
+      @text() == before.text() and @has_ended == before.has_ended
+    } else {
+      @text().size == max(known, min(end, before.offered_end))
+        and @has_ended == (segment.is_last and end == @text().size)
+    }
+}
+
+// Whether a segment has left a stop where it was. After one, a payload or a FIN that reaches the
+// end of what's known leaves nothing held, and any other segment releases nothing.
+pub spec fn Stream.has_kept_to_stop(self, before: Stream, segment: Segment) -> Bool {
+  reaches_end = not segment.is_blank()
+    and segment.start <= before.text().size <= segment.start + segment.bytes.size
+  @stopped_at == before.stopped_at
+    and if @stopped_at is not none {
+      @history().settled == if reaches_end { @text().size } else { before.history().settled }
+    }
 }
 
 // Whether an edited byte comes from one that a segment has brought or released, and that isn't
