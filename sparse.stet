@@ -52,6 +52,7 @@ pub fn SparseBytes.add(edit self, start: Int, bytes: [u8], limit: Size) {
 
   var at = start
   while at < start + bytes.size and (@size < limit or @ends_after(at)) {
+    // The bytes before `at` have been added, as far as the limit allows.
     invariant @has_added(old self, start, min(at, start + bytes.size), limit)
 
     at = @add_piece(at, bytes[at - start..])

@@ -197,13 +197,11 @@ pub proof fn is_final_until(history: History, stop: Int?, has_ended: Bool, whole
   claim history.edited_size(end)
     == replaced_between(rules, whole[..cut], 0, min(end, cut)).size + max(end - cut, 0)
 
-  unfold replaced_until(rules, whole, stop)
   if stop is none or history.settled < cut {
     is_final(history, has_ended, whole[..cut], end)
   } else {
     is_final(history.ended_at(cut), true, whole[..cut], min(end, cut))
     spliced_ignores_rest(rules, history.text[..cut], history.text, history.found, cut)
     spliced_goes_on(rules, history.text, history.found, cut, history.settled)
-    spliced_goes_on(rules, history.text, history.found, cut, max(end, cut))
   }
 }
