@@ -46,6 +46,7 @@ ack 515
 | `Rules.new(pairs)`, `Rules.from_bytes(rules)` | Compiles the names and their replacements, for any number of connections to share. Fails if a name is empty or repeated, or if they total more than 1 GiB. |
 | `Middlebox.new(from_client, from_server, max_payload, acknowledge_held, max_early)` | Makes the state of one connection. By default a direction isn't edited, payloads are split at 1460 bytes, held bytes aren't acknowledged, and bytes that arrive ahead of a gap are dropped. |
 | `box.pass(sender, packet, send)` | Translates a packet, and calls `send` with each result. Every packet of the connection has to go through it, in both directions. If it fails with a `Refusal`, catch that, drop the packet and carry on. |
+| `box.stop_editing(sender)` | Leaves the names as they are in the rest of what that side sends. |
 | `box.held(sender)`, `box.pending_edits(sender)` | The bytes that are held back, and the number of entries in the ledger. |
 | `box.kept_early(sender)` | The number of bytes that are kept because they arrived ahead of a gap. |
 | `box.is_finished()` | Whether both FINs have been acknowledged. |
@@ -91,6 +92,23 @@ Filling a gap also costs what one packet with all of those bytes would: a copy o
 
 A million early packets of one byte each take 0.2 s in rising or falling order, and 1 s if they're shuffled.
 
+## Stopping the editing
+
+```stet
+box.stop_editing(:server)
+box.pass(:server, Packet { seq: 515, ack: 100, window: 1000, payload: "old.example" }, to_client)
+```
+
+At the end of the first example, this prints `seq 524 'old.example'`.
+
+**Call it when what a side sends stops being text:** when the connection turns into a tunnel, or the download of a signed archive begins. Replacing a name would ruin those bytes, and a window that allows for names to grow would slow them for nothing. After the call they pass as they are, and none of them is held. From the receiver's next acknowledgment, the sender is offered all the room that the receiver has.
+
+The call is for one side, so a tunnel needs it for both. It sends nothing, can't fail and can't be undone. It may come at any time, even before the handshake, and a second call changes nothing. **Keep passing every packet through the box,** since the two ends no longer agree on the numbers.
+
+**Where it takes effect.** Editing stops after the last byte that the box has taken in. So make the call after you've passed the last of the text, and before you pass what follows. If one packet has both, pass it as two, with the call in between. Bytes that came after a gap or past the offered window haven't been taken in, even if they're kept, so they'll pass unedited. Kept bytes are taken in with the packet that fills their gap, so drop any that mustn't be edited if they arrive while some of the text is still missing.
+
+Bytes that are held at the call are decided as a FIN would decide them: a whole name among them is replaced, but they can't join later bytes to make one. They stay held until a payload or FIN reaches their end with no gap before it, and leave with it. Until then, each name among them takes 40 bytes.
+
 ## Demo and benchmark
 
     stet build demo/main.stet -o tmp/demo && tmp/demo      # traces a split name, a loss and a retransmission
@@ -110,12 +128,13 @@ A connection keeps 40 bytes for each unconfirmed edit, and scratch space for one
 
 ## What's proved and what's tested
 
-These are **proved** of each call of `Middlebox.pass`, for any rules, packets, cuts and order, and any `max_early`. The numbers are those of the rules in [NOTES.md](NOTES.md).
-- **The right bytes (1, 2).** Every payload that leaves is a part of what replacing the names in the whole stream gives, at the sequence number that it has there, and a FIN only comes at its end. So a retransmission has the same bytes at the same numbers, however it's cut. This supposes that the sender's packets are all parts of one stream, each within 2^31 of what has been confirmed.
+These are **proved** of each call of `Middlebox.pass`, for any rules, packets, cuts and order, any `max_early`, and a stop at any time. The numbers are those of the rules in [NOTES.md](NOTES.md).
+- **The right bytes (1, 2).** Every payload that leaves is a part of what replacing the names in the whole stream gives, at the sequence number that it has there, and a FIN only comes at its end. After `stop_editing`, that's the stream up to the stop with its names replaced, and then the rest just as it was sent. So a retransmission has the same bytes at the same numbers, however it's cut. This supposes that the sender's packets are all parts of one stream, each within 2^31 of what has been confirmed.
 - **No early acknowledgment (3).** With `acknowledge_held` off, a packet that leaves acknowledges a byte only if all that the stream up to there becomes has been acknowledged, including the whole replacement of a name that it's part of. Held bytes are never acknowledged. With it on, the acknowledgment may go further, but by less than the longest name's length, and never over a whole name. So a name's last byte always waits for its entire replacement.
 - **Held bytes are acknowledged, with the setting on.** When the receiver has acknowledged all that the earlier bytes became, the sender's acknowledgment covers the held ones, up to the last byte of the first whole name to end in them. It goes ahead in no other case, and never goes backward. NOTES.md has the exceptions for SYNs, resets and overtaken acknowledgments.
 - **The box answers for them.** Each payload or FIN that doesn't follow a gap also sends all that those bytes became, as far as that's decided, unacknowledged and inside the receiver's window, unless `send` fails. So does a probe while the offered window is zero.
 - **Only a partial match is held (4).** Held bytes are the last ones taken in, and are the start of a longer name. None are held after the FIN. New bytes are taken in if they follow on and are inside the offered window. Whatever else a packet brings or releases is sent in that call, if the receiver has room and hasn't acknowledged it, unless `send` fails. A name counts here with its first byte.
+- **A stop lasts, and nothing after it is held (1, 4).** No packet makes, moves or undoes a stop. The first payload or FIN to reach the end of the held bytes with no gap before it releases them all, and nothing else releases any. Once none are held, each window that's taken in and has room for all the earlier bytes is offered in full, up to the largest window there is.
 - **Early bytes are kept (8).** No more are ever kept than `max_early`, and with 0 not even a FIN is. Each early byte inside the offer is kept, unless the limit is used up by bytes before it, and so is the lowest early FIN up to the offer's end. Nothing else is, and nothing from a SYN or a reset. They stay until a packet reaches them, the offer is taken back from them, the stream ends, or earlier bytes need their room.
 - **They leave when the gap is filled (9).** A packet that doesn't follow a gap counts as bringing the kept bytes that it reaches, up to the next gap, and the FIN if they reach it. So those are taken in and sent in that call, as above. Whatever is still kept has a missing byte before it.
 - **Confirmed edits are forgotten (5).** Unless a later one has overtaken it, or it's on a reset or a late SYN, an acknowledgment confirms all that it can, and takes every edit that it confirms out of the ledger.
@@ -124,7 +143,7 @@ These are **proved** of each call of `Middlebox.pass`, for any rules, packets, c
 - **Kinds are kept.** A SYN stays a SYN with the same number, a reset stays a reset, and nothing else becomes either.
 - **Refusals.** A packet is refused for just the three reasons in NOTES.md, and then nothing changes and nothing is sent. Bytes count as sent up to the end of the furthest packet that has left, or further if `send` has failed.
 
-It's also proved that `is_finished` is true just when both edited streams and their FINs have been acknowledged, that each open window that's taken in leaves the sender room for the next byte that's needed (up to the largest window there is, and unless the box has already acknowledged that byte), and that `Rules.new` and `Rules.from_bytes` refuse just the rules that the table above says they do.
+It's also proved that `stop_editing` only marks the stop, after the last byte that was taken in from that side, that a second call changes nothing, that `is_finished` is true just when both edited streams and their FINs have been acknowledged, that each open window that's taken in leaves the sender room for the next byte that's needed (up to the largest window there is, and unless the box has already acknowledged that byte), and that `Rules.new` and `Rules.from_bytes` refuse just the rules that the table above says they do.
 
 The proofs cover the whole way from compiling the names to numbering the packets. [replacing.stet](replacing.stet) defines what replacing means, terms/ has the other words that the claims use, and proofs/ has the reasons. They stop here:
 - They say nothing of a call that panics or never ends, or of a stream of more than 256 TiB.
@@ -136,7 +155,7 @@ These are **only tested**, against a plain model that replaces names in the whol
 - With `max_early`, the very same packets leave as from a box without it that's given the joined packets. So keeping a byte changes no probe, acknowledgment or window.
 - Kept bytes take the time and memory given above, and `kept_early` is their exact number.
 - Memory stays bounded (5). The ledger stays small, and every byte is right, in a stream of over 4 GiB whose numbers wrap.
-- The offered window is small enough for the edited bytes to fit the receiver's, and large enough to be of use.
+- The offered window is small enough for the edited bytes to fit the receiver's, and large enough to be of use. After a stop, it counts held bytes as just what they'll become.
 - Retransmitting only a later part of a name sends its replacement again.
 - Resets, probes and lone acknowledgments have exactly the right sequence numbers.
 - Hostile packets can't cause a panic.
