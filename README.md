@@ -128,24 +128,35 @@ A connection keeps 40 bytes for each unconfirmed edit, and scratch space for one
 
 ## What's proved and what's tested
 
-These are **proved** of each call of `Middlebox.pass`, for any rules, packets, cuts and order, any `max_early`, and a stop at any time. The numbers are those of the rules in [NOTES.md](NOTES.md).
-- **The right bytes (1, 2).** Every payload that leaves is a part of what replacing the names in the whole stream gives, at the sequence number that it has there, and a FIN only comes at its end. After `stop_editing`, that's the stream up to the stop with its names replaced, and then the rest just as it was sent. So a retransmission has the same bytes at the same numbers, however it's cut. This supposes that the sender's packets are all parts of one stream, each within 2^31 of what has been confirmed.
-- **No early acknowledgment (3).** With `acknowledge_held` off, a packet that leaves acknowledges a byte only if all that the stream up to there becomes has been acknowledged, including the whole replacement of a name that it's part of. Held bytes are never acknowledged. With it on, the acknowledgment may go further, but by less than the longest name's length, and never over a whole name. So a name's last byte always waits for its entire replacement.
-- **Held bytes are acknowledged, with the setting on.** When the receiver has acknowledged all that the earlier bytes became, the sender's acknowledgment covers the held ones, up to the last byte of the first whole name to end in them. It goes ahead in no other case, and never goes backward. NOTES.md has the exceptions for SYNs, resets and overtaken acknowledgments.
-- **The box answers for them.** Each payload or FIN that doesn't follow a gap also sends all that those bytes became, as far as that's decided, unacknowledged and inside the receiver's window, unless `send` fails. So does a probe while the offered window is zero.
-- **Only a partial match is held (4).** Held bytes are the last ones taken in, and are the start of a longer name. None are held after the FIN. New bytes are taken in if they follow on and are inside the offered window. Whatever else a packet brings or releases is sent in that call, if the receiver has room and hasn't acknowledged it, unless `send` fails. A name counts here with its first byte.
-- **A stop lasts, and nothing after it is held (1, 4).** No packet makes, moves or undoes a stop. The first payload or FIN to reach the end of the held bytes with no gap before it releases them all, and nothing else releases any. Once none are held, each window that's taken in and has room for all the earlier bytes is offered in full, up to the largest window there is.
-- **Early bytes are kept (8).** No more are ever kept than `max_early`, and with 0 not even a FIN is. Each early byte inside the offer is kept, unless the limit is used up by bytes before it, and so is the lowest early FIN up to the offer's end. Nothing else is, and nothing from a SYN or a reset. They stay until a packet reaches them, the offer is taken back from them, the stream ends, or earlier bytes need their room.
-- **They leave when the gap is filled (9).** A packet that doesn't follow a gap counts as bringing the kept bytes that it reaches, up to the next gap, and the FIN if they reach it. So those are taken in and sent in that call, as above. Whatever is still kept has a missing byte before it.
-- **Confirmed edits are forgotten (5).** Unless a later one has overtaken it, or it's on a reset or a late SYN, an acknowledgment confirms all that it can, and takes every edit that it confirms out of the ledger.
-- **Nothing past the window (6).** No payload is larger than `max_payload`, or has a byte past the receiver's window. That's the last one to arrive with its highest acknowledgment, not counting resets and late SYNs.
-- **News is passed on.** A new acknowledgment or window leaves in a packet that's numbered within the receiver's window or at its end, unless it came on a SYN, a reset or a probe, or `send` fails.
-- **Kinds are kept.** A SYN stays a SYN with the same number, a reset stays a reset, and nothing else becomes either.
-- **Refusals.** A packet is refused for just the three reasons in NOTES.md, and then nothing changes and nothing is sent. Bytes count as sent up to the end of the furthest packet that has left, or further if `send` has failed.
+The rules below are **proved** of each call of `Middlebox.pass`, for any names, packets, cuts, order and settings, and a stop at any time. The numbers are those of the rules in [NOTES.md](NOTES.md).
 
-It's also proved that `stop_editing` only marks the stop, after the last byte that was taken in from that side, that a second call changes nothing, that `is_finished` is true just when both edited streams and their FINs have been acknowledged, that each open window that's taken in leaves the sender room for the next byte that's needed (up to the largest window there is, and unless the box has already acknowledged that byte), and that `Rules.new` and `Rules.from_bytes` refuse just the rules that the table above says they do.
+The *offer* is the window that the box gives the sender. A byte is *taken in* when the box reads it in order, and *confirmed* when the receiver has acknowledged all that it became. An acknowledgment and its window *count* unless a higher one has already passed, or they're on a reset or a late SYN.
+
+- **The right bytes (1, 2).** Every payload that leaves is a part of what replacing the names in the whole stream gives, at the sequence number that it has there, and a FIN only comes at its end. After `stop_editing`, that's the stream up to the stop with its names replaced, and then the rest just as it was sent. So a retransmission has the same bytes at the same numbers, however it's cut. This supposes that the sender never contradicts itself, and numbers each packet within 2 GiB of the last confirmed byte.
+- **No early acknowledgment (3).** A name's last byte is never acknowledged before its entire replacement is. With `acknowledge_held` off, nor is any other byte of it: only confirmed bytes are acknowledged, and never held ones. With it on, the acknowledgment may go further, but by less than the longest name's length, and never over a whole name.
+- **Held bytes are acknowledged, with `acknowledge_held` on.** Once all before them is confirmed, the sender's acknowledgment covers the held bytes, stopping before the last byte of any whole name among them. It goes ahead in no other case, and never goes backward. NOTES.md has the exceptions for acknowledgments that don't count.
+- **The box answers for held bytes that it has acknowledged.** Each payload or FIN that doesn't follow a gap also sends all that they became, as far as that's decided, unacknowledged and inside the receiver's window. So does a probe while the offer is zero.
+- **Only a partial match is held (4).** Held bytes are the last ones taken in, and are the start of a longer name. None are held once the FIN is taken in.
+- **Other bytes don't wait.** New bytes are taken in if they're inside the offer, with no gap before them. All that such a packet brings or releases, other than held bytes, is sent in that call, if the receiver has room and hasn't acknowledged it. So is a retransmission, in which a name's first byte brings its replacement.
+- **A stop lasts, and nothing after it is held (1, 4).** No packet makes, moves or undoes a stop. The first payload or FIN to reach the end of the held bytes with no gap before it releases them all, and nothing else releases any. Once none are held, each window that counts and has room for all the bytes so far is offered in full.
+- **Early bytes are kept (8).** No more are ever kept than `max_early`, and with 0 not even a FIN is. Each early byte inside the offer is kept, unless the limit is used up by bytes before it, and so is the lowest early FIN up to the offer's end. Nothing else is, and nothing from a SYN or a reset. They stay until a packet reaches them, the offer is taken back from them, the stream ends, or earlier bytes need their room.
+- **They leave when the gap is filled (9).** A packet that doesn't follow a gap is treated as bringing the kept bytes that it reaches, up to the next gap, and the FIN if they reach it. So those are taken in and sent in that call, as above. Whatever is still kept has a missing byte before it.
+- **Confirmed edits are forgotten (5).** Each acknowledgment that counts takes every edit whose replacement it covers out of the ledger.
+- **Nothing past the window (6).** No payload is larger than `max_payload`, or has a byte past the receiver's last window that counts.
+- **New acknowledgments and windows are passed on.** Unless it came on a SYN, a reset or a probe, each leaves in a packet that's numbered within the receiver's window or at its end, as the box last heard of that window.
+- **Kinds are kept.** A SYN stays a SYN with the same number, a reset stays a reset, and nothing else becomes either.
+- **Refusals.** A packet is refused for just the three reasons in NOTES.md, and then nothing changes and nothing is sent. An acknowledgment may go up to the end of the furthest packet that has left, or would have if `send` hadn't failed.
+
+These are **proved** too:
+- Each open window that counts leaves the sender room for the next byte that's needed, unless the box has already acknowledged that byte.
+- `stop_editing` only marks the stop, after the last byte that was taken in from that side. A second call changes nothing.
+- `is_finished` is true just when both edited streams and their FINs have been acknowledged.
+- `Rules.new` and `Rules.from_bytes` refuse just the rules that the table above says they do.
 
 The proofs cover the whole way from compiling the names to numbering the packets. [replacing.stet](replacing.stet) defines what replacing means, terms/ has the other words that the claims use, and proofs/ has the reasons. They stop here:
+- They don't say that a stream gets through. It can hang, as "Acknowledging held bytes" describes.
+- If `send` fails, nothing wrong leaves, but that call may not take in, release or send what the rules say. The sender then has to repeat those bytes, including any kept ones that its packet reached.
+- While a side is edited, its offer is only proved to have room for the next byte. The rules on bytes inside the offer would hold however small it was. No offer ever reaches more than 1 GiB past the confirmed bytes.
 - They say nothing of a call that panics or never ends, or of a stream of more than 256 TiB.
 - They're checked for the `send` closures in this package, including one in [proved.stet](proved.stet) that fails after any number of packets. They suppose that `send` doesn't itself call `pass`. If yours does, on a second box, catch that box's `Refusal` inside it, since the first box has changed by then.
 
