@@ -25,3 +25,46 @@ Each of these was seen, and follows from README.md or NOTES.md, but could hurt a
 9. **The offer can be larger than the receiver's window.** With `listings.old.example` becoming `n.example`, and 50 of them in flight, 65,535 is offered as 66,085. A caller that writes it to a 16-bit field has to cap it.
 10. **A stale window drops kept bytes.** With 4 early bytes kept, a delayed "500, window 0" comes after "500, window 1000". All 4 are dropped, and have to be sent again.
 11. **After a stop, a true reset can miss by the held bytes.** With `acknowledge_held`, the server is told 505 for "hello". After a stop, a late copy of "hello" releases the "o". A reset at 505 then leaves at 504, though the client expects 505. Once the client's acknowledgment has passed, another reset is exact.
+
+## 2027-01-08, a second review, at 80b1b65
+
+**Two bugs were found.** Each case starts after README.md's handshake, with its rule, unless it says otherwise.
+
+### Bug 1: a keepalive's junk byte is delivered in place of a held byte
+**Input.** `acknowledge_held` is on.
+1. The server sends "hello" at 500, and "hell" leaves. The client acknowledges 504, and the server is told 505.
+2. The caller calls `stop_editing(:server)`.
+3. The idle server sends a keepalive: one junk byte, "\0", at 504. TCP allows that (RFC 1122, 4.2.3.6), since the byte at 504 has been acknowledged.
+4. The client acknowledges what it got, and the server sends " world" with its FIN at 505.
+
+**The right answer** is that the client gets "hello world" (rule 1). The box "answers for the held bytes that it has acknowledged", and README.md says that it reads them from the name that they begin, and to turn the setting on for real TCP. The proofs leave out a sender that contradicts itself, but a TCP receiver ignores a byte that it has acknowledged, so this sender has done nothing wrong.
+
+**What it did.** In step 3, "\0" leaves at 504. The client gets "hell\0 world", and both ends believe that all is well.
+
+It needs no stop if the keepalive is delayed: after step 1, the server sends " world" at 505, the "o world" that leaves is lost, and then the keepalive reaches the box. The right bytes leave if the keepalive is empty, if "ol" is held and not just "o", or if the setting is off.
+
+### Bug 2: two boxes in a row can hang, with nothing lost
+**Input.** Two boxes have the default settings, and each one's `send` calls the other's `pass`, as README.md allows. The one next to the server has README.md's rule. The one next to the client turns `img.example` into `pictures.new.example`. The client's window is 20, from its SYN on, and it acknowledges all that it gets. The server has "see img.example now" and a FIN to send, and keeps sending all that's unacknowledged and inside its offer.
+
+**The right answer** is that the client gets "see pictures.new.example now" and the FIN. Rule 7 promises that to this sender, "however small the window is". One box with both rules gets the stream through.
+
+**What it did.** The client gets "see " and no more. After 100,000 rounds the server is still told 504 with a window of 10, one byte short of the name's end.
+
+Every window from 1 to 21 hangs. So does one of 65,535, if both replacements are 4,000 bytes long. With `acknowledge_held` on in both boxes, and no name that holds another, none of 1,000 random connections hung.
+
+### What was tried
+All of it went through the public calls, from an uncommitted project that got the package by `stet add`.
+- 5,000 two-way connections through one box, with handshakes that are lost, repeated or opened from both ends at once, SYNs with payloads or a window of 0, and stops together with a failing `send`. Every stream arrived exactly, and no packet was refused.
+- 2,300 like those, without stops, through two or three boxes in a row. Some hung (bug 2). The others arrived exactly.
+- Keepalives, resets, duplicate acknowledgments and handshakes that start over, by hand.
+- Memory for kept bytes. 10,000 boxes with 1,000 one-byte packets each took 50 bytes for each kept byte, and gave that back when the gap was filled or the offer taken back. 30 million early packets, with gaps that never all close, stayed at 14 MiB.
+- 4.8 GB of nothing but deleted names, so that only the sender's numbers wrap. Every acknowledgment was right.
+- README.md's demo and benchmark. Both run.
+
+### For the owner to decide
+These were seen too, and follow from README.md or NOTES.md. They add to the list above.
+
+12. **A handshake that starts over is refused.** The server's SYN passes the box and is lost. The client repeats its own, and a server that has restarted, or uses SYN cookies, answers with a new number. That's refused as `different_connection`, though the client never saw the first. And if a server still has an old connection, its plain acknowledgment of a new SYN is refused as `no_handshake`, so the client is never prompted to send the reset that would clear it.
+13. **A loss after the box may not look like one.** With a window of 65,535, five packets of 1460 bytes pass, and the client acknowledges 500 after each. The server is told 500 with windows of 36,701, 37,358, 38,015, 38,672 and 39,329. TCP only counts an acknowledgment as a duplicate if its window is unchanged (RFC 5681), so these wouldn't start a fast retransmission.
+14. **One held byte can double the packets for a round trip.** With `acknowledge_held` and a window of 65,535, "hello" is acknowledged, and the server sends 20 full packets. 40 leave, and 19 of them only repeat the "o". A TCP receiver answers each repeat, which can look like a loss to the sender.
+15. **Nothing says that a reset has ended a connection.** After one, `is_finished` stays false, and a new SYN is refused. A caller that only drops finished boxes will keep these for good.
