@@ -766,3 +766,25 @@ test "a SYN's window is offered in full, but only to the side that's stopped" {
   expect box.show(:client, Packet { kind: :syn, seq: 99, window: 200 }) == ["syn 99 window 200"]
   expect box.show(:server, packet(499, 100, kind: :syn)) == ["syn 499 ack 100 window 110"]
 }
+
+// The server has been told that "hello" arrived, and the client has "hell".
+fn told_505() -> Middlebox {
+  var box = keeping(0, acknowledge_held: true)
+  expect box.serve(500, "hello") == ["500:hell"]
+  expect box.tell(504).0 == 505
+  box
+}
+
+test "after a stop, a keepalive releases the acknowledged byte, and not its own junk" {
+  var box = told_505()
+  box.stop_editing(:server)
+  expect box.serve(504, "\0") == ["504:o"]
+  expect box.tell(505).0 == 505
+  expect box.serve(505, " world", :fin) == ["505: world$"]
+}
+
+test "a late keepalive brings the acknowledged byte again, and not its own junk" {
+  var box = told_505()
+  expect box.serve(505, " world") == ["504:o world"]
+  expect box.serve(504, "\0") == ["504:o"]
+}
