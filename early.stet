@@ -46,8 +46,9 @@ pub fn Early.reassemble(edit self, stream: Stream, segment: Segment) -> Joined? 
   }
 
   claim every whole: List<u8> {
-    if (old self).is_part_of(whole) and segment.is_part_of(whole) {
-      @is_part_of(whole) and if result is some(joined) { joined.segment().is_part_of(whole) }
+    if (old self).is_part_of(whole) and segment.is_part_of(whole, stream.told) {
+      @is_part_of(whole)
+        and if result is some(joined) { joined.segment().is_part_of(whole, stream.told) }
     }
   }
 
@@ -76,7 +77,9 @@ fn Early.keep(edit self, segment: Segment, offered_end: Int) {
 
   claim @has_kept(old self, segment, offered_end)
   claim every whole: List<u8> {
-    if (old self).is_part_of(whole) and segment.is_part_of(whole) { @is_part_of(whole) }
+    if (old self).is_part_of(whole) and segment.is_part_of(whole, segment.start) {
+      @is_part_of(whole)
+    }
   }
 
   end = min(segment.end(), offered_end)
@@ -94,8 +97,8 @@ fn Early.is_reached_at(self, offset: Int) -> Bool {
 fn Early.join(edit self, segment: Segment) -> Joined {
   claim (old self).runs_on(segment, result.segment()) and @is_left_by(old self, result.segment())
   claim every whole: List<u8> {
-    if (old self).is_part_of(whole) and segment.is_part_of(whole) {
-      @is_part_of(whole) and result.segment().is_part_of(whole)
+    if (old self).is_part_of(whole) {
+      @is_part_of(whole) and result.segment().is_part_of(whole, segment.end())
     }
   }
 

@@ -12,6 +12,11 @@ fn opened(rules: Rules, acknowledge_held: Bool) -> Middlebox {
   box
 }
 
+// A text with junk in place of the bytes before an offset.
+fn spoiled(text: [u8], end: Int) -> List<u8> {
+  List.filled_by(text.size, at => if at < end { ~text[at] } else { text[at] })
+}
+
 // Passes a part of the server's text, and returns the offsets of the bytes and the FIN that leave.
 fn serve(edit box: Middlebox, text: [u8], start: Int, end: Int, edited: [u8]) -> List<Int> {
   var offsets = List<Int>()
@@ -45,7 +50,7 @@ test "the setting changes only the acknowledgment, and what's sent to answer for
   text = model.random_stream(edit rng, pairs, 30)
   var tokens = model.tokens(pairs, text)
   var edited = model.output(tokens, 0, text.size)
-  may_stop = each(false, true)
+  (may_stop, sends_junk) = (each(false, true), each(false, true))
   rules = Rules.new(model.borrowed(pairs))
 
   var on = opened(rules, true), off = opened(rules, false)
@@ -95,8 +100,8 @@ test "the setting changes only the acknowledgment, and what's sent to answer for
       }
     }
 
-    // Each byte leaves once, and in order.
-    offsets = serve(edit on, text, start, end, edited)
+    // Each byte leaves once, and in order, whatever the packet has at acknowledged numbers.
+    offsets = serve(edit on, spoiled(text, if sends_junk { told } else { 0 }), start, end, edited)
     expect offsets == due.keys().sorted() and on.held(:server) == text[settled..received]
     if offsets.last() is some(last) { sent = max(sent, last + 1) }
   }

@@ -11,7 +11,7 @@ part terms/inflight
 
 import ./early { Early }
 import ./rules
-import ./stream { Segment, Stream }
+import ./stream { Segment, Stream, has_bytes_of }
 
 pub type Rule = rules.Rule
 pub type Rules = rules.Rules
@@ -107,6 +107,7 @@ pub fn Middlebox.pass<E>(edit self, sender: Side, packet: Packet, send: fn(Packe
   spec opposite_before = (old self).opposite(sender)
 
   // If the sender keeps to one stream, each packet is a part of what that whole stream becomes.
+  // That holds whatever it sends at numbers that have been acknowledged.
   claim every note_sent(out) returned _ {
     every whole: List<u8> {
       if before.may_be(whole, packet) { @direction(sender).is_edited_part(whole, out) }
@@ -330,12 +331,16 @@ fn Direction.forward<E>(
   proved require header.payload.is_empty()
 
   claim every whole: List<u8> {
-    if (old @stream).may_be(whole) and segment.is_part_of(whole) { @stream.may_be(whole) }
+    if (old @stream).may_be(whole) and segment.is_part_of(whole, @stream.told) {
+      @stream.may_be(whole)
+    }
   }
 
   claim every note_sent(out) returned _ {
     @is_sent_under(header, max_payload, out) and every whole: List<u8> {
-      if (old @stream).may_be(whole) and segment.is_part_of(whole) { @is_edited_part(whole, out) }
+      if (old @stream).may_be(whole) and segment.is_part_of(whole, @stream.told) {
+        @is_edited_part(whole, out)
+      }
     }
   } except [send]
 
@@ -392,12 +397,16 @@ fn Direction.send_edited<E>(
   claim @stream.has_taken_in(old @stream, segment)
   claim if segment.is_blank() { @stream.differs_only_in_sent(old @stream) }
   claim every whole: List<u8> {
-    if (old @stream).may_be(whole) and segment.is_part_of(whole) { @stream.may_be(whole) }
+    if (old @stream).may_be(whole) and segment.is_part_of(whole, @stream.told) {
+      @stream.may_be(whole)
+    }
   }
 
   claim every note_sent(out) returned _ {
     @is_sent_under(header, max_payload, out) and every whole: List<u8> {
-      if (old @stream).may_be(whole) and segment.is_part_of(whole) { @is_edited_part(whole, out) }
+      if (old @stream).may_be(whole) and segment.is_part_of(whole, @stream.told) {
+        @is_edited_part(whole, out)
+      }
     }
   } except [send]
 

@@ -86,8 +86,8 @@ pub fn SparseBytes.take_run(edit self, start: Int, edit run: List<u8>) -> Int {
   claim not (old self).has(result) and every at in start..result { (old self).has(at) }
   claim every at: Int { @has(at) == ((old self).has(at) and at > result) }
   claim every whole: List<u8> {
-    if (old self).is_part_of(whole) and appears_at(whole, old run, start - old run.size) {
-      @is_part_of(whole) and appears_at(whole, run, start - old run.size)
+    if (old self).is_part_of(whole) {
+      @is_part_of(whole) and has_added_part(whole, old run, run, start)
     }
   }
 
@@ -102,8 +102,8 @@ pub fn SparseBytes.take_run(edit self, start: Int, edit run: List<u8>) -> Int {
     }
 
     invariant every whole: List<u8> {
-      if (old self).is_part_of(whole) and appears_at(whole, old run, start - old run.size) {
-        @is_part_of(whole) and appears_at(whole, run, start - old run.size)
+      if (old self).is_part_of(whole) {
+        @is_part_of(whole) and has_added_part(whole, old run, run, start)
       }
     }
 

@@ -139,9 +139,10 @@ pub fn Stream.forward(edit self, segment: Segment) -> Outgoing? {
     @sent == old @sent
   }
 
-  // If the sender keeps to one stream, the receiver only gets parts of what that stream becomes.
+  // If the sender keeps to one stream in all that it hasn't been told has arrived, the receiver
+  // only gets parts of what that stream becomes.
   claim every whole: List<u8> {
-    if (old self).may_be(whole) and segment.is_part_of(whole) {
+    if (old self).may_be(whole) and segment.is_part_of(whole, @told) {
       @may_be(whole)
         and if result is some(out) {
           appears_at(@edited_form(whole), @bytes_of(segment, out), out.start)
@@ -341,7 +342,7 @@ fn Stream.read(edit self, segment: Segment) {
   claim if segment.is_blank() { identical(self, old self) }
   claim @history().follows((old self).history()) and (old self).text().is_prefix_of(@text())
   claim every whole: List<u8> {
-    if (old self).may_be(whole) and segment.is_part_of(whole) { @may_be(whole) }
+    if (old self).may_be(whole) and segment.is_part_of(whole, @told) { @may_be(whole) }
   }
 
   if @has_ended { return }
@@ -381,7 +382,7 @@ fn Stream.read_unedited(edit self, segment: Segment) {
   claim if segment.is_blank() { identical(self, old self) }
   claim @history().follows((old self).history()) and (old self).text().is_prefix_of(@text())
   claim every whole: List<u8> {
-    if (old self).may_be(whole) and segment.is_part_of(whole) { @may_be(whole) }
+    if (old self).may_be(whole) and segment.is_part_of(whole, @told) { @may_be(whole) }
   }
 
   // An empty segment only asks for owed bytes, as a probe does, and mustn't release held ones.

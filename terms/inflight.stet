@@ -51,13 +51,15 @@ spec fn Direction.end_of(self, out: Packet) -> Int {
   @start_of(out) + out.payload.size + Int(out.kind is :fin)
 }
 
-// Whether the sender's stream could be this one, given its packets so far and one more.
+// Whether the sender's stream could be this one, given its packets so far and one more. What that
+// has at acknowledged numbers says nothing of the stream.
 spec fn Direction.may_be(self, whole: [u8], packet: Packet) -> Bool {
   start = @arrives_at(packet)
+  has_bytes = has_bytes_of(whole, packet.payload, start, @stream.told)
   @agrees_with(whole) and match packet.kind {
     :syn | :reset => true
-    :plain => packet.payload.is_empty() or has_part(whole, start, packet)
-    :fin => has_part(whole, start, packet)
+    :plain => has_bytes
+    :fin => has_bytes and start + packet.payload.size == whole.size
   }
 }
 

@@ -11,6 +11,11 @@ pub spec fn SparseBytes.is_part_of(self, whole: [u8]) -> Bool {
   every piece in @pieces.entries() { appears_at(whole, piece.value, piece.key - piece.value.size) }
 }
 
+// Whether all that has been added to a list is what a whole stream has from an offset on.
+pub spec fn has_added_part(whole: [u8], before: [u8], after: [u8], start: Int) -> Bool {
+  after.size <= before.size or appears_at(whole, after[before.size..], start)
+}
+
 // The offset after the last byte, or one before any offset if there's no byte.
 pub spec fn SparseBytes.end(self) -> Int {
   claim every piece in @pieces.entries() { piece.key <= result } by {

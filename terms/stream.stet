@@ -1,10 +1,17 @@
 // The terms that the claims on a stream are written in.
 part of stream
 
-// Whether a segment has a whole stream's bytes at its offsets, and only says that the stream ends
-// where it does.
-pub spec fn Segment.is_part_of(self, whole: [u8]) -> Bool {
-  appears_at(whole, @bytes, @start) and (@start + @bytes.size == whole.size or not @is_last)
+// Whether a segment has a whole stream's bytes at its offsets from `told` on, and only says that
+// the stream ends where it does. It may have anything before `told`, as a TCP keepalive does.
+pub spec fn Segment.is_part_of(self, whole: [u8], told: Int) -> Bool {
+  has_bytes_of(whole, @bytes, @start, told) and (@start + @bytes.size == whole.size or not @is_last)
+}
+
+// Whether some bytes that start at an offset are a whole stream's, apart from those before `told`.
+pub spec fn has_bytes_of(whole: [u8], bytes: [u8], start: Int, told: Int) -> Bool {
+  every k in 0..bytes.size {
+    start + k < told or (0 <= start + k < whole.size and whole[start + k] == bytes[k])
+  }
 }
 
 pub spec fn Segment.is_blank(self) -> Bool { @bytes.is_empty() and not @is_last }
