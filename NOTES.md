@@ -13,6 +13,7 @@ None.
 7. A sender that keeps sending and retransmitting all that it's offered room for, and ends with a FIN, gets its whole stream through, whatever was lost and however small the window is. With `acknowledge_held` on, so does one that repeats only its first unacknowledged packet, or waits for each acknowledgment, unless one name holds another before its own last byte.
 8. No more early bytes are ever kept for a direction than `max_early`.
 9. While that limit, the offer and the receiver's window have room, order alone never makes a sender repeat anything. A byte that isn't held leaves as soon as it and every byte before it have each reached the box once.
+10. Once the box has acknowledged a byte, no later packet changes what the receiver gets for it. Whatever a packet has at such a number, as a keepalive's junk byte does, the same leaves as if it had the original.
 
 ## With `acknowledge_held` on
 The setting is chosen when a box is made, covers both directions, and is off by default.
@@ -50,7 +51,7 @@ The call is for one side of one connection, and lasts for the rest of it. It sen
 - While the receiver's window is open at all, the offer has room for the next byte that's needed, unless the box has already acknowledged that byte. A replacement that doesn't fit goes out in parts, as the sender retransmits.
 - An offer is only taken back if the receiver's window ends earlier than it did. New bytes past the offer are dropped.
 - Retransmitting any part of a name sends all of its replacement that's unacknowledged and fits the window.
-- Both ends are trusted. No copy of the bytes in flight is kept, so a retransmission with different bytes can carry a name past unedited.
+- Both ends are trusted. No copy of the bytes in flight is kept, so a retransmission with different bytes at unacknowledged numbers can carry a name past unedited.
 - An empty replacement deletes its name, which is acknowledged along with the bytes before it.
 - A packet whose payload yields nothing to send becomes an empty probe, so that the receiver answers. If the receiver hasn't yet been sent its translated acknowledgment and window, other than on a SYN, a reset or a probe, another empty packet carries those.
 - A FIN needs no room in the window. A lone acknowledgment is never numbered past the window, so one that follows such a FIN may be ignored, until the FIN is acknowledged.

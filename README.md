@@ -132,7 +132,7 @@ The rules below are **proved** of each call of `Middlebox.pass`, for any names, 
 
 The *offer* is the window that the box gives the sender. A byte is *taken in* when the box reads it in order, and *confirmed* when the receiver has acknowledged all that it became. An acknowledgment and its window *count* unless a higher one has already passed, or they're on a reset or a late SYN.
 
-- **The right bytes (1, 2).** Every payload that leaves is a part of what replacing the names in the whole stream gives, at the sequence number that it has there, and a FIN only comes at its end. After `stop_editing`, that's the stream up to the stop with its names replaced, and then the rest just as it was sent. So a retransmission has the same bytes at the same numbers, however it's cut. This supposes that the sender never contradicts itself, and numbers each packet within 2 GiB of the last confirmed byte.
+- **The right bytes (1, 2, 10).** Every payload that leaves is a part of what replacing the names in the whole stream gives, at the sequence number that it has there, and a FIN only comes at its end. After `stop_editing`, that's the stream up to the stop with its names replaced, and then the rest just as it was sent. So a retransmission has the same bytes at the same numbers, however it's cut. That holds whatever a packet has at numbers that the box has acknowledged. It supposes that the sender doesn't contradict itself at any others, and numbers each packet within 2 GiB of the last confirmed byte.
 - **No early acknowledgment (3).** A name's last byte is never acknowledged before its entire replacement is. With `acknowledge_held` off, nor is any other byte of it: only confirmed bytes are acknowledged, and never held ones. With it on, the acknowledgment may go further, but by less than the longest name's length, and never over a whole name.
 - **Held bytes are acknowledged, with `acknowledge_held` on.** Once all before them is confirmed, the sender's acknowledgment covers the held bytes, stopping before the last byte of any whole name among them. It goes ahead in no other case, and never goes backward. NOTES.md has the exceptions for acknowledgments that don't count.
 - **The box answers for held bytes that it has acknowledged.** Each payload or FIN that doesn't follow a gap also sends all that they became, as far as that's decided, unacknowledged and inside the receiver's window. So does a probe while the offer is zero.
@@ -167,6 +167,7 @@ These are **only tested**, against a plain model that replaces names in the whol
 - Kept bytes take the time and memory given above, and `kept_early` is their exact number.
 - Memory stays bounded (5). The ledger stays small, and every byte is right, in a stream of over 4 GiB whose numbers wrap.
 - The offered window is small enough for the edited bytes to fit the receiver's, and large enough to be of use. After a stop, it counts held bytes as just what they'll become.
+- Junk at acknowledged numbers changes nothing about which bytes leave (10).
 - Retransmitting only a later part of a name sends its replacement again.
 - Resets, probes and lone acknowledgments have exactly the right sequence numbers.
 - Hostile packets can't cause a panic.

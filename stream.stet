@@ -173,7 +173,7 @@ pub fn Stream.forward(edit self, segment: Segment) -> Outgoing? {
   (before, start, split) = if @owes_bytes() and @leads_into(segment) {
     (@kept, @confirmed, @told)
   } else {
-    (@search, max(min(segment.start, @settled()), @confirmed), segment.start)
+    (@search, max(min(segment.start, @settled()), @confirmed), max(segment.start, @told))
   }
 
   @read(segment)
@@ -195,7 +195,7 @@ pub fn Stream.forward(edit self, segment: Segment) -> Outgoing? {
 
   outgoing = Outgoing { start: new_start, end: new_end, is_last, in_segment }
   prove 0 <= new_start <= new_end <= @history().edited().size
-  prove if segment.repeats(@text()) {
+  prove if segment.repeats(@text(), split) {
     @bytes_of(segment, outgoing) == @history().edited()[new_start..new_end]
   } by {
     prove are_rebuilt(@ledger, @list(), @text(), new_start, @bytes_of(segment, outgoing))
@@ -438,7 +438,8 @@ fn record(edit ledger: Ledger, rules: Rules, found: [Match], change: ProofOnly<C
 }
 
 // The original bytes that are at hand. Those before `split` are taken from some that are or were
-// held back, and the rest from a segment.
+// held back, and the rest from a segment. That's never read at offsets that the sender has been
+// told of, since a TCP keepalive may have junk there.
 data Source { held: [u8], held_end: Int, split: Int, segment: Segment }
 
 fn Source.copy_to(self, edit buffer: List<u8>, start: Int, end: Int, text: ProofOnly<List<u8>>) {
@@ -461,14 +462,20 @@ fn Source.copy_to(self, edit buffer: List<u8>, start: Int, end: Int, text: Proof
 // Most segments have no name in them, and this saves copying those.
 fn Source.find_unedited(self, ledger: Ledger, new_start: Int, new_end: Int) -> Int? {
   claim if result is some(at) {
-    0 <= at <= @segment.bytes.size - (new_end - new_start) and every k in 0..new_end - new_start {
-      ledger.origin(new_start + k) == :original(@segment.start + at + k)
-    }
+    0 <= at <= @segment.bytes.size - (new_end - new_start)
+      and @split <= @segment.start + at
+      and every k in 0..new_end - new_start {
+        ledger.origin(new_start + k) == :original(@segment.start + at + k)
+      }
   }
 
   if ledger.after(new_start).first() is some(next) and next.new_start < new_end { return none }
-  start = ledger.original(new_start) - @segment.start
-  if 0 <= start <= @segment.bytes.size - (new_end - new_start) { start } else { none }
+  start = ledger.original(new_start)
+  if start < max(@split, @segment.start) or start + (new_end - new_start) > @segment.end() {
+    return none
+  }
+
+  start - @segment.start
 }
 
 // Fills the buffer with the bytes between two edited offsets.

@@ -39,15 +39,15 @@ spec fn are_rebuilt(ledger: Ledger, rules: [Rule], text: [u8], start: Int, bytes
   }
 }
 
-// Whether a segment agrees with a text wherever they overlap.
-spec fn Segment.repeats(self, text: [u8]) -> Bool {
+// Whether a segment agrees with a text wherever they overlap, from an offset on.
+spec fn Segment.repeats(self, text: [u8], first: Int) -> Bool {
   every k, byte in @bytes {
-    if text.get(@start + k) is some(known) { byte == known }
+    if @start + k >= first and text.get(@start + k) is some(known) { byte == known }
   }
 }
 
 spec fn Source.repeats(self, text: [u8]) -> Bool {
-  appears_at(text, @held, @held_end - @held.size) and @segment.repeats(text)
+  appears_at(text, @held, @held_end - @held.size) and @segment.repeats(text, @split)
 }
 
 // What a search has just added to a stream's history.
