@@ -788,3 +788,27 @@ test "a late keepalive brings the acknowledged byte again, and not its own junk"
   expect box.serve(505, " world") == ["504:o world"]
   expect box.serve(504, "\0") == ["504:o"]
 }
+
+test "a stray acknowledgment is refused, so the text that was lost is sent again" {
+  var box = keeping(0)
+  expect box.serve(500, "see old.example ") == ["500:see listings.new.example "]
+  expect box.show(:client, Packet { seq: 2_000_000_000, ack: 525, window: 1000 }) fails _
+  expect box.tell(500).0 == 500
+  expect box.serve(500, "see old.example ") == ["500:see listings.new.example "]
+}
+
+test "a side's reach is 65,535 more than it has been offered, in both directions" {
+  var box = Middlebox.new(from_server: Rules.new([("old.example", "listings.new.example")]))
+  _ = box.show(:client, Packet { kind: :syn, seq: 99, window: 1000 })
+  _ = box.serve(499, "", :syn)
+  _ = box.serve(500, "")
+
+  for seq in [u32(66_636), 4_294_900_860] {
+    expect box.show(:client, Packet { seq, ack: 500, window: 1000 }) fails _
+  }
+
+  for (seq, edited) in [(u32(66_635), 100), (4_294_900_861, 99)] {
+    expect box.show(:client, Packet { seq, ack: 500, window: 1000 })
+      == ["plain {edited} ack 500 window 550"]
+  }
+}
