@@ -36,7 +36,7 @@ pub data Packet {
 }
 
 // Why a packet can't be translated. It should be dropped, and the connection can carry on.
-pub type Refusal = no_handshake | different_connection | ack_of_unsent_bytes
+pub type Refusal = no_handshake | different_connection | ack_of_unsent_bytes | stray_packet
 
 pub Refusal is Shown {
   fn text(self) -> Text {
@@ -44,6 +44,7 @@ pub Refusal is Shown {
       :no_handshake => "the packet's numbers depend on a SYN that hasn't passed"
       :different_connection => "the SYN doesn't match the one that opened this connection"
       :ack_of_unsent_bytes => "the packet acknowledges bytes that were never sent"
+      :stray_packet => "the packet is numbered too far from the next byte that's needed"
     }
   }
 }
@@ -63,6 +64,8 @@ type Direction {
   // The last acknowledgment and window that went this way, not counting those on a SYN, a reset or
   // a probe, which the receiver may ignore.
   last_told: (u32?, Int) = (none, 0),
+  // The largest window that the sender has been offered.
+  largest_offer: Window = 0,
 }
 
 // Takes the rules for what each side sends. A packet that would have more than `max_payload` bytes
@@ -152,7 +155,7 @@ pub fn Middlebox.pass<E>(edit self, sender: Side, packet: Packet, send: fn(Packe
   // What counts as sent, and so may be acknowledged, ends where the furthest packet did.
   claim if succeeds { @direction(sender).has_counted_sent(before) } except [send]
 
-  // It only refuses a packet that it can't translate, and that changes nothing.
+  // It only refuses a packet that it can't translate or that's stray, and that changes nothing.
   claim (fails Refusal(_)) == must_refuse(before, opposite_before, packet)
   claim if fails Refusal(_) { identical(self, old self) and note_sent never called } except [send]
 
@@ -317,6 +320,7 @@ fn Direction.take_acknowledgment(edit self, packet: Packet) fails Refusal {
     }
   }
 
+  @largest_offer = max(@largest_offer, @stream.offered_window())
   if @early.limit > 0 { @early.fit_offer(@stream.offered_end) }
 }
 

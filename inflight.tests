@@ -792,7 +792,9 @@ test "a late keepalive brings the acknowledged byte again, and not its own junk"
 test "a stray acknowledgment is refused, so the text that was lost is sent again" {
   var box = keeping(0)
   expect box.serve(500, "see old.example ") == ["500:see listings.new.example "]
-  expect box.show(:client, Packet { seq: 2_000_000_000, ack: 525, window: 1000 }) fails _
+  stray = Packet { seq: 2_000_000_000, ack: 525, window: 1000 }
+  expect box.show(:client, stray) fails :stray_packet
+
   expect box.tell(500).0 == 500
   expect box.serve(500, "see old.example ") == ["500:see listings.new.example "]
 }
@@ -804,7 +806,7 @@ test "a side's reach is 65,535 more than it has been offered, in both directions
   _ = box.serve(500, "")
 
   for seq in [u32(66_636), 4_294_900_860] {
-    expect box.show(:client, Packet { seq, ack: 500, window: 1000 }) fails _
+    expect box.show(:client, Packet { seq, ack: 500, window: 1000 }) fails :stray_packet
   }
 
   for (seq, edited) in [(u32(66_635), 100), (4_294_900_861, 99)] {

@@ -350,6 +350,23 @@ test "after the handshake, a SYN or a reset changes nothing that follows it" (se
   })
 }
 
+test "a stray packet is refused, and changes nothing that follows it" (seed: u64) {
+  var rng = random.new(~seed)
+  converse(seed, each(false, true), each(0, 1000), :repeats_all, (edit box, frame) => {
+    if frame.kind is :syn { return relay(edit box, frame) }
+
+    // No stream or window here has as many as 2,000 bytes.
+    var undisturbed = copy box
+    seq = frame.seq +% u32(rng.between(70_000, (1 << 32) - 70_000))
+    stray = Frame { ..frame, seq, window: rng.below(400) }
+    expect box.pass(stray.sender, stray.packet(), _ => panic("it was sent on")) fails :stray_packet
+
+    frames = relay(edit box, frame)
+    expect frames == relay(edit undisturbed, frame)
+    frames
+  })
+}
+
 test "no packets make it panic, or send past the receiver's window" (seed: u64) {
   var rng = random.new(seed)
   pairs = model.random_pairs(edit rng)

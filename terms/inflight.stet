@@ -11,6 +11,7 @@ spec fn Direction.is_unused(self) -> Bool {
   @first_seq is none
     and not @is_established
     and @last_told.0 is none
+    and @largest_offer == 0
     and @stream.window_end == 0
     and @stream.stopped_at is none
     and @early.is_empty()
@@ -136,6 +137,7 @@ spec fn Direction.has_read(self, before: Direction, packet: Packet) -> Bool {
     and @stream.offered_end == before.stream.offered_end
     and @early.limit == before.early.limit
     and @is_established == before.is_established
+    and @largest_offer == before.largest_offer
     and @first_seq == (if packet.kind is :syn { some(packet.seq +% 1) } else { before.first_seq })
     and every whole: List<u8> {
       if before.may_be(whole, packet) { @agrees_with(whole) }
@@ -150,6 +152,7 @@ spec fn Direction.has_heard(self, before: Direction, packet: Packet) -> Bool {
   @is_established == (before.is_established or is_ordinary)
     and @first_seq == before.first_seq
     and @last_told == before.last_told
+    and @largest_offer == max(before.largest_offer, @stream.offered_end - @stream.told)
     and @early.has_fitted(before.early, @stream.offered_end)
     and @stream.acknowledges_held == before.stream.acknowledges_held
     and @stream.stopped_at == before.stream.stopped_at
@@ -180,14 +183,23 @@ spec fn Direction.acknowledged_by(self, packet: Packet) -> Int? {
   if packet.kind is :syn { 0 } else { none }
 }
 
-// Whether a packet needs a SYN that hasn't passed, is the SYN of another connection, or
-// acknowledges bytes that were never sent.
+// Whether a packet needs a SYN that hasn't passed, is the SYN of another connection,
+// acknowledges bytes that were never sent, or is stray.
 spec fn must_refuse(own: Direction, opposite: Direction, packet: Packet) -> Bool {
   needs_syn = (packet.kind is :plain | :fin and own.first_seq is none)
     or (packet.ack is not none and opposite.first_seq is none)
   is_foreign = packet.kind is :syn and own.first_seq is not none and packet.seq != own.number(-1)
   is_unsent = opposite.acknowledged_by(packet) is some(ack) and not 0 <= ack <= opposite.stream.sent
-  needs_syn or is_foreign or is_unsent
+  needs_syn or is_foreign or is_unsent or (packet.kind is :plain | :fin and not own.reaches(packet))
+}
+
+// Whether any number from a packet's start to its payload's end is within the sender's reach of the
+// next one that's needed.
+spec fn Direction.reaches(self, packet: Packet) -> Bool {
+  next = @stream.text().size + Int(@stream.has_ended)
+  start = @offset_from(next - (1 << 31), packet.seq)
+  reach = 65_535 + @largest_offer
+  start <= next + reach and next - reach <= start + packet.payload.size
 }
 
 // Whether a packet's new bytes have been taken in, and all that's due for it has gone out.
