@@ -1,7 +1,7 @@
 # Notes
 
 ## Open questions
-None.
+- Once a side's FIN has been taken in, the box needs no more bytes from it. Its reach then counts from the number after the FIN, which is the one that TCP expects. Should it count from the FIN's own number?
 
 ## Rules that must always hold
 1. The receiver gets exactly what replacing the names in the whole stream would give, whatever order the packets come in. The one exception is `stop_editing`: the names are then replaced as if the stream had ended at the call, and the rest arrives just as it was sent.
@@ -14,6 +14,7 @@ None.
 8. No more early bytes are ever kept for a direction than `max_early`.
 9. While that limit, the offer and the receiver's window have room, order alone never makes a sender repeat anything. A byte that isn't held leaves as soon as it and every byte before it have each reached the box once.
 10. Once the box has acknowledged a byte, no later packet changes what the receiver gets for it. Whatever a packet has at such a number, as a keepalive's junk byte does, the same leaves as if it had the original.
+11. A stray packet changes nothing and sends nothing.
 
 ## With `acknowledge_held` on
 The setting is chosen when a box is made, covers both directions, and is off by default.
@@ -58,5 +59,6 @@ The call is for one side of one connection, and lasts for the rest of it. It sen
 - Bytes after the FIN are dropped. So is the payload of a SYN, which the sender sends again after the handshake, and that of a reset.
 - A reset doesn't release held bytes or close the box. One whose number is outside the bytes in flight stays as far outside them.
 - The box takes no acknowledgment or window from a reset, or from a SYN whose sender has already sent an ordinary acknowledgment. Both are still passed on.
-- Any other acknowledgment of bytes that were sent is believed, whatever its packet's sequence number is. The box doesn't tell forged packets from real ones.
-- A packet is refused, and changes nothing, if it needs a SYN that hasn't passed, is the SYN of another connection, or acknowledges bytes that were never sent.
+- A side's reach is 65,535 plus the largest window that it has been offered. A plain packet or FIN is stray if it starts more than that after the next byte to be taken in from its side, or its payload ends more than that before it. An empty packet ends where it starts.
+- Any other acknowledgment of bytes that were sent is believed. Within reach, the box doesn't tell forged packets from real ones.
+- A packet is refused, and changes nothing, if it needs a SYN that hasn't passed, is the SYN of another connection, acknowledges bytes that were never sent, or is stray. Stray is only given as the reason if no other applies.

@@ -55,6 +55,8 @@ Names match as exact bytes. Where they overlap, the one that starts first wins, 
 
 A possible partial match is held until the next bytes or the FIN decide it. So if a sender waits for a reply, its message mustn't end with the start of a name, even one letter of it. [NOTES.md](NOTES.md) says more on that, and on windows, probes and resets.
 
+A plain packet or FIN is refused as `stray_packet` if it's numbered beyond its side's *reach* of the next byte that the box needs. The reach is 65,535 plus the largest window that the side has been offered, both ahead and behind. **A forged packet within reach is still believed,** and its acknowledgment can lose data and hang the connection.
+
 ## Acknowledging held bytes
 
 ```stet
@@ -145,7 +147,7 @@ The *offer* is the window that the box gives the sender. A byte is *taken in* wh
 - **Nothing past the window (6).** No payload is larger than `max_payload`, or has a byte past the receiver's last window that counts.
 - **New acknowledgments and windows are passed on.** Unless it came on a SYN, a reset or a probe, each leaves in a packet that's numbered within the receiver's window or at its end, as the box last heard of that window.
 - **Kinds are kept.** A SYN stays a SYN with the same number, a reset stays a reset, and nothing else becomes either.
-- **Refusals.** A packet is refused for just the three reasons in NOTES.md, and then nothing changes and nothing is sent. An acknowledgment may go up to the end of the furthest packet that has left, or would have if `send` hadn't failed.
+- **Refusals (11).** A packet is refused for just the four reasons in NOTES.md, and then nothing changes and nothing is sent. An acknowledgment may go up to the end of the furthest packet that has left, or would have if `send` hadn't failed.
 
 These are **proved** too:
 - Each open window that counts leaves the sender room for the next byte that's needed, unless the box has already acknowledged that byte.
@@ -170,6 +172,7 @@ These are **only tested**, against a plain model that replaces names in the whol
 - Junk at acknowledged numbers changes nothing about which bytes leave (10).
 - Retransmitting only a later part of a name sends its replacement again.
 - Resets, probes and lone acknowledgments have exactly the right sequence numbers.
+- A refusal gives the right reason.
 - Hostile packets can't cause a panic.
 
 Indexes and arithmetic are **checked at run time** where the compiler hasn't proved them safe.

@@ -13,6 +13,9 @@ import ./early { Early }
 import ./rules
 import ./stream { Segment, Stream, has_bytes_of }
 
+// How far from the next byte that's needed a side may number a packet, on top of its largest offer.
+const least_reach = 65_535
+
 pub type Rule = rules.Rule
 pub type Rules = rules.Rules
 pub type InvalidRules = rules.InvalidRules
@@ -249,7 +252,9 @@ fn translate<E>(
   } except [send]
 
   own.check_handshake(packet)
-  opposite.take_acknowledgment(packet)
+  ack = opposite.check_acknowledgment(packet)
+  own.check_reach(packet)
+  opposite.take_acknowledgment(packet, ack)
   header = Packet {
     kind: packet.kind,
     seq: packet.seq,
@@ -297,17 +302,32 @@ fn Direction.check_handshake(self, packet: Packet) fails Refusal {
   }
 }
 
-// Takes in what a packet from this direction's receiver says.
-fn Direction.take_acknowledgment(edit self, packet: Packet) fails Refusal {
-  claim if succeeds { @has_heard(old self, packet) } else { identical(self, old self) }
-  claim if (old self).keeps_only_early() { @keeps_only_early() }
+// Returns the edited offset that a packet from this direction's receiver acknowledges, or else 0.
+fn Direction.check_acknowledgment(self, packet: Packet) -> Int fails Refusal {
+  seq = packet.ack else return 0
+  if @first_seq is none { fail :no_handshake }
+  ack = @offset_of(seq, near: @stream.acked)
+  if not 0 <= ack <= @stream.sent { fail :ack_of_unsent_bytes }
+  ack
+}
 
-  var ack = 0
-  if packet.ack is some(seq) {
-    if @first_seq is none { fail :no_handshake }
-    ack = @offset_of(seq, near: @stream.acked)
-    if not 0 <= ack <= @stream.sent { fail :ack_of_unsent_bytes }
-  }
+// The receiver would ignore a stray packet, but not once the box had given it a good number.
+fn Direction.check_reach(self, packet: Packet) fails Refusal {
+  claim succeeds == (packet.kind is :syn | :reset or @reaches(packet))
+
+  if packet.kind is :syn | :reset { return }
+  next = @stream.next_needed()
+  start = @offset_of(packet.seq, near: next)
+  reach = least_reach + @largest_offer
+  if start - next > reach or next - (start + packet.payload.size) > reach { fail :stray_packet }
+}
+
+// Takes in what a packet from this direction's receiver says.
+fn Direction.take_acknowledgment(edit self, packet: Packet, ack: Int) {
+  proved require ack == (@acknowledged_by(packet) else 0)
+
+  claim @has_heard(old self, packet)
+  claim if (old self).keeps_only_early() { @keeps_only_early() }
 
   // The sender ignores the window on a late SYN or a reset, and keeps to the offer that it has.
   match packet.kind {

@@ -799,7 +799,7 @@ test "a stray acknowledgment is refused, so the text that was lost is sent again
   expect box.serve(500, "see old.example ") == ["500:see listings.new.example "]
 }
 
-test "a side's reach is 65,535 more than it has been offered, in both directions" {
+test "a side's reach is 65,535 more than it has been offered, both ahead and behind" {
   var box = Middlebox.new(from_server: Rules.new([("old.example", "listings.new.example")]))
   _ = box.show(:client, Packet { kind: :syn, seq: 99, window: 1000 })
   _ = box.serve(499, "", :syn)
@@ -813,4 +813,31 @@ test "a side's reach is 65,535 more than it has been offered, in both directions
     expect box.show(:client, Packet { seq, ack: 500, window: 1000 })
       == ["plain {edited} ack 500 window 550"]
   }
+}
+
+test "the reach counts from the bytes that are taken in, and keeps to the largest offer" {
+  var box = keeping(0)
+  _ = box.serve(500, "old.ex")
+  expect box.tell(500, window: 0) == (500, 0)
+
+  (first, last) = (u32.wrap(506 - 66_085), u32(506 + 66_085))
+  kind = each(Kind.plain, Kind.fin)
+  expect box.serve(last +% 1, "abc", kind) fails :stray_packet
+  expect box.serve(first -% 4, "abc", kind) fails :stray_packet
+  for seq in [first -% 3, last] { expect box.serve(seq, "abc", kind) == ["499:"] }
+}
+
+test "after a FIN, the reach counts from the number that follows it" {
+  var box = keeping(0)
+  _ = box.serve(500, "", :fin)
+  expect box.serve(501 + 66_085, "") == ["501:"]
+  expect box.serve(502 + 66_085, "") fails :stray_packet
+}
+
+test "the other refusals come first, and a SYN or a reset is never stray" {
+  var box = keeping(0)
+  expect Middlebox.new().show(:client, packet(2_000_000_000, 500)) fails :no_handshake
+  expect box.show(:client, packet(2_000_000_000, 501)) fails :ack_of_unsent_bytes
+  expect box.show(:client, packet(2_000_000_000, 500, kind: :syn)) fails :different_connection
+  expect box.serve(2_000_000_000, "", :reset) == ["2000000000:"]
 }

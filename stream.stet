@@ -293,7 +293,7 @@ pub fn Stream.position_of_probe(self) -> Int { @acked - 1 }
 // The edited offset for a reset. One that's outside the bytes in flight stays as far outside them,
 // so that a blind guess isn't turned into a good one.
 pub fn Stream.position_of_reset(self, offset: Int) -> Int {
-  next = @received() + Int(@has_ended)
+  next = @next_needed()
   if offset <= @told { return @acked - (@told - offset) }
   if offset >= next { return @sent + (offset - next) }
   @ledger.edited_start(offset).clamp(@acked, @sent)
@@ -320,6 +320,9 @@ fn Stream.end_for_progress(self) -> Int {
 pub fn Stream.received(self) -> Int { @search.position }
 fn Stream.settled(self) -> Int { @received() - @held().size }
 fn Stream.produced(self) -> Int { @settled() + @ledger.shift }
+
+// The original offset after all that has been taken in, including the end of the stream.
+pub fn Stream.next_needed(self) -> Int { @received() + Int(@has_ended) }
 
 fn Stream.owes_bytes(self) -> Bool { @confirmed < @told }
 
