@@ -237,6 +237,9 @@ pub fn Stream.acknowledge(edit self, ack: Int, window: Window) {
   // An open window always leaves the sender room for the next byte that's needed.
   claim if ack >= old @acked and window > 0 { @offers_next_byte() }
 
+  // A receiver that acknowledges nothing new may be waiting for any byte in its window.
+  claim if ack == old @acked and window > 0 { @can_fill_window() }
+
   // Bytes that won't be edited need no room to grow.
   claim if ack >= old @acked { @offers_all_room() }
 

@@ -166,6 +166,7 @@ spec fn Direction.has_heard(self, before: Direction, packet: Packet) -> Bool {
       (@stream.acked, @stream.window_end) == (ack, ack + packet.window)
         and @stream.has_confirmed_all()
         and (@stream.offers_next_byte() or packet.window == 0)
+        and (@stream.can_fill_window() or packet.window == 0 or ack > before.stream.acked)
         and @stream.offers_all_room()
         and @stream.sent == before.stream.sent
         and @stream.list() == before.stream.list()

@@ -106,6 +106,15 @@ pub spec fn Stream.offers_next_byte(self) -> Bool {
   @offered_end > min(needed, @confirmed + max_window - 1)
 }
 
+// Whether the sender has room for all that it takes to fill the receiver's window, as far as that's
+// known, and otherwise for one more byte. Or else it has the largest window there is.
+pub spec fn Stream.can_fill_window(self) -> Bool {
+  @offered_end == @confirmed + max_window
+    or @offered_end > @text().size
+    or (@window_end <= @history().edited().size
+      and @window_end <= @history().edited_size(@offered_end))
+}
+
 // Whether the sender is offered all of the receiver's room, up to the largest window there is, if
 // editing has stopped and nothing is held.
 pub spec fn Stream.offers_all_room(self) -> Bool {
