@@ -2,6 +2,7 @@
 
 ## Open questions
 - Once a side's FIN has been taken in, the box needs no more bytes from it. Its reach then counts from the number after the FIN, which is the one that TCP expects. Should it count from the FIN's own number?
+- Rule 7 has one limit in a row of boxes. If the bytes that a later box leaves unacknowledged were made from 1 GiB or more of the sender's, as when that much of deleted names lies in the middle of a name, the stream hangs. No window is larger, and acknowledging them would break rule 3. Is that acceptable?
 
 ## Rules that must always hold
 1. The receiver gets exactly what replacing the names in the whole stream would give, whatever order the packets come in. The one exception is `stop_editing`: the names are then replaced as if the stream had ended at the call, and the rest arrives just as it was sent.
@@ -10,7 +11,7 @@
 4. Of the bytes that don't follow a gap, only a possible partial match is held back, or what was one when editing stopped. No later byte is ever held.
 5. Confirmed edits are forgotten, so memory doesn't grow with the length of the stream.
 6. The receiver is never sent more than its window has room for.
-7. A sender that keeps sending and retransmitting all that it's offered room for, and ends with a FIN, gets its whole stream through, whatever was lost and however small the window is. With `acknowledge_held` on, so does one that repeats only its first unacknowledged packet, or waits for each acknowledgment, unless one name holds another before its own last byte.
+7. A sender that keeps sending and retransmitting all that it's offered room for, and ends with a FIN, gets its whole stream through any row of boxes, whatever their rules and settings, whatever was lost and however small the window is. Through one box with `acknowledge_held` on, so does one that repeats only its first unacknowledged packet, or waits for each acknowledgment, unless one name holds another before its own last byte.
 8. No more early bytes are ever kept for a direction than `max_early`.
 9. While that limit, the offer and the receiver's window have room, order alone never makes a sender repeat anything. A byte that isn't held leaves as soon as it and every byte before it have each reached the box once.
 10. Once the box has acknowledged a byte, no later packet changes what the receiver gets for it. Whatever a packet has at such a number, as a keepalive's junk byte does, the same leaves as if it had the original.
@@ -48,8 +49,9 @@ The call is for one side of one connection, and lasts for the rest of it. It sen
 - Bytes after a gap that aren't kept are dropped, and the sender has to send them again.
 - Names match as exact bytes, anywhere. `OLD.example` isn't `old.example`, and `gold.example` contains it.
 - Of two windows with the same acknowledgment, the last to arrive counts, even if it's the older one.
-- While its bytes are edited, the sender is offered a window small enough to fit the receiver's even if every unseen byte belongs to the name that grows most.
+- While its bytes are edited, the sender is offered a window small enough to fit the receiver's even if every unseen byte belongs to the name that grows most. The next two rules can make it larger.
 - While the receiver's window is open at all, the offer has room for the next byte that's needed, unless the box has already acknowledged that byte. A replacement that doesn't fit goes out in parts, as the sender retransmits.
+- A receiver that acknowledges nothing new may be another box, waiting for the rest of a name. So the offer then has room for the first byte of every name whose replacement starts in the receiver's window, and for one new byte if the edited bytes so far don't fill that window.
 - An offer is only taken back if the receiver's window ends earlier than it did. New bytes past the offer are dropped.
 - Retransmitting any part of a name sends all of its replacement that's unacknowledged and fits the window.
 - Both ends are trusted. No copy of the bytes in flight is kept, so a retransmission with different bytes at unacknowledged numbers can carry a name past unedited.

@@ -111,6 +111,10 @@ The call is for one side, so a tunnel needs it for both. It sends nothing, can't
 
 Bytes that are held at the call are decided as a FIN would decide them: a whole name among them is replaced, but they can't join later bytes to make one. They stay held until a payload or FIN reaches their end with no gap before it, and leave with it. Until then, each name among them takes 40 bytes.
 
+## Boxes in a row
+
+One box's `send` may call the next box's `pass`, and each box has its own rules and settings. A box that holds the start of a name looks like a receiver that acknowledges nothing new, so the box before it then lets the sender go on, by at least a byte for each round trip. Each box shrinks the window that it's given, so one box with all the rules is faster if the windows are small or the replacements are long. No window is over 1 GiB, so a row still hangs if one box deletes that much from the middle of a name that the next one holds.
+
 ## Demo and benchmark
 
     stet build demo/main.stet -o tmp/demo && tmp/demo      # traces a split name, a loss and a retransmission
@@ -151,6 +155,7 @@ The *offer* is the window that the box gives the sender. A byte is *taken in* wh
 
 These are **proved** too:
 - Each open window that counts leaves the sender room for the next byte that's needed, unless the box has already acknowledged that byte.
+- If its acknowledgment is nothing new, it leaves the sender room for all that it takes to fill that window from the bytes so far, and for one more byte if they don't fill it.
 - `stop_editing` only marks the stop, after the last byte that was taken in from that side. A second call changes nothing.
 - `is_finished` is true just when both edited streams and their FINs have been acknowledged.
 - `Rules.new` and `Rules.from_bytes` refuse just the rules that the table above says they do.
@@ -158,17 +163,17 @@ These are **proved** too:
 The proofs cover the whole way from compiling the names to numbering the packets. [replacing.stet](replacing.stet) defines what replacing means, terms/ has the other words that the claims use, and proofs/ has the reasons. They stop here:
 - They don't say that a stream gets through. It can hang, as "Acknowledging held bytes" describes.
 - If `send` fails, nothing wrong leaves, but that call may not take in, release or send what the rules say. The sender then has to repeat those bytes, including any kept ones that its packet reached.
-- While a side is edited, its offer is only proved to have room for the next byte. The rules on bytes inside the offer would hold however small it was. No offer ever reaches more than 1 GiB past the confirmed bytes.
+- While a side is edited, its offer is only proved to have the room that's given just above. The rules on bytes inside the offer would hold however small it was. No offer ever reaches more than 1 GiB past the confirmed bytes.
 - They say nothing of a call that panics or never ends, or of a stream of more than 256 TiB.
 - They're checked for the `send` closures in this package, including one in [proved.stet](proved.stet) that fails after any number of packets. They suppose that `send` doesn't itself call `pass`. If yours does, on a second box, catch that box's `Refusal` inside it, since the first box has changed by then.
 
 These are **only tested**, against a plain model that replaces names in the whole stream, between two hosts that talk at once over a network that loses, repeats and reorders packets, and on examples:
-- The whole stream gets through in the end, even with a window of one byte, if the sender retransmits all that's unacknowledged (7). With `acknowledge_held` on, and short of its limit, it also does if the sender repeats only its first unacknowledged packet, or waits for each acknowledgment.
+- The whole stream gets through in the end, even with a window of one byte, if the sender retransmits all that's unacknowledged (7). That's tested for rows of up to four boxes, with any rules and settings. Through one box with `acknowledge_held` on, and short of its limit, it also does if the sender repeats only its first unacknowledged packet, or waits for each acknowledgment.
 - With the setting on, the offered window ends where it would with it off, and no byte leaves twice in one call.
 - With `max_early`, the very same packets leave as from a box without it that's given the joined packets. So keeping a byte changes no probe, acknowledgment or window.
 - Kept bytes take the time and memory given above, and `kept_early` is their exact number.
 - Memory stays bounded (5). The ledger stays small, and every byte is right, in a stream of over 4 GiB whose numbers wrap.
-- The offered window is small enough for the edited bytes to fit the receiver's, and large enough to be of use. After a stop, it counts held bytes as just what they'll become.
+- The offered window is small enough for the edited bytes to fit the receiver's, unless the stream needs more to move, and large enough to be of use. After a stop, it counts held bytes as just what they'll become.
 - Junk at acknowledged numbers changes nothing about which bytes leave (10).
 - Retransmitting only a later part of a name sends its replacement again.
 - Resets, probes and lone acknowledgments have exactly the right sequence numbers.

@@ -743,7 +743,11 @@ test "after a stop, the offer counts held bytes as just what they'll become" {
   box = keeping(0)
   _ = box.serve(500, "old.example old.ex")
   box.stop_editing(:server)
-  for window in [1000, 5] { expect box.tell(520, window) == (511, window) }
+  window = each(1000, 5)
+  expect box.tell(520, window) == (511, window)
+
+  // A receiver that's waiting may need the held bytes, which only leave with their last.
+  expect box.tell(520, 5) == (511, 8)
 }
 
 test "after a stop, the offer stays as it was until the box takes a window" {

@@ -61,7 +61,15 @@ fn Download.serve(edit self, edit box: Middlebox, start: Int, end: Int) {
 fn Download.acknowledge(edit self, edit box: Middlebox, ack: Int, window: Int) {
   confirmed = min(model.arrived(@tokens, ack), @settled)
   standing = if ack + window < @window_end { confirmed } else { @offered_end }
-  needed = if ack < @edited(@settled).size { confirmed } else { @received }
+
+  // A receiver that acknowledges nothing new may need the last byte of its window.
+  awaited = if ack == @acked { ack + window - 1 } else { ack }
+  needed = if awaited < @edited(@settled).size {
+    model.arrived(@tokens, awaited)
+  } else {
+    @received
+  }
+
   @acked = ack
   @window_end = ack + window
   box.pass(:client, Packet { seq: 1, ack: u32(ack), window }, out => {

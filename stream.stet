@@ -262,6 +262,7 @@ pub fn Stream.acknowledge(edit self, ack: Int, window: Window) {
   }
 
   if ack < @acked { return }  // A later one has overtaken it.
+  is_waiting = ack == @acked
   @acked = ack
   @confirmed = @ledger.original(ack)
   @told = max(@told, @confirmed)
@@ -270,7 +271,7 @@ pub fn Stream.acknowledge(edit self, ack: Int, window: Window) {
   // An offer is only taken back if the receiver has taken back its own.
   @offered_end = if ack + window < @window_end { @confirmed } else { max(@offered_end, @confirmed) }
   @window_end = ack + window
-  wanted = max(@safe_end(), @end_for_progress())
+  wanted = max(@safe_end(), @end_for_progress(is_waiting))
   @offered_end = min(max(@offered_end, wanted), @confirmed + max_window)
 }
 
@@ -313,9 +314,14 @@ fn Stream.safe_end(self) -> Int {
 
 // The least that the sender has to be offered if the stream is to move. Without this, a name whose
 // replacement is larger than the receiver's window could never be sent.
-fn Stream.end_for_progress(self) -> Int {
+//
+// A receiver that has acknowledged nothing new may be another box, which holds what it has until it
+// gets more. Only then is its whole window worth filling, since a replacement that's cut off at the
+// end of it has to be retransmitted.
+fn Stream.end_for_progress(self, is_waiting: Bool) -> Int {
   if @window_end == @acked { return @confirmed }
-  if @acked < @produced() { @confirmed + 1 } else { @received() + 1 }
+  needed = if is_waiting { @window_end - 1 } else { @acked }
+  if needed < @produced() { @ledger.original(needed) + 1 } else { @received() + 1 }
 }
 
 // The original bytes are known up to `received`, and their edited form is known up to `settled`.

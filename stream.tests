@@ -180,10 +180,14 @@ test "the window leaves room for unseen bytes to be names" {
 test "the end of the window is translated through the ledger" {
   var stream = moving()
   _ = stream.send(0, "a old.example b ads.example c")
-  for (window, offered) in [(24, 15), (23, 14), (22, 13), (21, 2), (1, 1), (0, 0), (25, 27)] {
+  for (window, offered) in [(24, 15), (23, 14), (22, 13), (21, 3), (1, 1), (0, 0), (25, 27)] {
     stream.acknowledge(0, window)
     expect stream.offered_window() == offered
   }
+
+  // A name whose replacement would be cut off is only offered while the receiver is waiting.
+  stream.acknowledge(1, 20)
+  expect stream.offered_end == 2
 }
 
 test "an offer is only taken back if the receiver's window ends earlier" {
@@ -266,7 +270,11 @@ test "a sender that fills its window loses nothing, if a replacement fits" (seed
     }
 
     at = end
-    stream.acknowledge(rng.between(acked, arrived.size), window)
+
+    // A receiver that acknowledged nothing new in a nearly full window would be taken to be
+    // waiting.
+    is_nearly_full = acked + window - arrived.size < 6 * 9
+    stream.acknowledge(rng.between(acked + Int(is_nearly_full), arrived.size), window)
     expect stream.offered_end >= end
   }
 
