@@ -799,7 +799,7 @@ test "a stray acknowledgment is refused, so the text that was lost is sent again
   stray = Packet { seq: 2_000_000_000, ack: 525, window: 1000 }
   expect box.show(:client, stray) fails :stray_packet
 
-  expect box.tell(500).0 == 500
+  expect box.tell(500) == (500, 550)
   expect box.serve(500, "see old.example ") == ["500:see listings.new.example "]
 }
 
@@ -844,4 +844,30 @@ test "the other refusals come first, and a SYN or a reset is never stray" {
   expect box.show(:client, packet(2_000_000_000, 501)) fails :ack_of_unsent_bytes
   expect box.show(:client, packet(2_000_000_000, 500, kind: :syn)) fails :different_connection
   expect box.serve(2_000_000_000, "", :reset) == ["2000000000:"]
+}
+
+test "duplicate acknowledgments reach the sender with one window" {
+  var box = Middlebox.new(from_server: Rules.new([("old.example", "listings.new.example")]))
+  _ = box.show(:client, Packet { kind: :syn, seq: 99, window: 65_535 })
+  _ = box.serve(499, "", :syn)
+  _ = box.serve(500, "")
+
+  expect box.tell(500, 65_535) == (500, 36_044)
+  for seq in 500..7800 by 1460 {
+    _ = box.serve(u32(seq), "x".repeat(1460))
+    expect box.tell(500, 65_535) == (500, 36_044)
+  }
+
+  expect box.tell(7800, 65_535) == (7800, 36_044)
+}
+
+test "a duplicate gets a fresh offer once the last is used up, or editing has stopped" {
+  var box = keeping(0)
+  expect box.tell(500) == (500, 550)
+  _ = box.serve(500, "x".repeat(550))
+  expect box.tell(500) == (500, 797)
+  _ = box.serve(1050, "x".repeat(100))
+  expect box.tell(500) == (500, 797)
+  box.stop_editing(:server)
+  expect box.tell(500) == (500, 1000)
 }
