@@ -243,6 +243,9 @@ pub fn Stream.acknowledge(edit self, ack: Int, window: Window) {
   // Bytes that won't be edited need no room to grow.
   claim if ack >= old @acked { @offers_all_room() }
 
+  // TCP only counts an acknowledgment as a duplicate if its window is unchanged.
+  claim @passes_on_duplicate(old self)
+
   // An offer is only taken back if the receiver's window ends earlier than it did.
   claim @offered_end >= old @offered_end or @window_end < old @window_end
 

@@ -157,6 +157,7 @@ spec fn Direction.has_heard(self, before: Direction, packet: Packet) -> Bool {
     and @stream.acknowledges_held == before.stream.acknowledges_held
     and @stream.stopped_at == before.stream.stopped_at
     and @stream.holds_the_same_as(before.stream)
+    and @stream.passes_on_duplicate(before.stream)
     and (if is_ordinary {
       @stream.has_told_held(before.stream.told)
     } else {

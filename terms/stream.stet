@@ -115,6 +115,18 @@ pub spec fn Stream.can_fill_window(self) -> Bool {
       and @window_end <= @history().edited_size(@offered_end))
 }
 
+// Whether what's a duplicate acknowledgment from the receiver is one to the sender too, unless the
+// sender's acknowledgment has moved, its offer is used up or editing has stopped.
+pub spec fn Stream.passes_on_duplicate(self, before: Stream) -> Bool {
+  is_duplicate = (@acked, @window_end) == (before.acked, before.window_end) and @acked < @sent
+  if is_duplicate
+      and @told == before.told
+      and @text().size < before.offered_end
+      and @stopped_at is none {
+    @offered_end == before.offered_end
+  }
+}
+
 // Whether the sender is offered all of the receiver's room, up to the largest window there is, if
 // editing has stopped and nothing is held.
 pub spec fn Stream.offers_all_room(self) -> Bool {
