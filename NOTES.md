@@ -52,6 +52,7 @@ The call is for one side of one connection, and lasts for the rest of it. It sen
 - While its bytes are edited, the sender is offered a window small enough to fit the receiver's even if every unseen byte belongs to the name that grows most. The next two rules can make it larger.
 - While the receiver's window is open at all, the offer has room for the next byte that's needed, unless the box has already acknowledged that byte. A replacement that doesn't fit goes out in parts, as the sender retransmits.
 - A receiver that acknowledges nothing new may be another box, waiting for the rest of a name. So the offer then has room for the first byte of every name whose replacement starts in the receiver's window, and for one new byte if the edited bytes so far don't fill that window.
+- When the receiver repeats its acknowledgment and window while bytes that have left are unacknowledged, and the sender's acknowledgment stays the same, so does the sender's window. The offer is only worked out afresh if the box has taken in all of it, or that side's editing has stopped. The first acknowledgment can repeat a SYN's window in this way.
 - An offer is only taken back if the receiver's window ends earlier than it did. New bytes past the offer are dropped.
 - Retransmitting any part of a name sends all of its replacement that's unacknowledged and fits the window.
 - Both ends are trusted. No copy of the bytes in flight is kept, so a retransmission with different bytes at unacknowledged numbers can carry a name past unedited.

@@ -150,6 +150,7 @@ The *offer* is the window that the box gives the sender. A byte is *taken in* wh
 - **Confirmed edits are forgotten (5).** Each acknowledgment that counts takes every edit whose replacement it covers out of the ledger.
 - **Nothing past the window (6).** No payload is larger than `max_payload`, or has a byte past the receiver's last window that counts.
 - **New acknowledgments and windows are passed on.** Unless it came on a SYN, a reset or a probe, each leaves in a packet that's numbered within the receiver's window or at its end, as the box last heard of that window.
+- **Duplicate acknowledgments stay duplicates.** If the receiver repeats its acknowledgment and window while bytes that have left are unacknowledged, and the sender's acknowledgment is unchanged, so is its window. TCP needs that to retransmit without a timeout. It doesn't apply once the box has taken in all that was offered, or after a stop.
 - **Kinds are kept.** A SYN stays a SYN with the same number, a reset stays a reset, and nothing else becomes either.
 - **Refusals (11).** A packet is refused for just the four reasons in NOTES.md, and then nothing changes and nothing is sent. An acknowledgment may go up to the end of the furthest packet that has left, or would have if `send` hadn't failed.
 

@@ -871,3 +871,12 @@ test "a duplicate gets a fresh offer once the last is used up, or editing has st
   box.stop_editing(:server)
   expect box.tell(500) == (500, 1000)
 }
+
+test "a repeated acknowledgment gets a fresh offer if its window or the sender's number is new" {
+  var box = opened(acknowledge_held: false, more: [("ads.example", "")])
+  _ = box.serve(500, "x".repeat(100))
+  expect box.tell(500, window: 1001) == (500, 595)
+  expect box.tell(600) == (600, 550)
+  _ = box.serve(600, "ads.example{"x".repeat(100)}")
+  expect box.tell(600) == (611, 595)
+}

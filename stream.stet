@@ -266,10 +266,16 @@ pub fn Stream.acknowledge(edit self, ack: Int, window: Window) {
 
   if ack < @acked { return }  // A later one has overtaken it.
   is_waiting = ack == @acked
+  is_duplicate = is_waiting and ack + window == @window_end and ack < @sent
+  may_keep_offer = @received() < @offered_end and @stopped_at is none
+  told_before = @told
   @acked = ack
   @confirmed = @ledger.original(ack)
   @told = max(@told, @confirmed)
   @ledger.forget(ack)
+
+  // A duplicate keeps its window, unless that's used up or no longer has to allow for growth.
+  if is_duplicate and may_keep_offer and @told == told_before { return }
 
   // An offer is only taken back if the receiver has taken back its own.
   @offered_end = if ack + window < @window_end { @confirmed } else { max(@offered_end, @confirmed) }
