@@ -880,3 +880,14 @@ test "a repeated acknowledgment gets a fresh offer if its window or the sender's
   _ = box.serve(600, "ads.example{"x".repeat(100)}")
   expect box.tell(600) == (611, 595)
 }
+
+test "the reach has exact edges with the largest window" {
+  var box = Middlebox.new()
+  _ = box.show(:client, Packet { kind: :syn, seq: 99, window: 1 << 30 })
+  _ = box.serve(499, "", :syn)
+  _ = box.serve(500, "")
+
+  (reach, sign) = ((1 << 30) + 65_535, each(-1, 1))
+  expect box.serve(u32.wrap(500 + sign * reach), "").size == 1
+  expect box.serve(u32.wrap(500 + sign * (reach + 1)), "") fails :stray_packet
+}
