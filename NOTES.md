@@ -2,7 +2,7 @@
 
 ## Open questions
 - Once a side's FIN has been taken in, the box needs no more bytes from it. Its reach then counts from the number after the FIN, which is the one that TCP expects. Should it count from the FIN's own number?
-- Rule 7 has one limit in a row of boxes. If the bytes that a later box leaves unacknowledged were made from 1 GiB or more of the sender's, as when that much of deleted names lies in the middle of a name, the stream hangs. No window is larger, and acknowledging them would break rule 3. Is that acceptable?
+- Rule 7 has one limit in a row of boxes. If the bytes that a later box leaves unacknowledged were made from 1 GiB or more of the sender's, as when that much of deleted names lies in the middle of a name, the stream hangs. No window is larger, and the earlier box keeps no copy of bytes that it has passed on, so it can't acknowledge them first (rules 1 and 3). Is that acceptable?
 
 ## Rules that must always hold
 1. The receiver gets exactly what replacing the names in the whole stream would give, whatever order the packets come in. The one exception is `stop_editing`: the names are then replaced as if the stream had ended at the call, and the rest arrives just as it was sent.

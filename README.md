@@ -113,7 +113,7 @@ Bytes that are held at the call are decided as a FIN would decide them: a whole 
 
 ## Boxes in a row
 
-One box's `send` may call the next box's `pass`, and each box has its own rules and settings. A box that holds the start of a name looks like a receiver that acknowledges nothing new, so the box before it then lets the sender go on, by at least a byte for each round trip. Each box shrinks the window that it's given, so one box with all the rules is faster if the windows are small or the replacements are long. No window is over 1 GiB, so a row still hangs if one box deletes that much from the middle of a name that the next one holds.
+Each box in a row has its own rules and settings. One box's `send` may call the next one's `pass`, and should catch its `Refusal` there. A box that holds the start of a name looks like a receiver that acknowledges nothing new, so the box before it then lets the sender go on, by at least a byte for each round trip. Each box shrinks the window that it's given, so one box with all the rules is faster if the windows are small or the replacements are long. No window is over 1 GiB, so a row still hangs if one box deletes that much from the middle of a name that the next one holds.
 
 ## Demo and benchmark
 
