@@ -162,7 +162,7 @@ These are **proved** too:
 - `Rules.new` and `Rules.from_bytes` refuse just the rules that the table above says they do.
 
 The proofs cover the whole way from compiling the names to numbering the packets. [replacing.stet](replacing.stet) defines what replacing means, terms/ has the other words that the claims use, and proofs/ has the reasons. They stop here:
-- They don't say that a stream gets through. It can hang, as "Acknowledging held bytes" describes.
+- They don't say that a stream gets through. It can hang, as "Acknowledging held bytes" and "Boxes in a row" describe.
 - If `send` fails, nothing wrong leaves, but that call may not take in, release or send what the rules say. The sender then has to repeat those bytes, including any kept ones that its packet reached.
 - While a side is edited, its offer is only proved to have the room that's given just above. The rules on bytes inside the offer would hold however small it was. No offer ever reaches more than 1 GiB past the confirmed bytes.
 - They say nothing of a call that panics or never ends, or of a stream of more than 256 TiB.
