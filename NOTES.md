@@ -1,9 +1,5 @@
 # Notes
 
-## Open questions
-- Once a side's FIN has been taken in, the box needs no more bytes from it. Its reach then counts from the number after the FIN, which is the one that TCP expects. Should it count from the FIN's own number?
-- Rule 7 has one limit in a row of boxes. If the bytes that a later box leaves unacknowledged were made from 1 GiB or more of the sender's, as when that much of deleted names lies in the middle of a name, the stream hangs. No window is larger, and the earlier box keeps no copy of bytes that it has passed on, so it can't acknowledge them first (rules 1 and 3). Is that acceptable?
-
 ## Rules that must always hold
 1. The receiver gets exactly what replacing the names in the whole stream would give, whatever order the packets come in. The one exception is `stop_editing`: the names are then replaced as if the stream had ended at the call, and the rest arrives just as it was sent.
 2. A retransmission yields the same edited bytes at the same numbers, however it's cut.
@@ -11,7 +7,7 @@
 4. Of the bytes that don't follow a gap, only a possible partial match is held back, or what was one when editing stopped. No later byte is ever held.
 5. Confirmed edits are forgotten, so memory doesn't grow with the length of the stream.
 6. The receiver is never sent more than its window has room for.
-7. A sender that keeps sending and retransmitting all that it's offered room for, and ends with a FIN, gets its whole stream through any row of boxes, whatever their rules and settings, whatever was lost and however small the window is. Through one box with `acknowledge_held` on, so does one that repeats only its first unacknowledged packet, or waits for each acknowledgment, unless one name holds another before its own last byte.
+7. A sender that keeps sending and retransmitting all that it's offered room for, and ends with a FIN, gets its whole stream through any row of boxes, whatever their rules and settings, whatever was lost and however small the window is. Through one box with `acknowledge_held` on, so does one that repeats only its first unacknowledged packet, or waits for each acknowledgment, unless one name holds another before its own last byte. A row has one limit, since no window is over 1 GiB: it hangs if the bytes that a later box leaves unacknowledged were made from 1 GiB or more of the sender's.
 8. No more early bytes are ever kept for a direction than `max_early`.
 9. While that limit, the offer and the receiver's window have room, order alone never makes a sender repeat anything. A byte that isn't held leaves as soon as it and every byte before it have each reached the box once.
 10. Once the box has acknowledged a byte, no later packet changes what the receiver gets for it. Whatever a packet has at such a number, as a keepalive's junk byte does, the same leaves as if it had the original.
@@ -62,6 +58,6 @@ The call is for one side of one connection, and lasts for the rest of it. It sen
 - Bytes after the FIN are dropped. So is the payload of a SYN, which the sender sends again after the handshake, and that of a reset.
 - A reset doesn't release held bytes or close the box. One whose number is outside the bytes in flight stays as far outside them.
 - The box takes no acknowledgment or window from a reset, or from a SYN whose sender has already sent an ordinary acknowledgment. Both are still passed on.
-- A side's reach is 65,535 plus the largest window that it has been offered. A plain packet or FIN is stray if it starts more than that after the next byte to be taken in from its side, or its payload ends more than that before it. An empty packet ends where it starts.
+- A side's reach is 65,535 plus the largest window that it has been offered. A plain packet or FIN is stray if it starts more than that after the next byte to be taken in from its side, or its payload ends more than that before it. An empty packet ends where it starts. After a FIN, the reach counts from the number that follows it.
 - Any other acknowledgment of bytes that were sent is believed. Within reach, the box doesn't tell forged packets from real ones.
 - A packet is refused, and changes nothing, if it needs a SYN that hasn't passed, is the SYN of another connection, acknowledges bytes that were never sent, or is stray. Stray is only given as the reason if no other applies.
