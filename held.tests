@@ -3,12 +3,12 @@
 import random
 import ./inflight { Kind, Middlebox, Packet, Rules }
 import ./model
+import ./test/frames { Handshake, shake_hands }
 
 // The server's bytes are numbered from 0.
 fn opened(rules: Rules, acknowledge_held: Bool) -> Middlebox {
   var box = Middlebox.new(from_server: rules, max_payload: 7, acknowledge_held: acknowledge_held)
-  box.pass(:client, Packet { kind: :syn, seq: 0, window: 0 }, _ => {})
-  box.pass(:server, Packet { kind: :syn, seq: u32.wrap(-1), ack: 1, window: 0 }, _ => {})
+  shake_hands(edit box, Handshake { ..Handshake.symmetric(seq: 1, window: 0), server_seq: 0 })
   box
 }
 

@@ -1,3 +1,5 @@
+import ./test/frames { Handshake, shake_hands }
+
 // The client's bytes are numbered from 100, and the server's from 500.
 fn connected(max_payload: PayloadLimit = 1460) -> Middlebox {
   var box = Middlebox.new(
@@ -134,8 +136,7 @@ test "the acknowledgment that ends the handshake gets through with held bytes" {
 test "the acknowledgment of a deleted name gets through with held bytes" {
   rules = Rules.new([("ads.example", "")])
   var box = Middlebox.new(rules, rules)
-  _ = box.show(:client, Packet { kind: :syn, seq: 99, window: 200 })
-  _ = box.show(:server, packet(499, 100, kind: :syn))
+  shake_hands(edit box, Handshake { client_window: 200, server_window: 200 })
   _ = box.show(:client, packet(100, 500))
   _ = box.show(:server, packet(500, 100, "ads.example"))
   expect box.show(:client, packet(100, 500, "ad"))
@@ -160,8 +161,12 @@ test "an empty packet is numbered inside the receiver's window, even if that has
 
 test "sequence numbers wrap in the middle of a replacement" {
   var box = Middlebox.new(from_server: Rules.new([("ab", "wxyz")]))
-  _ = box.show(:client, Packet { kind: :syn, seq: 99, window: 200 })
-  _ = box.show(:server, packet(0xffff_fffc, 100, kind: :syn))
+  shake_hands(edit box, Handshake {
+    server_seq: 0xffff_fffd,
+    client_window: 200,
+    server_window: 200,
+  })
+
   _ = box.show(:server, packet(0xffff_fffd, 100, "ab"))
   expect box.show(:server, packet(0xffff_ffff, 100, "!")) == ["plain 1 ack 100 window 200 '!'"]
   expect box.show(:client, packet(100, 0)) == ["plain 100 ack 4294967293 window 102"]
@@ -271,8 +276,7 @@ fn opened(
   pairs.extend(more)
   rules = Rules.new(pairs)
   var box = Middlebox.new(rules, rules, acknowledge_held: acknowledge_held, max_early: max_early)
-  _ = box.show(:client, Packet { kind: :syn, seq: 99, window: 1000 })
-  _ = box.show(:server, Packet { kind: :syn, seq: 499, ack: 100, window: 1000 })
+  shake_hands(edit box)
   box
 }
 
@@ -691,8 +695,7 @@ test "editing stops for one side of one connection, even before the handshake" {
   for stopped in [Side.server, Side.client] {
     var box = Middlebox.new(rules, rules)
     for _ in 0..2 { box.stop_editing(stopped) }
-    _ = box.show(:client, Packet { kind: :syn, seq: 99, window: 1000 })
-    _ = box.serve(499, "", :syn)
+    shake_hands(edit box)
     _ = box.serve(500, "")
 
     for (sender, seq, ack) in [
@@ -805,8 +808,7 @@ test "a stray acknowledgment is refused, so the text that was lost is sent again
 
 test "a side's reach is 65,535 more than it has been offered, both ahead and behind" {
   var box = Middlebox.new(from_server: Rules.new([("old.example", "listings.new.example")]))
-  _ = box.show(:client, Packet { kind: :syn, seq: 99, window: 1000 })
-  _ = box.serve(499, "", :syn)
+  shake_hands(edit box)
   _ = box.serve(500, "")
 
   for seq in [u32(66_636), 4_294_900_860] {
@@ -848,8 +850,7 @@ test "the other refusals come first, and a SYN or a reset is never stray" {
 
 test "duplicate acknowledgments reach the sender with one window" {
   var box = Middlebox.new(from_server: Rules.new([("old.example", "listings.new.example")]))
-  _ = box.show(:client, Packet { kind: :syn, seq: 99, window: 65_535 })
-  _ = box.serve(499, "", :syn)
+  shake_hands(edit box, Handshake { client_window: 65_535 })
   _ = box.serve(500, "")
 
   expect box.tell(500, 65_535) == (500, 36_044)
@@ -883,8 +884,7 @@ test "a repeated acknowledgment gets a fresh offer if its window or the sender's
 
 test "the reach has exact edges with the largest window" {
   var box = Middlebox.new()
-  _ = box.show(:client, Packet { kind: :syn, seq: 99, window: 1 << 30 })
-  _ = box.serve(499, "", :syn)
+  shake_hands(edit box, Handshake { client_window: 1 << 30 })
   _ = box.serve(500, "")
 
   (reach, sign) = ((1 << 30) + 65_535, each(-1, 1))

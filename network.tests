@@ -1,20 +1,9 @@
 // Two small TCP hosts talk through a middlebox at the same time. The network on each side of it
 // loses, repeats and reorders packets, and everything that leaves the box is checked by the model.
 import random { Rng }
-import ./inflight { Kind, Middlebox, Packet, Rules, Side }
+import ./inflight { Kind, Middlebox, Packet, Refusal, Rules, Side }
 import ./model { Token }
-
-// A packet on a wire, which has to own its payload.
-data Frame { sender: Side, kind: Kind, seq: u32, ack: u32?, window: Int, payload: List<u8> }
-
-fn Frame.of(sender: Side, packet: Packet) -> Frame {
-  Packet { kind, seq, ack, window, payload } = packet
-  Frame { sender, kind, seq, ack, window, payload: copy payload }
-}
-
-fn Frame.packet(self) -> Packet {
-  Packet { kind: @kind, seq: @seq, ack: @ack, window: @window, payload: @payload }
-}
+import ./test/frames { Frame, Handshake, offset, relay, shake_hands }
 
 data Wire { loss: F64, frames: List<Frame> = [] }
 
@@ -54,8 +43,6 @@ data Host {
   has_fin: Bool = false,
   owes_ack: Bool = false,
 }
-
-fn offset(seq: u32, first_seq: u32) -> Int { i32.wrap(seq -% first_seq) }
 
 fn Host.expected(self) -> Int { @received.size + Int(@has_fin) }
 fn Host.window(self) -> Int { @capacity - (@received.size - @consumed) }
@@ -199,18 +186,9 @@ fn random_host(
   }
 }
 
-fn shake_hands(edit hosts: [Host], pass: fn(Frame) -> List<Frame>) {
+fn exchange_syns(edit hosts: [Host], pass: fn(Frame) -> List<Frame> fails Refusal) {
   hosts[1].send_limit = pass(Frame { ..hosts[0].frame(:syn, -1), ack: none })[0].window
   hosts[0].send_limit = pass(hosts[1].frame(:syn, -1))[0].window
-}
-
-fn relay(edit box: Middlebox, frame: Frame) -> List<Frame> {
-  var frames = List<Frame>()
-  box.pass(frame.sender, frame.packet(), out => frames.push(Frame.of(frame.sender, out))) catch e {
-    panic("a host's packet was refused: {e}")
-  }
-
-  frames
 }
 
 // A host that doesn't repeat all can stall if one name holds another, so its names don't.
@@ -230,7 +208,7 @@ fn converse(
   acknowledge_held: Bool,
   max_early: Size,
   habit: Habit,
-  pass: fn(edit Middlebox, Frame) -> List<Frame>,
+  pass: fn(edit Middlebox, Frame) -> List<Frame> fails Refusal,
   stop_chance: F64 = 0.0,
 ) {
   var rng = random.new(seed)
@@ -243,7 +221,7 @@ fn converse(
   from_client = Rules.new(model.borrowed(pairs[0]))
   from_server = Rules.new(model.borrowed(pairs[1]))
   var box = Middlebox.new(from_client, from_server, max_payload, acknowledge_held, max_early)
-  shake_hands(edit hosts, frame => pass(edit box, frame))
+  exchange_syns(edit hosts, frame => pass(edit box, frame))
 
   var to_box = Wire { loss: 0.3 * rng.float() }, from_box = Wire { loss: 0.3 * rng.float() }
   for _ in 0..100_000 {
@@ -361,7 +339,7 @@ test "each host gets the other's stream through any row of boxes" (seed: u64) {
   // These are the boxes that each side's packets pass, in order.
   forward = List.filled_by(hops.size, at => at)
   routes = [forward, forward.reversed()]
-  shake_hands(edit hosts, syn => {
+  exchange_syns(edit hosts, syn => {
     var frames: List<Frame> = [syn]
     for at in routes[Int(syn.sender)] { frames = relay(edit hops[at].box, frames[0]) }
     frames
@@ -467,8 +445,7 @@ test "no packets make it panic, or send past the receiver's window" (seed: u64) 
   rules = Rules.new(model.borrowed(pairs))
   max_early = each(0, 10)
   var box = Middlebox.new(rules, rules, acknowledge_held: each(false, true), max_early: max_early)
-  box.pass(:client, Packet { kind: :syn, seq: u32.wrap(-1), window: 50 }, _ => {})
-  box.pass(:server, Packet { kind: :syn, seq: u32.wrap(-1), ack: 0, window: 50 }, _ => {})
+  shake_hands(edit box, Handshake.symmetric(seq: 0, window: 50))
 
   // Most numbers are close to ones that the box has given out, so that the streams move along.
   var confirmed = [0, 0], sent = [0, 0], window_ends = [50, 50]

@@ -1,32 +1,22 @@
 // A box that keeps early bytes is compared, packet by packet, with one that doesn't and is given
 // the packets that a plain model has joined. It's also given whole streams in any order.
 import random { Rng }
-import ./inflight { Kind, Middlebox, Packet, Rules, Side }
+import ./inflight { Kind, Middlebox, Packet, Rules }
 import ./model
+import ./test/frames { Frame, Handshake, offset, relay, shake_hands }
 
 // The server's numbers wrap early in its stream.
-const first_seq = -20
-
-fn offset(seq: u32) -> Int { i32.wrap(Int(seq) - first_seq) }
+const first_seq = u32.wrap(-20)
 
 fn opened(pairs: model.Pairs, acknowledge_held: Bool, max_early: Size) -> Middlebox {
   rules = Rules.new(model.borrowed(pairs))
   var box = Middlebox.new(Rules.empty(), rules, 7, acknowledge_held, max_early)
-  box.pass(:client, Packet { kind: :syn, seq: 0, window: 0 }, _ => {})
-  box.pass(:server, Packet { kind: :syn, seq: u32.wrap(first_seq - 1), ack: 1, window: 0 }, _ => {})
-  box
-}
-
-data Sent { kind: Kind, seq: u32, ack: u32?, window: Int, payload: List<u8> }
-
-fn relay(edit box: Middlebox, sender: Side, packet: Packet) -> List<Sent> {
-  var all = List<Sent>()
-  box.pass(sender, packet, out => {
-    Packet { kind, seq, ack, window, payload } = out
-    all.push(Sent { kind, seq, ack, window, payload: copy payload })
+  shake_hands(edit box, Handshake {
+    ..Handshake.symmetric(seq: 1, window: 0),
+    server_seq: first_seq,
   })
 
-  all
+  box
 }
 
 // Some of the server's bytes, and whether its FIN follows them.
@@ -39,9 +29,9 @@ fn Part.of(text: [u8], start: Int, size: Int) -> Part {
 
 fn Part.end(self) -> Int { @start + @bytes.size }
 
-fn Part.packet(self, window: Int) -> Packet {
+fn Part.frame(self, window: Int) -> Frame {
   kind = if @has_fin { Kind.fin } else { Kind.plain }
-  Packet { kind, seq: u32.wrap(first_seq + @start), ack: 1, window, payload: @bytes }
+  Frame { sender: :server, kind, seq: first_seq +% u32(@start), ack: 1, window, payload: @bytes }
 }
 
 // The rules in NOTES.md for early bytes, one byte at a time.
@@ -120,19 +110,19 @@ test "a packet that fills a gap is treated as if it had carried the kept bytes" 
 
     window = rng.below(if rng.chance(0.3) { 20 } else { 200 })
     if rng.chance(0.3) {
-      packet = Packet { seq: 1, ack: u32.wrap(first_seq + max(sent - rng.below(3), 0)), window }
-      told = relay(edit off, :client, packet)
-      expect relay(edit on, :client, packet) == told
-      keeper.offer(
-        offset(told[0].ack else panic("the acknowledgment was left out")) + told[0].window
-      )
+      ack = first_seq +% u32(max(sent - rng.below(3), 0))
+      frame = Frame.of(:client, Packet { seq: 1, ack, window })
+      told = relay(edit off, frame)
+      expect relay(edit on, frame) == told
+      number = told[0].ack else panic("the acknowledgment was left out")
+      keeper.offer(offset(number, first_seq) + told[0].window)
     } else {
       var part = random_part(edit rng, text, keeper.received, lies)
-      packets = relay(edit on, :server, part.packet(window))
+      packets = relay(edit on, part.frame(window))
       keeper.receive(edit part)
-      expect packets == relay(edit off, :server, part.packet(window))
+      expect packets == relay(edit off, part.frame(window))
       for out in packets {
-        sent = max(sent, offset(out.seq) + out.payload.size + Int(out.kind is :fin))
+        sent = max(sent, offset(out.seq, first_seq) + out.payload.size + Int(out.kind is :fin))
       }
     }
 
@@ -158,10 +148,10 @@ test "with room, each packet is needed once, in any order, and no byte waits" (s
   var box = opened(pairs, each(false, true), text.size), arrived = List<u8>(), has_fin = false
   var missing = List.filled_by(text.size + 1, at => at)
   for part in parts {
-    ack = u32.wrap(first_seq + arrived.size)
-    _ = relay(edit box, :client, Packet { seq: 1, ack, window: 10_000 })
-    for out in relay(edit box, :server, part.packet(0)) {
-      expect out.payload.is_empty() or offset(out.seq) == arrived.size
+    ack = first_seq +% u32(arrived.size)
+    _ = relay(edit box, Frame.of(:client, Packet { seq: 1, ack, window: 10_000 }))
+    for out in relay(edit box, part.frame(0)) {
+      expect out.payload.is_empty() or offset(out.seq, first_seq) == arrived.size
       arrived.extend(out.payload)
       if out.kind is :fin { has_fin = true }
     }

@@ -1,5 +1,6 @@
 // A server's text passes through two boxes in a row, and nothing is lost.
 import ./inflight { Kind, Middlebox, Packet, Rules, Side }
+import ./test/frames { Handshake }
 
 data Row { by_server: Middlebox, by_client: Middlebox }
 
@@ -19,8 +20,9 @@ fn download(listings: Str, pictures: Str, text: Str, window: Int) -> Text {
   }
 
   var told = 0, offered = 0, got = ""
-  row.pass(:client, Packet { kind: :syn, seq: 99, window }, out => { offered = out.window })
-  row.pass(:server, Packet { kind: :syn, seq: 499, ack: 100, window: 1000 }, _ => {})
+  handshake = Handshake { client_window: window }
+  row.pass(:client, handshake.syn(:client), out => { offered = out.window })
+  row.pass(:server, handshake.syn(:server), _ => {})
   for _ in 0..200 {
     if told > text.size { return got }
 

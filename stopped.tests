@@ -3,6 +3,7 @@
 import random
 import ./inflight { Kind, Middlebox, Packet, Rules }
 import ./model { Token }
+import ./test/frames { Handshake, shake_hands }
 
 // What the model says of the server's stream. Its bytes are numbered from 0.
 data Download {
@@ -91,8 +92,7 @@ test "after a stop, bytes, acknowledgments and windows are just the model's" (se
   var download = Download { pairs, text, tokens: model.tokens(pairs, text) }
 
   var box = Middlebox.new(from_server: Rules.new(model.borrowed(pairs)), max_payload: 7)
-  box.pass(:client, Packet { kind: :syn, seq: 0, window: 0 }, _ => {})
-  box.pass(:server, Packet { kind: :syn, seq: u32.wrap(-1), ack: 1, window: 0 }, _ => {})
+  shake_hands(edit box, Handshake { ..Handshake.symmetric(seq: 1, window: 0), server_seq: 0 })
   for _ in 0..150 {
     Download { received, sent, acked, .. } = download
     if rng.chance(0.03) {

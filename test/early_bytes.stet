@@ -2,6 +2,7 @@
 import inflight { Middlebox, Packet, Refusal }
 import random
 import unix
+import ./frames { Handshake, shake_hands }
 
 const million = 1_000_000
 const widest = 1 << 30
@@ -16,8 +17,13 @@ const period = 251
 
 fn Download.new(max_early: Size) -> Download {
   var box = Middlebox.new(max_early: max_early)
-  box.pass(:client, Packet { kind: :syn, seq: 0, window: widest }, _ => {})
-  box.pass(:server, Packet { kind: :syn, seq: seq_at(-1), ack: 1, window: 0 }, _ => {})
+  shake_hands(edit box, Handshake {
+    client_seq: 1,
+    server_seq: seq_at(0),
+    client_window: widest,
+    server_window: 0,
+  })
+
   Download { box }
 }
 

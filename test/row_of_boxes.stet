@@ -1,27 +1,19 @@
 // Large downloads pass through two boxes in a row. The server keeps sending all that's
 // unacknowledged and inside its offer, and has junk in place of the last acknowledged byte.
 import inflight { Kind, Middlebox, Packet, Rules, Side }
+import ./frames { Frame, Handshake, relay }
 
 const listing = `<a href="http://old.example/rome"><img src="http://img.example/inn"> old.exam</a> `
 
-// A packet between the boxes. The claims of `pass` don't cover a `send` that calls it again.
-data Frame { kind: Kind, seq: u32, ack: u32?, window: Int, payload: List<u8> }
-
 data Row { by_server: Middlebox, by_client: Middlebox }
 
+// Packets wait between the boxes, since the claims of `pass` don't cover a `send` that calls it.
 fn Row.pass(edit self, sender: Side, packet: Packet, send: fn(Packet)) {
-  var frames = List<Frame>()
   edit first = if sender is :server { @by_server } else { @by_client }
-  first.pass(sender, packet, out => {
-    Packet { kind, seq, ack, window, payload } = out
-    frames.push(Frame { kind, seq, ack, window, payload: copy payload })
-  })
+  between = relay(edit first, Frame.of(sender, packet))
 
   edit second = if sender is :server { @by_client } else { @by_server }
-  for frame in frames {
-    Frame { kind, seq, ack, window, payload } = frame
-    second.pass(sender, Packet { kind, seq, ack, window, payload }, send)
-  }
+  for frame in between { second.pass(sender, frame.packet(), send) }
 }
 
 fn download(first: (Str, Str), second: (Str, Str), page: Str, window: Int, acknowledge_held: Bool) {
@@ -33,8 +25,9 @@ fn download(first: (Str, Str), second: (Str, Str), page: Str, window: Int, ackno
 
   // The server's bytes are numbered from 1, as they are in this list.
   var text = concat(["\0", page]), told = 1, offered = 0, received = 0, has_fin = false
-  row.pass(:client, Packet { kind: :syn, seq: 0, window }, out => { offered = out.window })
-  row.pass(:server, Packet { kind: :syn, seq: 0, ack: 1, window }, _ => {})
+  handshake = Handshake.symmetric(seq: 1, window: window)
+  row.pass(:client, handshake.syn(:client), out => { offered = out.window })
+  row.pass(:server, handshake.syn(:server), _ => {})
 
   var rounds = 0
   while told <= text.size {

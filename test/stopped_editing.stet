@@ -1,6 +1,7 @@
 // Editing stops while a great many names are held. Then more than 4 GiB of names pass as they are,
 // so that the numbers wrap, and each packet fills the receiver's whole window.
 import inflight { Middlebox, Packet, Rules }
+import ./frames { Handshake, shake_hands }
 
 const held_names = 1_000_000
 const window = 16 << 20
@@ -30,8 +31,7 @@ fn main() {
   held = "x{"a".repeat(held_names)}"
   edited = held.replace("a", "bb")
   var box = Middlebox.new(from_server: Rules.new([("{held}!", ""), ("a", "bb")]))
-  box.pass(:client, Packet { kind: :syn, seq: 0, window }, _ => {})
-  box.pass(:server, Packet { kind: :syn, seq: 0, ack: 1, window }, _ => {})
+  shake_hands(edit box, Handshake.symmetric(seq: 1, window: window))
   serve(edit box, 0, held, 0, "")
 
   // This would take hours if either call decided the held bytes again each time.

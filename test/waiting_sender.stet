@@ -1,6 +1,7 @@
 // A sender that waits for each acknowledgment gets its stream through a box that acknowledges held
 // bytes. That's tried on more than 4 GiB, so that the numbers wrap, and on a name of 16 MiB.
 import inflight { Kind, Middlebox, Packet, Rules }
+import ./frames { Handshake, shake_hands }
 
 const packet_size = 1460
 const window = 64 << 20
@@ -10,8 +11,7 @@ fn download(name: Str, replacement: Str, page: Str, repeats: Int) {
   expected = page.replace(name, replacement).into_bytes()
   expected_twice = expected + expected
   var box = Middlebox.new(from_server: Rules.new([(name, replacement)]), acknowledge_held: true)
-  box.pass(:client, Packet { kind: :syn, seq: 0, window }, _ => {})
-  box.pass(:server, Packet { kind: :syn, seq: 0, ack: 1, window }, _ => {})
+  shake_hands(edit box, Handshake.symmetric(seq: 1, window: window))
 
   var seq: u32 = 1, received = 0
   for repeat in 0..repeats {
