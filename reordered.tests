@@ -1,23 +1,13 @@
 // A box that keeps early bytes is compared, packet by packet, with one that doesn't and is given
 // the packets that a plain model has joined. It's also given whole streams in any order.
 import random { Rng }
-import ./inflight { Kind, Middlebox, Packet, Rules }
+import ./connection { box_for_download }
+import ./inflight { Kind, Packet }
 import ./model
-import ./test/frames { Frame, Handshake, offset, relay, shake_hands }
+import ./test/frames { Frame, offset, relay }
 
 // The server's numbers wrap early in its stream.
 const first_seq = u32.wrap(-20)
-
-fn opened(pairs: model.Pairs, acknowledge_held: Bool, max_early: Size) -> Middlebox {
-  rules = Rules.new(model.borrowed(pairs))
-  var box = Middlebox.new(Rules.empty(), rules, 7, acknowledge_held, max_early)
-  shake_hands(edit box, Handshake {
-    ..Handshake.symmetric(seq: 1, window: 0),
-    server_seq: first_seq,
-  })
-
-  box
-}
 
 // Some of the server's bytes, and whether its FIN follows them.
 data Part { start: Int, bytes: List<u8>, has_fin: Bool }
@@ -100,7 +90,8 @@ test "a packet that fills a gap is treated as if it had carried the kept bytes" 
   text = model.random_stream(edit rng, pairs, 30)
   limit = rng.below(25)
 
-  var on = opened(pairs, acknowledge_held, limit), off = opened(pairs, acknowledge_held, 0)
+  var on = box_for_download(pairs, first_seq, acknowledge_held, limit)
+  var off = box_for_download(pairs, first_seq, acknowledge_held, 0)
   var keeper = Keeper { limit }, sent = 0
   for _ in 0..300 {
     if may_stop and rng.chance(0.05) {
@@ -145,7 +136,8 @@ test "with room, each packet is needed once, in any order, and no byte waits" (s
   }
 
   rng.shuffle(edit parts)
-  var box = opened(pairs, each(false, true), text.size), arrived = List<u8>(), has_fin = false
+  var box = box_for_download(pairs, first_seq, each(false, true), text.size)
+  var arrived = List<u8>(), has_fin = false
   var missing = List.filled_by(text.size + 1, at => at)
   for part in parts {
     ack = first_seq +% u32(arrived.size)

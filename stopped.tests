@@ -1,9 +1,9 @@
 // A box whose editing stops at a random moment is compared with the model, packet by packet. The
 // server's packets are cut anywhere, and the client's windows are arbitrary.
 import random
-import ./inflight { Kind, Middlebox, Packet, Rules }
+import ./connection { box_for_download }
+import ./inflight { Kind, Middlebox, Packet }
 import ./model { Token }
-import ./test/frames { Handshake, shake_hands }
 
 // What the model says of the server's stream. Its bytes are numbered from 0.
 data Download {
@@ -91,8 +91,7 @@ test "after a stop, bytes, acknowledgments and windows are just the model's" (se
   text = model.random_stream(edit rng, pairs, 30)
   var download = Download { pairs, text, tokens: model.tokens(pairs, text) }
 
-  var box = Middlebox.new(from_server: Rules.new(model.borrowed(pairs)), max_payload: 7)
-  shake_hands(edit box, Handshake { ..Handshake.symmetric(seq: 1, window: 0), server_seq: 0 })
+  var box = box_for_download(pairs, server_seq: 0)
   for _ in 0..150 {
     Download { received, sent, acked, .. } = download
     if rng.chance(0.03) {
