@@ -1,5 +1,5 @@
 // Helpers for tests that take one connection through a box, a packet at a time.
-import ./inflight { Kind, Middlebox, Packet, Rules, Side, Window }
+import ./inflight { Kind, Middlebox, Packet, PayloadLimit, Rules, Side, Window }
 import ./model
 import ./test/frames { Frame, Handshake, relay, shake_hands }
 
@@ -25,6 +25,23 @@ pub fn opened(
   var box = Middlebox.new(rules, rules, acknowledge_held: acknowledge_held, max_early: max_early)
   shake_hands(edit box)
   _ = serve(edit box, 500, "")
+  box
+}
+
+// A connection with the same numbers, in which the client's rule undoes the server's. Only the SYNs
+// have passed, with windows of 200.
+pub fn mirrored(max_payload: PayloadLimit = 1460) -> Middlebox {
+  var box = Middlebox.new(
+    from_client: Rules.new([("listings.new.example", "old.example")]),
+    from_server: listing_rules(),
+    max_payload,
+  )
+
+  expect show(edit box, :client, Packet { kind: :syn, seq: 99, window: 200 })
+    == ["syn 99 window 110"]
+  expect show(edit box, :server, Packet { kind: :syn, seq: 499, ack: 100, window: 200 })
+    == ["syn 499 ack 100 window 200"]
+
   box
 }
 
@@ -69,4 +86,21 @@ pub fn tell(edit box: Middlebox, ack: u32, window: Window = 1000) -> (u32, Int) 
   frames = relay(edit box, Frame.of(:client, Packet { seq: 100, ack, window }))
   expect frames.size == 1
   (frames[0].ack else panic("the acknowledgment was left out"), frames[0].window)
+}
+
+// The server has been told that "see old.ex" arrived, and the client has "see ".
+pub fn told_510() -> Middlebox {
+  var box = opened(acknowledge_held: true)
+  expect serve(edit box, 500, "see old.ex") == ["500:see "]
+  expect tell(edit box, 502).0 == 502
+  expect tell(edit box, 504) == (510, 544)
+  box
+}
+
+// The server has been told that "hello" arrived, and the client has "hell".
+pub fn told_505() -> Middlebox {
+  var box = opened(acknowledge_held: true)
+  expect serve(edit box, 500, "hello") == ["500:hell"]
+  expect tell(edit box, 504).0 == 505
+  box
 }

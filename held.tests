@@ -1,9 +1,153 @@
-// A box that acknowledges held bytes is compared, packet by packet, with the model and with a box
-// that doesn't. The server's packets are cut anywhere, and the client's windows are arbitrary.
+// The setting `acknowledge_held`: on examples, against the model, and in whole connections.
 import random
-import ./connection { box_for_download }
+import ./connection {
+  box_for_download, mirrored, opened, packet, serve, show, tell, told_505, told_510,
+}
 import ./inflight { Kind, Middlebox, Packet }
 import ./model
+import ./network { Habit, converse }
+import ./test/frames { relay }
+
+test "with the setting off, held bytes aren't acknowledged" {
+  var box = opened()
+  _ = serve(edit box, 500, "see old.ex")
+  expect tell(edit box, 504) == (504, 550)
+}
+
+// This is the cost of leaving `acknowledge_held` off.
+test "retransmitting the start of a name gets nowhere until the rest is sent too" {
+  var box = mirrored()
+  _ = show(edit box, :server, packet(500, 100, "see old.ex"))
+  for _ in 0..3 {
+    expect show(edit box, :client, packet(100, 504)) == ["plain 100 ack 504 window 110"]
+    expect show(edit box, :server, packet(504, 100, "old.ex")) == ["plain 503 ack 100 window 200"]
+  }
+
+  expect show(edit box, :server, packet(510, 100, "ample"))
+    == ["plain 504 ack 100 window 200 'listings.new.example'"]
+}
+
+test "the start of a name is acknowledged, and the rest only with all of its replacement" {
+  var box = told_510()
+  expect serve(edit box, 510, "ample") == ["504:listings.new.example"]
+  expect tell(edit box, 523).0 == 510
+  expect serve(edit box, 510, "ample") == ["523:e"]
+  expect tell(edit box, 524).0 == 515
+}
+
+test "acknowledged bytes that aren't a name are sent until the receiver has them" {
+  var box = told_510()
+  for _ in 0..2 { expect serve(edit box, 510, "it") == ["504:old.exit"] }
+  expect tell(edit box, 506).0 == 510
+  expect serve(edit box, 510, "it") == ["506:d.exit"]
+  expect tell(edit box, 512).0 == 512
+}
+
+test "acknowledged bytes are sent for a packet whose own bytes are held" {
+  var box = told_510()
+  expect serve(edit box, 510, "o") == ["504:old.ex"]
+  expect tell(edit box, 504).0 == 510
+  expect serve(edit box, 510, "o") == ["504:old.ex"]
+  expect tell(edit box, 510).0 == 511 and box.held(:server) == "o"
+}
+
+test "acknowledged bytes are sent with an empty FIN" {
+  var box = opened(acknowledge_held: true)
+  expect serve(edit box, 500, "hello") == ["500:hell"]
+  expect tell(edit box, 504).0 == 505
+  for _ in 0..2 { expect serve(edit box, 505, "", :fin) == ["504:o$"] }
+  expect tell(edit box, 505).0 == 505
+  expect tell(edit box, 506).0 == 506
+}
+
+test "the acknowledgment stops before the last byte of a whole name that's held" {
+  var box = opened(more: [("old.example.org", "x.org")], acknowledge_held: true)
+  expect serve(edit box, 500, "see old.example.o") == ["500:see "]
+  expect tell(edit box, 504).0 == 514
+  expect serve(edit box, 517, "k") == ["504:listings.new.example.ok"]
+  expect tell(edit box, 524).0 == 515
+  expect tell(edit box, 527).0 == 518
+}
+
+test "an empty packet before what the sender was told is a probe" {
+  var box = told_510()
+  expect serve(edit box, 509, "") == ["503:"]
+  expect serve(edit box, 510, "") == ["504:"]
+}
+
+test "acknowledged bytes go first, in their own packet, if others lie in between" {
+  var box = told_510()
+  _ = serve(edit box, 510, "it")
+  expect serve(edit box, 512, " here") == ["504:old.ex", "512: here"]
+  expect serve(edit box, 517, "old") == ["504:old.ex"]
+  expect serve(edit box, 520, "", :fin) == ["504:old.ex", "517:old$"]
+  expect serve(edit box, 530, "after a gap") == ["503:"]
+}
+
+test "the window is zero if the acknowledgment is past its end" {
+  var box = told_510()
+  expect tell(edit box, 504, window: 0) == (510, 0)
+  expect serve(edit box, 510, "", :fin) == ["503:"]
+  expect tell(edit box, 504, window: 2) == (510, 0)
+  expect serve(edit box, 510, "", :fin) == ["504:ol"]
+}
+
+test "a probe brings acknowledged bytes only if the sender has no room to send anything else" {
+  var box = told_510()
+  _ = serve(edit box, 510, "it")
+  expect serve(edit box, 509, "") == ["503:"]
+  expect tell(edit box, 504, window: 4) == (510, 0)
+  expect serve(edit box, 509, "") == ["504:old.", "503:"]
+  expect tell(edit box, 508, window: 4) == (510, 2)
+  expect serve(edit box, 509, "") == ["507:"]
+}
+
+test "an overtaken acknowledgment covers held bytes, and takes nothing back" {
+  var box = opened(acknowledge_held: true)
+  _ = serve(edit box, 500, "see ")
+  expect tell(edit box, 504).0 == 504
+  _ = serve(edit box, 504, "old.ex")
+  expect tell(edit box, 502).0 == 510
+  _ = serve(edit box, 510, "it")
+  expect tell(edit box, 502).0 == 510
+}
+
+test "held bytes that were decided before an acknowledgment came aren't acknowledged early" {
+  var box = opened(acknowledge_held: true)
+  _ = serve(edit box, 500, "old.ex")
+  _ = serve(edit box, 506, "it")
+  expect tell(edit box, 500).0 == 500
+}
+
+test "the client's held bytes are acknowledged too" {
+  var box = opened(acknowledge_held: true)
+  _ = show(edit box, :client, packet(100, 500, "GET old"))
+  expect show(edit box, :server, packet(500, 104)) == ["plain 500 ack 107 window 107"]
+}
+
+test "a reset at what the sender was told is exact for the receiver" {
+  var box = told_510()
+  _ = serve(edit box, 510, "it")
+  for (seq, edited) in [(u32(509), 503), (510, 504), (511, 511), (512, 512)] {
+    expect serve(edit box, seq, "", :reset) == ["{edited}:"]
+  }
+}
+
+test "a late keepalive brings the acknowledged byte again, and not its own junk" {
+  var box = told_505()
+  expect serve(edit box, 505, " world") == ["504:o world"]
+  expect serve(edit box, 504, "\0") == ["504:o"]
+}
+
+// This is the limit that README.md gives for the setting.
+test "where one name holds another, repeating the first packet gets nowhere" {
+  var box = opened(more: [("old.example.org", "x.org")], acknowledge_held: true)
+  _ = serve(edit box, 500, "see old.example.o")
+  for _ in 0..3 {
+    expect tell(edit box, 504).0 == 514
+    expect serve(edit box, 514, "e.o") == ["503:"]
+  }
+}
 
 // A text with junk in place of the bytes before an offset.
 fn spoiled(text: [u8], end: Int) -> List<u8> {
@@ -37,6 +181,8 @@ fn acknowledge(edit box: Middlebox, ack: Int, window: Int) -> (Int, Int) {
   told
 }
 
+// A box with the setting on is compared, packet by packet, with the model and with a box that has
+// it off. The server's packets are cut anywhere, and the client's windows are arbitrary.
 test "the setting changes only the acknowledgment, and what's sent to answer for it" (seed: u64) {
   var rng = random.new(seed)
   pairs = model.random_pairs(edit rng)
@@ -99,4 +245,13 @@ test "the setting changes only the acknowledgment, and what's sent to answer for
     expect offsets == due.keys().sorted() and on.held(:server) == text[settled..received]
     if offsets.last() is some(last) { sent = max(sent, last + 1) }
   }
+}
+
+test "with held bytes acknowledged, a host needn't repeat more than one packet" (seed: u64) {
+  converse(seed, true, each(0, 10, 1000), each(Habit.repeats_first, Habit.waits), relay)
+}
+
+test "a host that's left with no room while bytes are owed still gets through" {
+  converse(12884901891, true, 0, :repeats_all, relay)
+  converse(5382, true, 0, each(Habit.repeats_first, Habit.waits), relay)
 }

@@ -1,24 +1,12 @@
-import ./connection { LinkDown, listing_rules, opened, packet, serve, show, tell }
+// The middlebox as a whole: editing both directions, finishing, and what it refuses. Each other
+// subject has a .tests file of its own.
+import ./connection {
+  LinkDown, listing_rules, mirrored, opened, packet, serve, show, tell, told_505, told_510,
+}
 import ./test/frames { Handshake, shake_hands }
 
-// The client's bytes are numbered from 100, and the server's from 500.
-fn connected(max_payload: PayloadLimit = 1460) -> Middlebox {
-  var box = Middlebox.new(
-    from_client: Rules.new([("listings.new.example", "old.example")]),
-    from_server: Rules.new([("old.example", "listings.new.example")]),
-    max_payload,
-  )
-
-  expect show(edit box, :client, Packet { kind: :syn, seq: 99, window: 200 })
-    == ["syn 99 window 110"]
-  expect show(edit box, :server, Packet { kind: :syn, seq: 499, ack: 100, window: 200 })
-    == ["syn 499 ack 100 window 200"]
-
-  box
-}
-
 test "both directions are edited, and each side sees its own numbers" {
-  var box = connected()
+  var box = mirrored()
   expect show(edit box, :client, packet(100, 500, "GET listings.new.example", :fin))
     == ["fin 100 ack 500 window 110 'GET old.example'"]
   expect show(edit box, :server, packet(500, 116, "see old.ex"))
@@ -34,7 +22,7 @@ test "both directions are edited, and each side sees its own numbers" {
 test "the connection isn't finished until both FINs are acknowledged" {
   (first, second) = each((Side.client, Side.server), (Side.server, Side.client))
   (own, other) = if first is :client { (u32(100), u32(500)) } else { (u32(500), u32(100)) }
-  var box = connected()
+  var box = mirrored()
   _ = show(edit box, first, packet(own, other, kind: :fin))
   _ = show(edit box, second, packet(other, own + 1))
   expect not box.is_finished()
@@ -45,26 +33,26 @@ test "the connection isn't finished until both FINs are acknowledged" {
 }
 
 test "a packet that grows too large is split, with the FIN on the last part" {
-  var box = connected(max_payload: 10)
+  var box = mirrored(max_payload: 10)
   expect show(edit box, :server, packet(500, 100, "old.example", :fin))
     == ["plain 500 ack 100 window 200 'listings.n'", "fin 510 ack 100 window 200 'ew.example'"]
 }
 
 test "payloads can be limited to one byte" {
-  var box = connected(max_payload: 1)
+  var box = mirrored(max_payload: 1)
   expect show(edit box, :server, packet(500, 100, "ab", :fin))
     == ["plain 500 ack 100 window 200 'a'", "fin 501 ack 100 window 200 'b'"]
 }
 
 test "a probe is numbered before the first unacknowledged byte" {
-  var box = connected()
+  var box = mirrored()
   _ = show(edit box, :server, packet(500, 100, "old.example"))
   _ = show(edit box, :client, packet(100, 507))
   expect show(edit box, :server, packet(511, 100, "old.")) == ["plain 506 ack 100 window 200"]
 }
 
 test "a packet that yields no bytes becomes a probe" {
-  var box = connected()
+  var box = mirrored()
   _ = show(edit box, :server, packet(500, 100, "old.example"))
   _ = show(edit box, :client, packet(100, 520))
 
@@ -74,28 +62,15 @@ test "a packet that yields no bytes becomes a probe" {
   }
 }
 
-// This is the cost of leaving `acknowledge_held` off.
-test "retransmitting the start of a name gets nowhere until the rest is sent too" {
-  var box = connected()
-  _ = show(edit box, :server, packet(500, 100, "see old.ex"))
-  for _ in 0..3 {
-    expect show(edit box, :client, packet(100, 504)) == ["plain 100 ack 504 window 110"]
-    expect show(edit box, :server, packet(504, 100, "old.ex")) == ["plain 503 ack 100 window 200"]
-  }
-
-  expect show(edit box, :server, packet(510, 100, "ample"))
-    == ["plain 504 ack 100 window 200 'listings.new.example'"]
-}
-
 test "an acknowledgment gets through although its packet's bytes are held" {
-  var box = connected()
+  var box = mirrored()
   _ = show(edit box, :client, packet(100, 500, "GET"))
   expect show(edit box, :server, packet(500, 103, "old."))
     == ["plain 500 ack 103 window 200", "plain 499 ack 103 window 200"]
 }
 
 test "an acknowledgment gets through with held bytes, in a stream that has shrunk" {
-  var box = connected()
+  var box = mirrored()
   _ = show(edit box, :client, packet(100, 500, "listings.new.example"))
   _ = show(edit box, :server, packet(500, 111, "ok"))
   expect show(edit box, :client, packet(120, 502, "list"))
@@ -103,7 +78,7 @@ test "an acknowledgment gets through with held bytes, in a stream that has shrun
 }
 
 test "a new window alone is news, and so is a new acknowledgment alone" {
-  var box = connected()
+  var box = mirrored()
   _ = show(edit box, :client, packet(100, 500, "GET"))
   expect show(edit box, :server, Packet { ..packet(500, 100, "old"), window: 300 })
     == ["plain 500 ack 100 window 300", "plain 499 ack 100 window 300"]
@@ -114,7 +89,7 @@ test "a new window alone is news, and so is a new acknowledgment alone" {
 }
 
 test "the acknowledgment that ends the handshake gets through with held bytes" {
-  var box = connected()
+  var box = mirrored()
   expect show(edit box, :client, packet(100, 500, "list"))
     == ["plain 100 ack 500 window 110", "plain 99 ack 500 window 110"]
 }
@@ -130,7 +105,7 @@ test "the acknowledgment of a deleted name gets through with held bytes" {
 }
 
 test "an acknowledgment is still news if only a keepalive has carried it" {
-  var box = connected()
+  var box = mirrored()
   _ = show(edit box, :client, packet(100, 500, "GET"))
   expect show(edit box, :server, packet(499, 103)) == ["plain 499 ack 103 window 200"]
   expect show(edit box, :server, packet(500, 103, "old."))
@@ -138,7 +113,7 @@ test "an acknowledgment is still news if only a keepalive has carried it" {
 }
 
 test "an empty packet is numbered inside the receiver's window, even if that has shrunk" {
-  var box = connected()
+  var box = mirrored()
   _ = show(edit box, :server, packet(500, 100, "old.example"))
   expect show(edit box, :server, packet(511, 100)) == ["plain 520 ack 100 window 200"]
   _ = show(edit box, :client, Packet { seq: 100, ack: 503, window: 5 })
@@ -161,7 +136,7 @@ test "sequence numbers wrap in the middle of a replacement" {
 }
 
 test "a reset is exact for the receiver if it was for the sender, and a guess stays wrong" {
-  var box = connected()
+  var box = mirrored()
   _ = show(edit box, :server, packet(500, 100, "a old.example old."))
   _ = show(edit box, :client, packet(100, 510))
   for (seq, edited) in [(u32(518), 523), (502, 510), (519, 524), (9518, 9523), (400, 408)] {
@@ -171,7 +146,7 @@ test "a reset is exact for the receiver if it was for the sender, and a guess st
 }
 
 test "a reset among the bytes in flight is translated through the ledger" {
-  var box = connected()
+  var box = mirrored()
   _ = show(edit box, :server, packet(500, 100, "old.example old.example rome"))
   _ = show(edit box, :client, packet(100, 520))
   for (seq, edited) in [(u32(510), 519), (511, 520), (512, 521), (515, 521), (524, 542)] {
@@ -181,7 +156,7 @@ test "a reset among the bytes in flight is translated through the ledger" {
 }
 
 test "a reset after a FIN allows for the number that the FIN took up" {
-  var box = connected()
+  var box = mirrored()
   _ = show(edit box, :server, packet(500, 100, "old.example", :fin))
   for (seq, edited) in [(u32(511), 520), (512, 521), (513, 522)] {
     reset = Packet { kind: :reset, seq, window: 0 }
@@ -197,13 +172,13 @@ test "a server can refuse the connection" {
 }
 
 test "a SYN can be repeated, and its payload is left out" {
-  var box = connected()
+  var box = mirrored()
   expect show(edit box, :server, packet(499, 100, "old.example", :syn))
     == ["syn 499 ack 100 window 200"]
 }
 
 test "a late copy of a SYN doesn't take back a window that has grown" {
-  var box = connected()
+  var box = mirrored()
   expect show(edit box, :client, Packet { ..packet(100, 500), window: 1000 })
     == ["plain 100 ack 500 window 550"]
   _ = show(edit box, :client, Packet { kind: :syn, seq: 99, window: 200 })
@@ -213,7 +188,7 @@ test "a late copy of a SYN doesn't take back a window that has grown" {
 }
 
 test "a late copy of a SYN doesn't open a window that has shut" {
-  var box = connected()
+  var box = mirrored()
   _ = show(edit box, :client, packet(100, 500))
   _ = show(edit box, :server, Packet { ..packet(500, 100), window: 0 })
   _ = show(edit box, :server, packet(499, 100, kind: :syn))
@@ -221,13 +196,13 @@ test "a late copy of a SYN doesn't open a window that has shut" {
 }
 
 test "a SYN that's repeated during the handshake may give a new window" {
-  var box = connected()
+  var box = mirrored()
   expect show(edit box, :server, Packet { ..packet(499, 100, kind: :syn), window: 50 })
     == ["syn 499 ack 100 window 50"]
 }
 
 test "a stray reset doesn't shut the window" {
-  var box = connected()
+  var box = mirrored()
   _ = show(edit box, :client, Packet { kind: :reset, seq: 99_999, ack: 500, window: 0 })
   expect show(edit box, :server, packet(500, 100, "inns"))
     == ["plain 500 ack 100 window 200 'inns'"]
@@ -239,7 +214,7 @@ test "a packet that can't be translated is refused, and changes nothing" {
   expect show(edit fresh, :server, packet(499, 100, kind: :syn)) fails :no_handshake
   expect fresh.from_server.first_seq is none
 
-  var box = connected()
+  var box = mirrored()
   _ = show(edit box, :server, packet(500, 100, "old.example"))
   expect show(edit box, :client, packet(7, 520, kind: :syn)) fails :different_connection
   expect show(edit box, :client, packet(100, 521, "x")) fails :ack_of_unsent_bytes
@@ -248,141 +223,10 @@ test "a packet that can't be translated is refused, and changes nothing" {
 }
 
 test "a packet that couldn't be sent can be retransmitted" {
-  var box = connected()
+  var box = mirrored()
   expect box.pass(:server, packet(500, 100, "old.example"), _ => fail LinkDown {}) fails LinkDown {}
   expect show(edit box, :server, packet(500, 100, "old.example"))
     == ["plain 500 ack 100 window 200 'listings.new.example'"]
-}
-
-// The server has been told that "see old.ex" arrived, and the client has "see ".
-fn told_510() -> Middlebox {
-  var box = opened(acknowledge_held: true)
-  expect serve(edit box, 500, "see old.ex") == ["500:see "]
-  expect tell(edit box, 502).0 == 502
-  expect tell(edit box, 504) == (510, 544)
-  box
-}
-
-test "with the setting off, held bytes aren't acknowledged" {
-  var box = opened()
-  _ = serve(edit box, 500, "see old.ex")
-  expect tell(edit box, 504) == (504, 550)
-}
-
-test "the start of a name is acknowledged, and the rest only with all of its replacement" {
-  var box = told_510()
-  expect serve(edit box, 510, "ample") == ["504:listings.new.example"]
-  expect tell(edit box, 523).0 == 510
-  expect serve(edit box, 510, "ample") == ["523:e"]
-  expect tell(edit box, 524).0 == 515
-}
-
-test "acknowledged bytes that aren't a name are sent until the receiver has them" {
-  var box = told_510()
-  for _ in 0..2 { expect serve(edit box, 510, "it") == ["504:old.exit"] }
-  expect tell(edit box, 506).0 == 510
-  expect serve(edit box, 510, "it") == ["506:d.exit"]
-  expect tell(edit box, 512).0 == 512
-}
-
-test "acknowledged bytes are sent for a packet whose own bytes are held" {
-  var box = told_510()
-  expect serve(edit box, 510, "o") == ["504:old.ex"]
-  expect tell(edit box, 504).0 == 510
-  expect serve(edit box, 510, "o") == ["504:old.ex"]
-  expect tell(edit box, 510).0 == 511 and box.held(:server) == "o"
-}
-
-test "acknowledged bytes are sent with an empty FIN" {
-  var box = opened(acknowledge_held: true)
-  expect serve(edit box, 500, "hello") == ["500:hell"]
-  expect tell(edit box, 504).0 == 505
-  for _ in 0..2 { expect serve(edit box, 505, "", :fin) == ["504:o$"] }
-  expect tell(edit box, 505).0 == 505
-  expect tell(edit box, 506).0 == 506
-}
-
-test "the acknowledgment stops before the last byte of a whole name that's held" {
-  var box = opened(more: [("old.example.org", "x.org")], acknowledge_held: true)
-  expect serve(edit box, 500, "see old.example.o") == ["500:see "]
-  expect tell(edit box, 504).0 == 514
-  expect serve(edit box, 517, "k") == ["504:listings.new.example.ok"]
-  expect tell(edit box, 524).0 == 515
-  expect tell(edit box, 527).0 == 518
-}
-
-test "an empty packet before what the sender was told is a probe" {
-  var box = told_510()
-  expect serve(edit box, 509, "") == ["503:"]
-  expect serve(edit box, 510, "") == ["504:"]
-}
-
-test "acknowledged bytes go first, in their own packet, if others lie in between" {
-  var box = told_510()
-  _ = serve(edit box, 510, "it")
-  expect serve(edit box, 512, " here") == ["504:old.ex", "512: here"]
-  expect serve(edit box, 517, "old") == ["504:old.ex"]
-  expect serve(edit box, 520, "", :fin) == ["504:old.ex", "517:old$"]
-  expect serve(edit box, 530, "after a gap") == ["503:"]
-}
-
-test "the window is zero if the acknowledgment is past its end" {
-  var box = told_510()
-  expect tell(edit box, 504, window: 0) == (510, 0)
-  expect serve(edit box, 510, "", :fin) == ["503:"]
-  expect tell(edit box, 504, window: 2) == (510, 0)
-  expect serve(edit box, 510, "", :fin) == ["504:ol"]
-}
-
-test "a probe brings acknowledged bytes only if the sender has no room to send anything else" {
-  var box = told_510()
-  _ = serve(edit box, 510, "it")
-  expect serve(edit box, 509, "") == ["503:"]
-  expect tell(edit box, 504, window: 4) == (510, 0)
-  expect serve(edit box, 509, "") == ["504:old.", "503:"]
-  expect tell(edit box, 508, window: 4) == (510, 2)
-  expect serve(edit box, 509, "") == ["507:"]
-}
-
-test "an overtaken acknowledgment covers held bytes, and takes nothing back" {
-  var box = opened(acknowledge_held: true)
-  _ = serve(edit box, 500, "see ")
-  expect tell(edit box, 504).0 == 504
-  _ = serve(edit box, 504, "old.ex")
-  expect tell(edit box, 502).0 == 510
-  _ = serve(edit box, 510, "it")
-  expect tell(edit box, 502).0 == 510
-}
-
-test "held bytes that were decided before an acknowledgment came aren't acknowledged early" {
-  var box = opened(acknowledge_held: true)
-  _ = serve(edit box, 500, "old.ex")
-  _ = serve(edit box, 506, "it")
-  expect tell(edit box, 500).0 == 500
-}
-
-test "the client's held bytes are acknowledged too" {
-  var box = opened(acknowledge_held: true)
-  _ = show(edit box, :client, packet(100, 500, "GET old"))
-  expect show(edit box, :server, packet(500, 104)) == ["plain 500 ack 107 window 107"]
-}
-
-test "a reset at what the sender was told is exact for the receiver" {
-  var box = told_510()
-  _ = serve(edit box, 510, "it")
-  for (seq, edited) in [(u32(509), 503), (510, 504), (511, 511), (512, 512)] {
-    expect serve(edit box, seq, "", :reset) == ["{edited}:"]
-  }
-}
-
-// This is the limit that README.md gives for the setting.
-test "where one name holds another, repeating the first packet gets nowhere" {
-  var box = opened(more: [("old.example.org", "x.org")], acknowledge_held: true)
-  _ = serve(edit box, 500, "see old.example.o")
-  for _ in 0..3 {
-    expect tell(edit box, 504).0 == 514
-    expect serve(edit box, 514, "e.o") == ["503:"]
-  }
 }
 
 // Passes a packet that follows a gap at 500, and returns how many of the server's bytes are kept.
@@ -723,26 +567,12 @@ test "a SYN's window is offered in full, but only to the side that's stopped" {
   expect show(edit box, :server, packet(499, 100, kind: :syn)) == ["syn 499 ack 100 window 110"]
 }
 
-// The server has been told that "hello" arrived, and the client has "hell".
-fn told_505() -> Middlebox {
-  var box = opened(acknowledge_held: true)
-  expect serve(edit box, 500, "hello") == ["500:hell"]
-  expect tell(edit box, 504).0 == 505
-  box
-}
-
 test "after a stop, a keepalive releases the acknowledged byte, and not its own junk" {
   var box = told_505()
   box.stop_editing(:server)
   expect serve(edit box, 504, "\0") == ["504:o"]
   expect tell(edit box, 505).0 == 505
   expect serve(edit box, 505, " world", :fin) == ["505: world$"]
-}
-
-test "a late keepalive brings the acknowledged byte again, and not its own junk" {
-  var box = told_505()
-  expect serve(edit box, 505, " world") == ["504:o world"]
-  expect serve(edit box, 504, "\0") == ["504:o"]
 }
 
 test "a stray acknowledgment is refused, so the text that was lost is sent again" {

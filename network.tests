@@ -20,7 +20,7 @@ fn Wire.deliver(edit self, edit rng: Rng) -> List<Frame> {
 
 // After a timeout, a host may send all that's unacknowledged again, or only the first such packet.
 // One that waits has only one packet in flight at a time.
-type Habit = repeats_all | repeats_first | waits
+pub type Habit = repeats_all | repeats_first | waits
 
 // Offsets count from the byte after the SYN, and a FIN takes up the one after the last byte.
 data Host {
@@ -203,7 +203,7 @@ fn random_pairs(edit rng: Rng, habit: Habit) -> model.Pairs {
 
 // Runs a whole connection. `pass` takes each frame through the box, and may check more as it does.
 // After each, the editing of its side stops with the chance `stop_chance`.
-fn converse(
+pub fn converse(
   seed: u64,
   acknowledge_held: Bool,
   max_early: Size,
@@ -263,10 +263,6 @@ test "each host gets the other's edited stream over a bad network" (seed: u64) {
   converse(seed, each(false, true), each(0, 10, 1000), :repeats_all, relay)
 }
 
-test "with held bytes acknowledged, a host needn't repeat more than one packet" (seed: u64) {
-  converse(seed, true, each(0, 10, 1000), each(Habit.repeats_first, Habit.waits), relay)
-}
-
 test "each host gets the rest of a stream as it was sent, once editing stops" (seed: u64) {
   converse(seed, each(false, true), each(0, 10, 1000), :repeats_all, relay, stop_chance: 0.03)
 }
@@ -274,11 +270,6 @@ test "each host gets the rest of a stream as it was sent, once editing stops" (s
 test "a host that repeats only one packet gets through when editing stops" (seed: u64) {
   habit = each(Habit.repeats_first, Habit.waits)
   converse(seed, true, each(0, 10, 1000), habit, relay, stop_chance: 0.03)
-}
-
-test "a host that's left with no room while bytes are owed still gets through" {
-  converse(12884901891, true, 0, :repeats_all, relay)
-  converse(5382, true, 0, each(Habit.repeats_first, Habit.waits), relay)
 }
 
 // One box in a row. For each side, it has its rules, the most that it has sent, and where its
