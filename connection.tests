@@ -81,6 +81,12 @@ pub fn serve(edit box: Middlebox, seq: u32, payload: Str, kind: Kind = :plain) -
   })
 }
 
+// Passes a packet that follows a gap at 500, and returns how many of the server's bytes are kept.
+pub fn serve_early(edit box: Middlebox, seq: u32, payload: Str, kind: Kind = :plain) -> Size {
+  expect serve(edit box, seq, payload, kind) == ["499:"] and box.held(:server).is_empty()
+  box.kept_early(:server)
+}
+
 // Passes the client's acknowledgment, and returns the one that the server gets, and its window.
 pub fn tell(edit box: Middlebox, ack: u32, window: Window = 1000) -> (u32, Int) {
   frames = relay(edit box, Frame.of(:client, Packet { seq: 100, ack, window }))
