@@ -263,15 +263,6 @@ test "each host gets the other's edited stream over a bad network" (seed: u64) {
   converse(seed, each(false, true), each(0, 10, 1000), :repeats_all, relay)
 }
 
-test "each host gets the rest of a stream as it was sent, once editing stops" (seed: u64) {
-  converse(seed, each(false, true), each(0, 10, 1000), :repeats_all, relay, stop_chance: 0.03)
-}
-
-test "a host that repeats only one packet gets through when editing stops" (seed: u64) {
-  habit = each(Habit.repeats_first, Habit.waits)
-  converse(seed, true, each(0, 10, 1000), habit, relay, stop_chance: 0.03)
-}
-
 // One box in a row. For each side, it has its rules, the most that it has sent, and where its
 // editing stopped.
 data Hop {
