@@ -5,9 +5,9 @@ import ./inflight { Kind, Middlebox, Packet, Refusal, Rules, Side }
 import ./model { Token }
 import ./test/frames { Frame, Handshake, offset, relay, shake_hands }
 
-data Wire { loss: F64, frames: List<Frame> = [] }
+pub data Wire { loss: F64, frames: List<Frame> = [] }
 
-fn Wire.deliver(edit self, edit rng: Rng) -> List<Frame> {
+pub fn Wire.deliver(edit self, edit rng: Rng) -> List<Frame> {
   var arriving = List<Frame>()
   for frame in @frames.take() {
     if rng.chance(@loss) { continue }
@@ -23,7 +23,7 @@ fn Wire.deliver(edit self, edit rng: Rng) -> List<Frame> {
 pub type Habit = repeats_all | repeats_first | waits
 
 // Offsets count from the byte after the SYN, and a FIN takes up the one after the last byte.
-data Host {
+pub data Host {
   side: Side,
   habit: Habit,
   text: List<u8>,
@@ -46,7 +46,7 @@ data Host {
 
 fn Host.expected(self) -> Int { @received.size + Int(@has_fin) }
 fn Host.window(self) -> Int { @capacity - (@received.size - @consumed) }
-fn Host.is_done(self) -> Bool { @has_fin and @acked > @text.size }
+pub fn Host.is_done(self) -> Bool { @has_fin and @acked > @text.size }
 
 fn Host.frame(self, kind: Kind, start: Int, payload: [u8] = []) -> Frame {
   Frame {
@@ -59,7 +59,7 @@ fn Host.frame(self, kind: Kind, start: Int, payload: [u8] = []) -> Frame {
   }
 }
 
-fn Host.transmit(edit self, edit rng: Rng, edit wire: Wire) {
+pub fn Host.transmit(edit self, edit rng: Rng, edit wire: Wire) {
   // No update is sent when the window opens, so the peer's probes have to find that out.
   if rng.chance(0.5) { @consumed = rng.between(@consumed, @received.size) }
 
@@ -95,7 +95,7 @@ fn Host.send(self, start: Int, cut: Int, edit wire: Wire) -> Int? {
   end
 }
 
-fn Host.receive(edit self, frame: Frame) {
+pub fn Host.receive(edit self, frame: Frame) {
   start = offset(frame.seq, @peer_first_seq)
   end = start + frame.payload.size
   is_fin = frame.kind is :fin
@@ -145,7 +145,7 @@ fn Truth.stop(edit self, edit box: Middlebox, pairs: model.Pairs, host: Host) {
 }
 
 // A reset stays as far past the bytes in flight, which shows how many the box has taken in.
-fn taken_in(edit box: Middlebox, host: Host, sent: Int) -> Int {
+pub fn taken_in(edit box: Middlebox, host: Host, sent: Int) -> Int {
   far = 1 << 20
   reset = relay(edit box, Frame { ..host.frame(:reset, far), ack: none })[0]
   far - (offset(reset.seq, host.first_seq) - sent)
@@ -169,7 +169,7 @@ fn Truth.check_ack(self, packet: Packet, acknowledge_held: Bool) {
   expect not @tokens.any(token => token.rule is not none and arrived < token.end <= ack)
 }
 
-fn random_host(
+pub fn random_host(
   edit rng: Rng,
   side: Side,
   habit: Habit,
@@ -186,7 +186,7 @@ fn random_host(
   }
 }
 
-fn exchange_syns(edit hosts: [Host], pass: fn(Frame) -> List<Frame> fails Refusal) {
+pub fn exchange_syns(edit hosts: [Host], pass: fn(Frame) -> List<Frame> fails Refusal) {
   hosts[1].send_limit = pass(Frame { ..hosts[0].frame(:syn, -1), ack: none })[0].window
   hosts[0].send_limit = pass(hosts[1].frame(:syn, -1))[0].window
 }
@@ -261,96 +261,6 @@ pub fn converse(
 
 test "each host gets the other's edited stream over a bad network" (seed: u64) {
   converse(seed, each(false, true), each(0, 10, 1000), :repeats_all, relay)
-}
-
-// One box in a row. For each side, it has its rules, the most that it has sent, and where its
-// editing stopped.
-data Hop {
-  box: Middlebox,
-  pairs: [model.Pairs; 2],
-  sent: [Int; 2] = [0, 0],
-  stops: [Int?; 2] = [none, none],
-}
-
-fn Hop.random(edit rng: Rng) -> Hop {
-  pairs = [model.random_pairs(edit rng), model.random_pairs(edit rng)]
-  box = Middlebox.new(
-    from_client: Rules.new(model.borrowed(pairs[0])),
-    from_server: Rules.new(model.borrowed(pairs[1])),
-    max_payload: rng.between(4, 40),
-    acknowledge_held: rng.chance(0.5),
-    max_early: if rng.chance(0.5) { 0 } else { rng.below(100) },
-  )
-
-  Hop { box, pairs }
-}
-
-fn Hop.relay(edit self, frame: Frame, host: Host, should_stop: Bool) -> List<Frame> {
-  side = Int(host.side)
-  if should_stop and @stops[side] is none {
-    @box.stop_editing(host.side)
-    @stops[side] = taken_in(edit @box, host, @sent[side])
-  }
-
-  frames = relay(edit @box, frame)
-  for out in frames {
-    size = out.payload.size + Int(out.kind is :fin)
-    if size > 0 {
-      @sent[side] = max(@sent[side], offset(out.seq, host.first_seq) + size)
-    }
-  }
-
-  frames
-}
-
-fn Hop.edited(self, side: Side, text: [u8]) -> List<u8> {
-  stop = min(@stops[Int(side)] else text.size, text.size)
-  model.output(model.tokens_with_stop(@pairs[Int(side)], text, stop), 0, text.size)
-}
-
-test "each host gets the other's stream through any row of boxes" (seed: u64) {
-  var rng = random.new(seed)
-  (most_loss, stop_chance) = (each(0.0, 0.15), each(0.0, 0.01))
-  var hops = List.filled_by(rng.between(2, 4), _ => Hop.random(edit rng))
-  first_seqs = [u32.wrap(-rng.below(200)), u32.wrap((1 << 31) - rng.below(200))]
-  var hosts = [
-    random_host(edit rng, :client, :repeats_all, hops[0].pairs[0], first_seqs),
-    random_host(edit rng, :server, :repeats_all, hops[hops.size - 1].pairs[1], first_seqs),
-  ]
-
-  // These are the boxes that each side's packets pass, in order.
-  forward = List.filled_by(hops.size, at => at)
-  routes = [forward, forward.reversed()]
-  exchange_syns(edit hosts, syn => {
-    var frames: List<Frame> = [syn]
-    for at in routes[Int(syn.sender)] { frames = relay(edit hops[at].box, frames[0]) }
-    frames
-  })
-
-  var wires =
-    Side.all.map(_ => List.filled_by(hops.size + 1, _ => Wire { loss: most_loss * rng.float() }))
-  for _ in 0..100_000 {
-    if hosts.all(host => host.is_done()) { break }
-    for own, route in routes {
-      hosts[own].transmit(edit rng, edit wires[own][0])
-      for step, at in route {
-        for frame in wires[own][step].deliver(edit rng) {
-          wires[own][step + 1].frames.append(
-            hops[at].relay(frame, hosts[own], rng.chance(stop_chance))
-          )
-        }
-      }
-
-      for frame in wires[own][hops.size].deliver(edit rng) { hosts[1 - own].receive(frame) }
-    }
-  }
-
-  expect hosts.all(host => host.is_done()) and hops.all(hop => hop.box.is_finished())
-  for own, route in routes {
-    var text = hosts[own].text
-    for at in route { text = hops[at].edited(hosts[own].side, text) }
-    expect hosts[1 - own].received == text
-  }
 }
 
 // The highest acknowledgments that a host has sent and been sent, and the last acknowledgment and
