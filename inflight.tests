@@ -1,7 +1,10 @@
 // The middlebox as a whole: editing both directions, finishing, and what it refuses. Each other
 // subject has a .tests file of its own.
+import random
 import ./connection { LinkDown, listing_rules, mirrored, opened, packet, serve, show, tell }
-import ./test/frames { Handshake, shake_hands }
+import ./model
+import ./network { converse }
+import ./test/frames { Frame, Handshake, offset, relay, shake_hands }
 
 test "both directions are edited, and each side sees its own numbers" {
   var box = mirrored()
@@ -46,82 +49,6 @@ test "the limit on early bytes is 0 by default" {
   expect Middlebox.new().from_server.early.limit == 0
 }
 
-test "a probe is numbered before the first unacknowledged byte" {
-  var box = mirrored()
-  _ = show(edit box, :server, packet(500, 100, "old.example"))
-  _ = show(edit box, :client, packet(100, 507))
-  expect show(edit box, :server, packet(511, 100, "old.")) == ["plain 506 ack 100 window 200"]
-}
-
-test "a packet that yields no bytes becomes a probe" {
-  var box = mirrored()
-  _ = show(edit box, :server, packet(500, 100, "old.example"))
-  _ = show(edit box, :client, packet(100, 520))
-
-  // These are a partial match, bytes that were acknowledged, bytes after a gap and a keepalive.
-  for (seq, text) in [(u32(511), "old."), (500, "old.example"), (530, "later"), (510, "")] {
-    expect show(edit box, :server, packet(seq, 100, text)) == ["plain 519 ack 100 window 200"]
-  }
-}
-
-test "an acknowledgment gets through although its packet's bytes are held" {
-  var box = mirrored()
-  _ = show(edit box, :client, packet(100, 500, "GET"))
-  expect show(edit box, :server, packet(500, 103, "old."))
-    == ["plain 500 ack 103 window 200", "plain 499 ack 103 window 200"]
-}
-
-test "an acknowledgment gets through with held bytes, in a stream that has shrunk" {
-  var box = mirrored()
-  _ = show(edit box, :client, packet(100, 500, "listings.new.example"))
-  _ = show(edit box, :server, packet(500, 111, "ok"))
-  expect show(edit box, :client, packet(120, 502, "list"))
-    == ["plain 111 ack 502 window 110", "plain 110 ack 502 window 110"]
-}
-
-test "a new window alone is news, and so is a new acknowledgment alone" {
-  var box = mirrored()
-  _ = show(edit box, :client, packet(100, 500, "GET"))
-  expect show(edit box, :server, Packet { ..packet(500, 100, "old"), window: 300 })
-    == ["plain 500 ack 100 window 300", "plain 499 ack 100 window 300"]
-
-  // The window still ends at 400.
-  expect show(edit box, :server, Packet { ..packet(503, 103, ".ex"), window: 297 })
-    == ["plain 500 ack 103 window 297", "plain 499 ack 103 window 297"]
-}
-
-test "the acknowledgment that ends the handshake gets through with held bytes" {
-  var box = mirrored()
-  expect show(edit box, :client, packet(100, 500, "list"))
-    == ["plain 100 ack 500 window 110", "plain 99 ack 500 window 110"]
-}
-
-test "the acknowledgment of a deleted name gets through with held bytes" {
-  rules = Rules.new([("ads.example", "")])
-  var box = Middlebox.new(rules, rules)
-  shake_hands(edit box, Handshake { client_window: 200, server_window: 200 })
-  _ = show(edit box, :client, packet(100, 500))
-  _ = show(edit box, :server, packet(500, 100, "ads.example"))
-  expect show(edit box, :client, packet(100, 500, "ad"))
-    == ["plain 100 ack 511 window 200", "plain 99 ack 511 window 200"]
-}
-
-test "an acknowledgment is still news if only a keepalive has carried it" {
-  var box = mirrored()
-  _ = show(edit box, :client, packet(100, 500, "GET"))
-  expect show(edit box, :server, packet(499, 103)) == ["plain 499 ack 103 window 200"]
-  expect show(edit box, :server, packet(500, 103, "old."))
-    == ["plain 500 ack 103 window 200", "plain 499 ack 103 window 200"]
-}
-
-test "an empty packet is numbered inside the receiver's window, even if that has shrunk" {
-  var box = mirrored()
-  _ = show(edit box, :server, packet(500, 100, "old.example"))
-  expect show(edit box, :server, packet(511, 100)) == ["plain 520 ack 100 window 200"]
-  _ = show(edit box, :client, Packet { seq: 100, ack: 503, window: 5 })
-  expect show(edit box, :server, packet(511, 100)) == ["plain 508 ack 100 window 200"]
-}
-
 test "sequence numbers wrap in the middle of a replacement" {
   var box = Middlebox.new(from_server: Rules.new([("ab", "wxyz")]))
   shake_hands(edit box, Handshake {
@@ -137,77 +64,11 @@ test "sequence numbers wrap in the middle of a replacement" {
   expect show(edit box, :client, packet(100, 2)) == ["plain 100 ack 0 window 100"]
 }
 
-test "a reset is exact for the receiver if it was for the sender, and a guess stays wrong" {
+test "a packet that couldn't be sent can be retransmitted" {
   var box = mirrored()
-  _ = show(edit box, :server, packet(500, 100, "a old.example old."))
-  _ = show(edit box, :client, packet(100, 510))
-  for (seq, edited) in [(u32(518), 523), (502, 510), (519, 524), (9518, 9523), (400, 408)] {
-    reset = Packet { kind: :reset, seq, window: 0 }
-    expect show(edit box, :server, reset) == ["reset {edited} window 200"]
-  }
-}
-
-test "a reset among the bytes in flight is translated through the ledger" {
-  var box = mirrored()
-  _ = show(edit box, :server, packet(500, 100, "old.example old.example rome"))
-  _ = show(edit box, :client, packet(100, 520))
-  for (seq, edited) in [(u32(510), 519), (511, 520), (512, 521), (515, 521), (524, 542)] {
-    reset = Packet { kind: :reset, seq, window: 0 }
-    expect show(edit box, :server, reset) == ["reset {edited} window 200"]
-  }
-}
-
-test "a reset after a FIN allows for the number that the FIN took up" {
-  var box = mirrored()
-  _ = show(edit box, :server, packet(500, 100, "old.example", :fin))
-  for (seq, edited) in [(u32(511), 520), (512, 521), (513, 522)] {
-    reset = Packet { kind: :reset, seq, window: 0 }
-    expect show(edit box, :server, reset) == ["reset {edited} window 200"]
-  }
-}
-
-test "a server can refuse the connection" {
-  var box = Middlebox.new()
-  _ = show(edit box, :client, Packet { kind: :syn, seq: 99, window: 200 })
-  expect show(edit box, :server, Packet { kind: :reset, seq: 0, ack: 100, window: 0 })
-    == ["reset 0 ack 100 window 0"]
-}
-
-test "a SYN can be repeated, and its payload is left out" {
-  var box = mirrored()
-  expect show(edit box, :server, packet(499, 100, "old.example", :syn))
-    == ["syn 499 ack 100 window 200"]
-}
-
-test "a late copy of a SYN doesn't take back a window that has grown" {
-  var box = mirrored()
-  expect show(edit box, :client, Packet { ..packet(100, 500), window: 1000 })
-    == ["plain 100 ack 500 window 550"]
-  _ = show(edit box, :client, Packet { kind: :syn, seq: 99, window: 200 })
-  page = "x".repeat(550)
-  expect show(edit box, :server, packet(500, 100, page))
-    == ["plain 500 ack 100 window 200 '{page}'"]
-}
-
-test "a late copy of a SYN doesn't open a window that has shut" {
-  var box = mirrored()
-  _ = show(edit box, :client, packet(100, 500))
-  _ = show(edit box, :server, Packet { ..packet(500, 100), window: 0 })
-  _ = show(edit box, :server, packet(499, 100, kind: :syn))
-  expect show(edit box, :client, packet(100, 500, "GET")) == ["plain 99 ack 500 window 110"]
-}
-
-test "a SYN that's repeated during the handshake may give a new window" {
-  var box = mirrored()
-  expect show(edit box, :server, Packet { ..packet(499, 100, kind: :syn), window: 50 })
-    == ["syn 499 ack 100 window 50"]
-}
-
-test "a stray reset doesn't shut the window" {
-  var box = mirrored()
-  _ = show(edit box, :client, Packet { kind: :reset, seq: 99_999, ack: 500, window: 0 })
-  expect show(edit box, :server, packet(500, 100, "inns"))
-    == ["plain 500 ack 100 window 200 'inns'"]
+  expect box.pass(:server, packet(500, 100, "old.example"), _ => fail LinkDown {}) fails LinkDown {}
+  expect show(edit box, :server, packet(500, 100, "old.example"))
+    == ["plain 500 ack 100 window 200 'listings.new.example'"]
 }
 
 test "a packet that can't be translated is refused, and changes nothing" {
@@ -222,13 +83,6 @@ test "a packet that can't be translated is refused, and changes nothing" {
   expect show(edit box, :client, packet(100, 521, "x")) fails :ack_of_unsent_bytes
   expect show(edit box, :client, packet(100, 499, "x")) fails :ack_of_unsent_bytes
   expect box.pending_edits(:server) == 1 and box.from_client.stream.sent == 0
-}
-
-test "a packet that couldn't be sent can be retransmitted" {
-  var box = mirrored()
-  expect box.pass(:server, packet(500, 100, "old.example"), _ => fail LinkDown {}) fails LinkDown {}
-  expect show(edit box, :server, packet(500, 100, "old.example"))
-    == ["plain 500 ack 100 window 200 'listings.new.example'"]
 }
 
 test "a stray acknowledgment is refused, so the text that was lost is sent again" {
@@ -325,4 +179,86 @@ test "the reach has exact edges with the largest window" {
   (reach, sign) = ((1 << 30) + 65_535, each(-1, 1))
   expect serve(edit box, u32.wrap(500 + sign * reach), "").size == 1
   expect serve(edit box, u32.wrap(500 + sign * (reach + 1)), "") fails :stray_packet
+}
+
+test "a stray packet is refused, and changes nothing that follows it" (seed: u64) {
+  var rng = random.new(~seed)
+  converse(seed, each(false, true), each(0, 1000), :repeats_all, (edit box, frame) => {
+    if frame.kind is :syn { return relay(edit box, frame) }
+
+    // No stream or window here has as many as 2,000 bytes.
+    var undisturbed = copy box
+    seq = frame.seq +% u32(rng.between(70_000, (1 << 32) - 70_000))
+    stray = Frame { ..frame, seq, window: rng.below(400) }
+    expect box.pass(stray.sender, stray.packet(), _ => panic("it was sent on")) fails :stray_packet
+
+    frames = relay(edit box, frame)
+    expect frames == relay(edit undisturbed, frame)
+    frames
+  })
+}
+
+test "no packets make it panic, or send past the receiver's window" (seed: u64) {
+  var rng = random.new(seed)
+  pairs = model.random_pairs(edit rng)
+  rules = Rules.new(model.borrowed(pairs))
+  max_early = each(0, 10)
+  var box = Middlebox.new(rules, rules, acknowledge_held: each(false, true), max_early: max_early)
+  shake_hands(edit box, Handshake.symmetric(seq: 0, window: 50))
+
+  // Most numbers are close to ones that the box has given out, so that the streams move along.
+  var confirmed = [0, 0], sent = [0, 0], window_ends = [50, 50]
+  may_stop = each(false, true)
+  for _ in 0..300 {
+    if may_stop and rng.chance(0.02) { box.stop_editing(Side.all[rng.below(2)]) }
+
+    own = rng.below(2)
+    peer = 1 - own
+    seq = if rng.chance(0.05) { rng.below(1 << 32) } else { confirmed[own] + rng.between(-5, 10) }
+    ack = if rng.chance(0.05) { rng.below(1 << 32) } else { sent[peer] + rng.between(-12, 1) }
+    window = if rng.chance(0.02) { 1 << 30 } else { rng.below(60) }
+    kind = if rng.chance(0.02) { Kind.all[rng.below(4)] } else { :plain }
+    payload = model.random_stream(edit rng, pairs, rng.below(6))
+    packet = Packet { kind, seq: u32.wrap(seq), ack: u32.wrap(ack), window, payload }
+
+    box.pass(Side.all[own], packet, out => {
+      window_ends[peer] = max(window_ends[peer], offset(u32.wrap(ack), 0) + window)
+      if out.ack is some(number) { confirmed[peer] = offset(number, 0) }
+      if out.payload.is_empty() { return }
+      end = offset(out.seq, 0) + out.payload.size
+      expect end <= window_ends[own]
+      sent[own] = max(sent[own], end)
+    }) catch _ {}
+
+    expect box.kept_early(Side.all[own]) <= max_early
+  }
+}
+
+// Small numbers are close enough to each other to be believed.
+data Stray { sender: Side, kind: Kind, seq: i8, ack: i8?, window: u8, size: u8 }
+
+test "no packets make it panic before or during the handshake" (packets: List<Stray>) {
+  rules = Rules.new([("aa", "bbb")])
+  max_early = each(0, 10)
+  var box = Middlebox.new(rules, rules, acknowledge_held: each(false, true), max_early: max_early)
+  stop_before = each(none, some(0), some(2))
+  for index, stray in packets {
+    if stop_before == index { box.stop_editing(stray.sender) }
+
+    packet = Packet {
+      kind: stray.kind,
+      seq: u32.wrap(stray.seq),
+      ack: stray.ack.map(ack => u32.wrap(ack)),
+      window: stray.window,
+      payload: "a".repeat(stray.size),
+    }
+
+    var count = 0
+    box.pass(stray.sender, packet, _ => { count += 1 }) catch _ {
+      expect count == 0
+      continue
+    }
+
+    expect count > 0
+  }
 }

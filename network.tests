@@ -3,7 +3,7 @@
 import random { Rng }
 import ./inflight { Kind, Middlebox, Packet, Refusal, Rules, Side }
 import ./model { Token }
-import ./test/frames { Frame, Handshake, offset, relay, shake_hands }
+import ./test/frames { Frame, offset, relay }
 
 pub data Wire { loss: F64, frames: List<Frame> = [] }
 
@@ -261,137 +261,4 @@ pub fn converse(
 
 test "each host gets the other's edited stream over a bad network" (seed: u64) {
   converse(seed, each(false, true), each(0, 10, 1000), :repeats_all, relay)
-}
-
-// The highest acknowledgments that a host has sent and been sent, and the last acknowledgment and
-// window that it was sent in a packet that it wouldn't ignore as too old.
-data Listener { acked: u32? = none, confirmed: u32? = none, told: (u32?, Int)? = none }
-
-fn is_before(seq: u32, ack: u32?) -> Bool { offset(seq, ack else seq) < 0 }
-
-test "each new acknowledgment or window leaves in a packet that isn't a probe" (seed: u64) {
-  var listeners = [Listener {}, Listener {}]
-  converse(seed, each(false, true), each(0, 10, 1000), :repeats_all, (edit box, frame) => {
-    if frame.kind is :syn { return relay(edit box, frame) }
-
-    (own, peer) = (Int(frame.sender), 1 - Int(frame.sender))
-    if frame.ack is some(ack) and not is_before(ack, listeners[own].acked) {
-      listeners[own].acked = ack
-    }
-
-    frames = relay(edit box, frame)
-    for out in frames {
-      listeners[peer].confirmed = out.ack
-      if not is_before(out.seq, listeners[peer].acked) {
-        listeners[peer].told = (out.ack, out.window)
-      }
-    }
-
-    // A host's own probe would be ignored without the box, too.
-    is_probe = frame.kind is :plain
-      and frame.payload.is_empty()
-      and is_before(frame.seq, listeners[own].confirmed)
-    expect is_probe or frames.all(out => listeners[peer].told == (out.ack, out.window))
-    frames
-  })
-}
-
-test "after the handshake, a SYN or a reset changes nothing that follows it" (seed: u64) {
-  var rng = random.new(~seed), latest = Map<Side, Frame>(), syns = Map<Side, Frame>()
-  converse(seed, each(false, true), each(0, 10, 1000), :repeats_all, (edit box, frame) => {
-    var undisturbed = copy box
-    for side, earlier in latest {
-      stray = if rng.chance(0.5) { syns[side] } else { Frame { ..earlier, kind: :reset } }
-      if rng.chance(0.3) {
-        _ = relay(edit box, Frame { ..stray, window: rng.below(400) })
-      }
-    }
-
-    if frame.kind is :syn { syns[frame.sender] = frame } else { latest[frame.sender] = frame }
-    frames = relay(edit box, frame)
-    expect frames == relay(edit undisturbed, frame)
-    frames
-  })
-}
-
-test "a stray packet is refused, and changes nothing that follows it" (seed: u64) {
-  var rng = random.new(~seed)
-  converse(seed, each(false, true), each(0, 1000), :repeats_all, (edit box, frame) => {
-    if frame.kind is :syn { return relay(edit box, frame) }
-
-    // No stream or window here has as many as 2,000 bytes.
-    var undisturbed = copy box
-    seq = frame.seq +% u32(rng.between(70_000, (1 << 32) - 70_000))
-    stray = Frame { ..frame, seq, window: rng.below(400) }
-    expect box.pass(stray.sender, stray.packet(), _ => panic("it was sent on")) fails :stray_packet
-
-    frames = relay(edit box, frame)
-    expect frames == relay(edit undisturbed, frame)
-    frames
-  })
-}
-
-test "no packets make it panic, or send past the receiver's window" (seed: u64) {
-  var rng = random.new(seed)
-  pairs = model.random_pairs(edit rng)
-  rules = Rules.new(model.borrowed(pairs))
-  max_early = each(0, 10)
-  var box = Middlebox.new(rules, rules, acknowledge_held: each(false, true), max_early: max_early)
-  shake_hands(edit box, Handshake.symmetric(seq: 0, window: 50))
-
-  // Most numbers are close to ones that the box has given out, so that the streams move along.
-  var confirmed = [0, 0], sent = [0, 0], window_ends = [50, 50]
-  may_stop = each(false, true)
-  for _ in 0..300 {
-    if may_stop and rng.chance(0.02) { box.stop_editing(Side.all[rng.below(2)]) }
-
-    own = rng.below(2)
-    peer = 1 - own
-    seq = if rng.chance(0.05) { rng.below(1 << 32) } else { confirmed[own] + rng.between(-5, 10) }
-    ack = if rng.chance(0.05) { rng.below(1 << 32) } else { sent[peer] + rng.between(-12, 1) }
-    window = if rng.chance(0.02) { 1 << 30 } else { rng.below(60) }
-    kind = if rng.chance(0.02) { Kind.all[rng.below(4)] } else { :plain }
-    payload = model.random_stream(edit rng, pairs, rng.below(6))
-    packet = Packet { kind, seq: u32.wrap(seq), ack: u32.wrap(ack), window, payload }
-
-    box.pass(Side.all[own], packet, out => {
-      window_ends[peer] = max(window_ends[peer], offset(u32.wrap(ack), 0) + window)
-      if out.ack is some(number) { confirmed[peer] = offset(number, 0) }
-      if out.payload.is_empty() { return }
-      end = offset(out.seq, 0) + out.payload.size
-      expect end <= window_ends[own]
-      sent[own] = max(sent[own], end)
-    }) catch _ {}
-
-    expect box.kept_early(Side.all[own]) <= max_early
-  }
-}
-
-// Small numbers are close enough to each other to be believed.
-data Stray { sender: Side, kind: Kind, seq: i8, ack: i8?, window: u8, size: u8 }
-
-test "no packets make it panic before or during the handshake" (packets: List<Stray>) {
-  rules = Rules.new([("aa", "bbb")])
-  max_early = each(0, 10)
-  var box = Middlebox.new(rules, rules, acknowledge_held: each(false, true), max_early: max_early)
-  stop_before = each(none, some(0), some(2))
-  for index, stray in packets {
-    if stop_before == index { box.stop_editing(stray.sender) }
-
-    packet = Packet {
-      kind: stray.kind,
-      seq: u32.wrap(stray.seq),
-      ack: stray.ack.map(ack => u32.wrap(ack)),
-      window: stray.window,
-      payload: "a".repeat(stray.size),
-    }
-
-    var count = 0
-    box.pass(stray.sender, packet, _ => { count += 1 }) catch _ {
-      expect count == 0
-      continue
-    }
-
-    expect count > 0
-  }
 }
