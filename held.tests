@@ -251,7 +251,35 @@ test "with held bytes acknowledged, a host needn't repeat more than one packet" 
   converse(seed, true, each(0, 10, 1000), each(Habit.repeats_first, Habit.waits), relay)
 }
 
+// Runs a whole connection, and returns whether any host's probe brought owed bytes with it.
+fn converse_and_watch_probes(seed: u64, habit: Habit) -> Bool {
+  var has_brought_bytes = false
+  converse(seed, true, 0, habit, (edit box, frame) => {
+    frames = relay(edit box, frame)
+    is_empty = frame.kind is :plain and frame.payload.is_empty()
+    if is_empty and frames.any(out => not out.payload.is_empty()) { has_brought_bytes = true }
+    frames
+  })
+
+  has_brought_bytes
+}
+
+// If the receiver's window shrinks after held bytes were acknowledged, the sender can be left with
+// an offer of zero, and then it only probes. That's rare, so connections are run until it happens.
 test "a host that's left with no room while bytes are owed still gets through" {
+  habit = each(Habit.all)
+  var count = 0
+  for seed in 0..5000 {
+    count += Int(converse_and_watch_probes(u64(seed), habit))
+    if count == 3 { break }
+  }
+
+  expect count == 3
+}
+
+// Generated tests found these two seeds, whose connections hung before a probe brought owed bytes.
+// They only mean that while `converse` draws the same numbers, so the test above doesn't use them.
+test "the connections that once hung in that way still get through" {
   converse(12884901891, true, 0, :repeats_all, relay)
   converse(5382, true, 0, each(Habit.repeats_first, Habit.waits), relay)
 }

@@ -234,27 +234,27 @@ test "no packets make it panic, or send past the receiver's window" (seed: u64) 
   }
 }
 
-// Small numbers are close enough to each other to be believed.
-data Stray { sender: Side, kind: Kind, seq: i8, ack: i8?, window: u8, size: u8 }
+// A generated packet. Its numbers are small, so that they're close enough to be believed.
+data SmallPacket { sender: Side, kind: Kind, seq: i8, ack: i8?, window: u8, size: u8 }
 
-test "no packets make it panic before or during the handshake" (packets: List<Stray>) {
+test "no packets make it panic before or during the handshake" (packets: List<SmallPacket>) {
   rules = Rules.new([("aa", "bbb")])
   max_early = each(0, 10)
   var box = Middlebox.new(rules, rules, acknowledge_held: each(false, true), max_early: max_early)
   stop_before = each(none, some(0), some(2))
-  for index, stray in packets {
-    if stop_before == index { box.stop_editing(stray.sender) }
+  for index, small in packets {
+    if stop_before == index { box.stop_editing(small.sender) }
 
     packet = Packet {
-      kind: stray.kind,
-      seq: u32.wrap(stray.seq),
-      ack: stray.ack.map(ack => u32.wrap(ack)),
-      window: stray.window,
-      payload: "a".repeat(stray.size),
+      kind: small.kind,
+      seq: u32.wrap(small.seq),
+      ack: small.ack.map(ack => u32.wrap(ack)),
+      window: small.window,
+      payload: "a".repeat(small.size),
     }
 
     var count = 0
-    box.pass(stray.sender, packet, _ => { count += 1 }) catch _ {
+    box.pass(small.sender, packet, _ => { count += 1 }) catch _ {
       expect count == 0
       continue
     }

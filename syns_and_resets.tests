@@ -71,7 +71,7 @@ test "a server can refuse the connection" {
     == ["reset 0 ack 100 window 0"]
 }
 
-test "a stray reset doesn't shut the window" {
+test "a reset with a wrong number doesn't shut the window" {
   var box = mirrored()
   _ = show(edit box, :client, Packet { kind: :reset, seq: 99_999, ack: 500, window: 0 })
   expect show(edit box, :server, packet(500, 100, "inns"))
@@ -83,9 +83,9 @@ test "after the handshake, a SYN or a reset changes nothing that follows it" (se
   converse(seed, each(false, true), each(0, 10, 1000), :repeats_all, (edit box, frame) => {
     var undisturbed = copy box
     for side, earlier in latest {
-      stray = if rng.chance(0.5) { syns[side] } else { Frame { ..earlier, kind: :reset } }
+      extra = if rng.chance(0.5) { syns[side] } else { Frame { ..earlier, kind: :reset } }
       if rng.chance(0.3) {
-        _ = relay(edit box, Frame { ..stray, window: rng.below(400) })
+        _ = relay(edit box, Frame { ..extra, window: rng.below(400) })
       }
     }
 
