@@ -20,6 +20,27 @@ test "both directions are edited, and each side sees its own numbers" {
   expect box.pending_edits(:server) == 0 and box.is_finished()
 }
 
+test "names match as exact bytes, anywhere" {
+  var box = opened()
+  expect serve(edit box, 500, "gold.example OLD.example.")
+    == ["500:glistings.new.example OLD.example."]
+  expect tell(edit box, 534) == (525, 550)
+}
+
+test "every feature works at once" {
+  var box =
+    opened(more: [("old.example.org", "org.new.example")], acknowledge_held: true, max_early: 100)
+  expect serve(edit box, 500, "see old.example.o") == ["500:see "]
+  expect tell(edit box, 504).0 == 514
+  expect serve(edit box, 519, " old.example", :fin) == ["503:"] and box.kept_early(:server) == 12
+
+  box.stop_editing(:server)
+  expect serve(edit box, 512, "??e.org") == ["504:listings.new.example.org old.example$"]
+  expect box.kept_early(:server) == 0
+  expect tell(edit box, 523).0 == 514
+  expect tell(edit box, 541).0 == 532
+}
+
 test "the connection isn't finished until both FINs are acknowledged" {
   (first, second) = each((Side.client, Side.server), (Side.server, Side.client))
   (own, other) = if first is :client { (u32(100), u32(500)) } else { (u32(500), u32(100)) }
@@ -129,12 +150,36 @@ test "after a FIN, the reach counts from the number that follows it" {
   expect serve(edit box, 502 + 66_085, "") fails :stray_packet
 }
 
+test "the reach has exact edges with the largest window" {
+  var box = Middlebox.new()
+  shake_hands(edit box, Handshake { client_window: 1 << 30 })
+  _ = serve(edit box, 500, "")
+
+  (reach, sign) = ((1 << 30) + 65_535, each(-1, 1))
+  expect serve(edit box, u32.wrap(500 + sign * reach), "").size == 1
+  expect serve(edit box, u32.wrap(500 + sign * (reach + 1)), "") fails :stray_packet
+}
+
+test "a stray packet's refusal says what's wrong" {
+  expect "{Refusal.stray_packet}"
+    == "the packet is numbered too far from the next byte that's needed"
+}
+
 test "the other refusals come first, and a SYN or a reset is never stray" {
   var fresh = Middlebox.new(), box = opened()
   expect show(edit fresh, :client, packet(2_000_000_000, 500)) fails :no_handshake
   expect show(edit box, :client, packet(2_000_000_000, 501)) fails :ack_of_unsent_bytes
   expect show(edit box, :client, packet(2_000_000_000, 500, kind: :syn)) fails :different_connection
   expect serve(edit box, 2_000_000_000, "", :reset) == ["2000000000:"]
+}
+
+test "an offer can be larger than the receiver's window, once names have shrunk" {
+  var box = Middlebox.new(from_server: Rules.new([("listings.old.example", "n.example")]))
+  shake_hands(edit box, Handshake { client_window: 65_535 })
+  _ = serve(edit box, 500, "")
+
+  expect serve(edit box, 500, "listings.old.example".repeat(50)) == ["500:{"n.example".repeat(50)}"]
+  expect tell(edit box, 509, 65_535) == (520, 66_074)
 }
 
 test "duplicate acknowledgments reach the sender with one window" {
@@ -169,16 +214,6 @@ test "a repeated acknowledgment gets a fresh offer if its window or the sender's
   expect tell(edit box, 600) == (600, 550)
   _ = serve(edit box, 600, "ads.example{"x".repeat(100)}")
   expect tell(edit box, 600) == (611, 595)
-}
-
-test "the reach has exact edges with the largest window" {
-  var box = Middlebox.new()
-  shake_hands(edit box, Handshake { client_window: 1 << 30 })
-  _ = serve(edit box, 500, "")
-
-  (reach, sign) = ((1 << 30) + 65_535, each(-1, 1))
-  expect serve(edit box, u32.wrap(500 + sign * reach), "").size == 1
-  expect serve(edit box, u32.wrap(500 + sign * (reach + 1)), "") fails :stray_packet
 }
 
 test "a stray packet is refused, and changes nothing that follows it" (seed: u64) {

@@ -85,6 +85,17 @@ test "a name can't be empty or have two replacements" {
   expect Rules.new([("ab", "x"), ("a", "y"), ("ab", "z")]) fails :repeated_name(2)
 }
 
+fn failure_text(pairs: [(Str, Str)]) -> Text {
+  _ = Rules.new(pairs) catch e { return "{e}" }
+  panic("the rules were accepted")
+}
+
+test "a failure says which rule is wrong" {
+  expect failure_text([("a", "b"), ("", "c")]) == "rule 1 has an empty name"
+  expect failure_text([("ab", "x"), ("a", "y"), ("ab", "z")])
+    == "rule 2 has the same name as an earlier one"
+}
+
 // Whether two rules are refused, if their names and replacements add up to this many bytes.
 fn is_too_large(total: Int) -> Bool {
   large = Rule { name: ['a'], replacement: List.filled(total - 4, u8(0)) }

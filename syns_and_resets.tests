@@ -1,9 +1,32 @@
 // SYNs and resets, which pass through a box without their payloads.
 import random
-import ./connection { mirrored, packet, show }
+import ./connection { listing_rules, mirrored, opened, packet, serve, show }
 import ./inflight { Middlebox, Packet, Side }
 import ./network { converse }
-import ./test/frames { Frame, relay }
+import ./test/frames { Frame, Handshake, relay, shake_hands }
+
+test "both ends can open at once" {
+  var box = Middlebox.new(from_server: listing_rules())
+  from_server = Packet { kind: :syn, seq: 499, window: 1000 }
+  from_client = Packet { kind: :syn, seq: 99, window: 1000 }
+  expect show(edit box, :server, from_server) == ["syn 499 window 1000"]
+  expect show(edit box, :client, from_client) == ["syn 99 window 550"]
+  expect show(edit box, :server, Packet { ..from_server, ack: 100 })
+    == ["syn 499 ack 100 window 1000"]
+  expect show(edit box, :client, Packet { ..from_client, ack: 500 })
+    == ["syn 99 ack 500 window 550"]
+  expect serve(edit box, 500, "old.example") == ["500:listings.new.example"]
+}
+
+test "a handshake that starts over with a new number is refused, and the first one still stands" {
+  var box = Middlebox.new(from_server: listing_rules())
+  shake_hands(edit box)
+  expect show(edit box, :client, Handshake {}.syn(:client)) == ["syn 99 window 550"]
+
+  new_syn = Handshake { server_seq: 9000 }.syn(:server)
+  expect box.pass(:server, new_syn, _ => panic("it was sent on")) fails :different_connection
+  expect serve(edit box, 500, "hi") == ["500:hi"]
+}
 
 test "a SYN can be repeated, and its payload is left out" {
   var box = mirrored()
@@ -62,6 +85,14 @@ test "a reset after a FIN allows for the number that the FIN took up" {
     reset = Packet { kind: :reset, seq, window: 0 }
     expect show(edit box, :server, reset) == ["reset {edited} window 200"]
   }
+}
+
+test "a reset doesn't release held bytes, or close the box" {
+  var box = opened()
+  expect serve(edit box, 500, "hello") == ["500:hell"]
+  expect serve(edit box, 505, "", :reset) == ["504:"]
+  expect box.held(:server) == "o" and not box.is_finished()
+  expect serve(edit box, 505, "!") == ["504:o!"]
 }
 
 test "a server can refuse the connection" {
