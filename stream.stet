@@ -41,7 +41,7 @@ pub type Stream {
   pub readonly told: Int = 0,
   // The search as it was when held bytes were last acknowledged. Its undecided bytes include all
   // that are owed.
-  kept: Search = Search.new(),
+  owed_search: Search = Search.new(),
   // Where the receiver's window ends, as an edited offset, and where the one that the sender is
   // offered ends, as an original offset.
   pub readonly window_end: Int = 0,
@@ -65,9 +65,9 @@ pub type Stream {
 
   // The sender is told just what's confirmed, or else a little more that has no whole name in it.
   claim @owes_no_name(@text())
-  claim @rules.can_resume(@kept) and @kept.text.is_prefix_of(@text())
+  claim @rules.can_resume(@owed_search) and @owed_search.text.is_prefix_of(@text())
 
-  // Held edits are only kept from a stop until their bytes are released.
+  // There are only held edits from a stop until their bytes are released.
   claim (@stopped_at is some(at) and @history().settled < at)
     or (@held_edits.pending().is_empty() and @held_edits.shift == 0)
 
@@ -170,32 +170,33 @@ pub fn Stream.forward(edit self, segment: Segment) -> Outgoing? {
   if segment.start > @received() { return none }
 
   // Owed bytes go out as one with a segment that they lead into.
-  (before, start, split) = if @owes_bytes() and @leads_into(segment) {
-    (@kept, @confirmed, @told)
-  } else {
-    (@search, max(min(segment.start, @settled()), @confirmed), max(segment.start, @told))
-  }
-
+  is_after_owed = @owes_bytes() and @leads_into(segment)
+  recalled = if is_after_owed { @recall_owed() } else { @recall_held_before(segment) }
   @read(segment)
-  end = min(max(segment.end(), split), @settled())
+  end = min(max(segment.end(), recalled.end), @settled())
 
   // Whatever the receiver has no room for goes unacknowledged, so the sender will send it again.
   full_end = @ledger.edited_end(end)
   new_end = min(full_end, @window_end)
-  new_start = if start < end { max(@ledger.edited_start(start), @acked) } else { new_end }
+  new_start = if recalled.start < end {
+    max(@ledger.edited_start(recalled.start), @acked)
+  } else {
+    new_end
+  }
+
   is_last = @is_ended_by(segment) and new_end == full_end and not @is_finished()
   if new_start >= new_end and not is_last { return none }
 
   @sent = max(@sent, new_end + Int(is_last))
-  source = Source { held: @rules.undecided(before), held_end: before.position, split, segment }
-  in_segment = source.find_unedited(@ledger, new_start, new_end)
+  in_segment = segment.find_unedited(recalled.end, @ledger, new_start, new_end)
   if in_segment is none {
+    source = Source { recalled, segment }
     source.write_edited(edit @buffer, @ledger, @rules, new_start, new_end, proof_only(@text()))
   }
 
   outgoing = Outgoing { start: new_start, end: new_end, is_last, in_segment }
   prove 0 <= new_start <= new_end <= @history().edited().size
-  prove if segment.repeats(@text(), split) {
+  prove if segment.repeats(@text(), recalled.end) {
     @bytes_of(segment, outgoing) == @history().edited()[new_start..new_end]
   } by {
     prove are_rebuilt(@ledger, @list(), @text(), new_start, @bytes_of(segment, outgoing))
@@ -290,7 +291,7 @@ pub fn Stream.acknowledge_held(edit self) {
   claim @differs_only_in_told(old self) and @has_told_held(old @told)
 
   if not @acknowledges_held or @confirmed != @settled() { return }
-  @kept = @search
+  @owed_search = @search
   @told = max(@told, @confirmed + @rules.name_free_size(@search))
 }
 
@@ -343,6 +344,17 @@ fn Stream.produced(self) -> Int { @settled() + @ledger.shift }
 pub fn Stream.next_needed(self) -> Int { @received() + Int(@has_ended) }
 
 fn Stream.owes_bytes(self) -> Bool { @confirmed < @told }
+
+fn Stream.recall_owed(self) -> Recalled {
+  Recalled { start: @confirmed, end: @told, search: @owed_search }
+}
+
+// The held bytes that a segment doesn't repeat. It may release them, so this has to be called
+// before it's read.
+fn Stream.recall_held_before(self, segment: Segment) -> Recalled {
+  start = max(min(segment.start, @settled()), @confirmed)
+  Recalled { start, end: max(segment.start, @told), search: @search }
+}
 
 // Whether no edited byte lies between what the owed bytes became and what a segment does.
 fn Stream.leads_into(self, segment: Segment) -> Bool {
@@ -458,45 +470,57 @@ fn record(edit ledger: Ledger, rules: Rules, found: [Match], change: ProofOnly<C
   proof text_grows(ledger, history, change.after, change.confirmed, change.acked)
 }
 
-// The original bytes that are at hand. Those before `split` are taken from some that are or were
-// held back, and the rest from a segment. That's never read at offsets that the sender has been
-// told of, since a TCP keepalive may have junk there.
-data Source { held: [u8], held_end: Int, split: Int, segment: Segment }
+// The original bytes at start..end, which go out ahead of a segment's own. They're held or owed, so
+// they were undecided in this search, and their text is read from the name that they begin.
+data Recalled { start: Int, end: Int, search: Search }
 
-fn Source.copy_to(self, edit buffer: List<u8>, start: Int, end: Int, text: ProofOnly<List<u8>>) {
+// The original bytes that are at hand: some that are recalled, and after those a segment's. That's
+// never read at offsets that the sender has been told of, since a keepalive may have junk there.
+data Source { recalled: Recalled, segment: Segment }
+
+fn Source.copy_to(
+  self,
+  edit buffer: List<u8>,
+  rules: Rules,
+  start: Int,
+  end: Int,
+  text: ProofOnly<List<u8>>,
+) {
   claim buffer.size == old buffer.size + (end - start) and (old buffer).is_prefix_of(buffer)
-  claim if @repeats(text) {
+  claim if @repeats(rules, text) {
     every at in start..end {
       if text.get(at) is some(byte) { buffer[old buffer.size + (at - start)] == byte }
     }
   }
 
-  split = @split.clamp(start, end)
-  held_start = @held_end - @held.size
-  if start < split { buffer.extend(@held[start - held_start..split - held_start]) }
+  split = @recalled.end.clamp(start, end)
+  if start < split {
+    undecided = rules.undecided(@recalled.search)
+    first = @recalled.search.position - undecided.size
+    buffer.extend(undecided[start - first..split - first])
+  }
+
   if split < end {
     buffer.extend(@segment.bytes[split - @segment.start..end - @segment.start])
   }
 }
 
-// Where the bytes between two edited offsets are in the segment, if they're simply a part of it.
-// Most segments have no name in them, and this saves copying those.
-fn Source.find_unedited(self, ledger: Ledger, new_start: Int, new_end: Int) -> Int? {
+// Where the bytes between two edited offsets are in the segment, if they're simply a part of it
+// from the original offset `first` on. Most segments have no name in them, and this saves copying
+// those.
+fn Segment.find_unedited(self, first: Int, ledger: Ledger, new_start: Int, new_end: Int) -> Int? {
   claim if result is some(at) {
-    0 <= at <= @segment.bytes.size - (new_end - new_start)
-      and @split <= @segment.start + at
+    0 <= at <= @bytes.size - (new_end - new_start)
+      and first <= @start + at
       and every k in 0..new_end - new_start {
-        ledger.origin(new_start + k) == :original(@segment.start + at + k)
+        ledger.origin(new_start + k) == :original(@start + at + k)
       }
   }
 
   if ledger.after(new_start).first() is some(next) and next.new_start < new_end { return none }
   start = ledger.original(new_start)
-  if start < max(@split, @segment.start) or start + (new_end - new_start) > @segment.end() {
-    return none
-  }
-
-  start - @segment.start
+  if start < max(first, @start) or start + (new_end - new_start) > @end() { return none }
+  start - @start
 }
 
 // Fills the buffer with the bytes between two edited offsets.
@@ -512,7 +536,7 @@ fn Source.write_edited(
   proved require new_start <= new_end
 
   claim buffer.size == new_end - new_start
-  claim if @repeats(text) { are_rebuilt(ledger, rules.list(), text, new_start, buffer) }
+  claim if @repeats(rules, text) { are_rebuilt(ledger, rules.list(), text, new_start, buffer) }
 
   buffer.clear()
   var at = new_start, shift = ledger.shift
@@ -520,7 +544,9 @@ fn Source.write_edited(
   for done, next in edits {
     invariant shift == ledger.shift and buffer.size == at - new_start
     invariant at == if done == 0 { new_start } else { min(edits[done - 1].new_end, new_end) }
-    invariant if @repeats(text) { are_rebuilt(ledger, rules.list(), text, new_start, buffer) }
+    invariant if @repeats(rules, text) {
+      are_rebuilt(ledger, rules.list(), text, new_start, buffer)
+    }
 
     if next.new_start >= new_end {
       shift = next.new_start - next.start
@@ -528,7 +554,7 @@ fn Source.write_edited(
     }
 
     if at < next.new_start {
-      @copy_to(edit buffer, next.start - (next.new_start - at), next.start, text)
+      @copy_to(edit buffer, rules, next.start - (next.new_start - at), next.start, text)
       at = next.new_start
     }
 
@@ -537,5 +563,5 @@ fn Source.write_edited(
     at = stop
   }
 
-  @copy_to(edit buffer, at - shift, new_end - shift, text)
+  @copy_to(edit buffer, rules, at - shift, new_end - shift, text)
 }

@@ -63,7 +63,7 @@ pub spec fn Stream.has_told_held(self, told_before: Int) -> Bool {
 pub spec fn Stream.differs_only_in_told(self, before: Stream) -> Bool {
   identical(self, before)
     or (before.acknowledges_held
-      and identical(before, Stream { ..self, told: before.told, kept: before.kept }))
+      and identical(before, Stream { ..self, told: before.told, owed_search: before.owed_search }))
 }
 
 // Whether an edited byte comes from one that's owed and decided, or comes before those.
