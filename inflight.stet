@@ -387,8 +387,7 @@ fn Direction.forward<E>(
   deliver(Packet { ..header, kind: :plain, seq: @seq_at(@stream.position_of_probe()) }, send)
 }
 
-// Sends what the owed bytes became, and returns whether there was any of that to send. They go with
-// any segment that follows them, even an empty one.
+// Sends what the owed bytes became, and returns whether there was any of that to send.
 fn Direction.send_owed<E>(
   edit self,
   header: Packet,
@@ -406,7 +405,9 @@ fn Direction.send_owed<E>(
 
   claim if succeeds { @has_sent_owed() and @has_reported_sending(old self, result) } except [send]
 
-  @send_edited(Segment { start: @stream.told, bytes: [] }, header, max_payload, send)
+  start = @stream.forward_owed() else return false
+  @send_in_parts(@stream.owed_output(start), header, max_payload, send)
+  true
 }
 
 // Takes in a segment, and returns whether the receiver was sent anything for it.
@@ -419,7 +420,6 @@ fn Direction.send_edited<E>(
 ) -> Bool fails E {
   claim @stream.sent >= (old @stream).sent
   claim @stream.has_taken_in(old @stream, segment)
-  claim if segment.is_blank() { @stream.differs_only_in_sent(old @stream) }
   claim every whole: List<u8> {
     if (old @stream).may_be(whole) and segment.is_part_of(whole, @stream.told) {
       @stream.may_be(whole)

@@ -164,8 +164,6 @@ pub fn Stream.forward(edit self, segment: Segment) -> Outgoing? {
     if @is_owed_with(old self, segment, at) { result is some(out) and out.start <= at < out.end }
   }
 
-  claim if segment.is_blank() { @differs_only_in_sent(old self) }
-
   // The missing bytes may hold names, so nothing after a gap can be numbered.
   if segment.start > @received() { return none }
 
@@ -173,18 +171,9 @@ pub fn Stream.forward(edit self, segment: Segment) -> Outgoing? {
   is_after_owed = @owes_bytes() and @leads_into(segment)
   recalled = if is_after_owed { @recall_owed() } else { @recall_held_before(segment) }
   @read(segment)
-  end = min(max(segment.end(), recalled.end), @settled())
 
-  // Whatever the receiver has no room for goes unacknowledged, so the sender will send it again.
-  full_end = @ledger.edited_end(end)
-  new_end = min(full_end, @window_end)
-  new_start = if recalled.start < end {
-    max(@ledger.edited_start(recalled.start), @acked)
-  } else {
-    new_end
-  }
-
-  is_last = @is_ended_by(segment) and new_end == full_end and not @is_finished()
+  (new_start, new_end) = @sendable(recalled.start, max(segment.end(), recalled.end))
+  is_last = @is_ended_by(segment) and new_end == @produced() and not @is_finished()
   if new_start >= new_end and not is_last { return none }
 
   @sent = max(@sent, new_end + Int(is_last))
@@ -205,15 +194,6 @@ pub fn Stream.forward(edit self, segment: Segment) -> Outgoing? {
   outgoing
 }
 
-// Whether `forward` would leave out owed bytes that should go with a segment, since bytes that
-// aren't at hand lie between the two.
-pub fn Stream.owes_bytes_before(self, segment: Segment) -> Bool {
-  @owes_bytes() and segment.start <= @received() and not @leads_into(segment)
-}
-
-// Whether bytes are owed while the sender has no room for a payload that they could go with.
-pub fn Stream.owes_bytes_without_room(self) -> Bool { @owes_bytes() and @offered_end <= @told }
-
 pub fn Stream.output(self, segment: Segment, outgoing: Outgoing) -> Segment {
   claim result.bytes == @bytes_of(segment, outgoing)
   claim result.start == outgoing.start and result.is_last == outgoing.is_last
@@ -222,6 +202,54 @@ pub fn Stream.output(self, segment: Segment, outgoing: Outgoing) -> Segment {
   bytes = if in_segment is some(at) { segment.bytes[at..at + (end - start)] } else { @buffer[..] }
   Segment { start, bytes, is_last }
 }
+
+// Works out what the owed bytes became, with no segment to go with. If the receiver should get any
+// of that, this returns its edited offset, for `owed_output`. It releases no held bytes.
+pub fn Stream.forward_owed(edit self) -> Int? {
+  proved require @confirmed < @told
+
+  claim @differs_only_in_sent(old self)
+  claim if result is some(start) {
+    @acked <= start < start + @buffer.size <= @window_end
+      and @sent == max(old @sent, start + @buffer.size)
+  } else {
+    @sent == old @sent
+  }
+
+  // The receiver gets the right bytes, and all of them that it has room for.
+  claim every whole: List<u8> {
+    if @may_be(whole) {
+      if result is some(start) { appears_at(@edited_form(whole), @buffer, start) }
+    }
+  } by {
+    replacing.is_final_until(@history(), @stopped_at, @has_ended, whole, 0)
+  }
+
+  claim every at in @acked..@window_end {
+    if @owes(at) { result is some(start) and start <= at < start + @buffer.size }
+  }
+
+  (start, end) = @sendable(@confirmed, @told)
+  if start >= end { return none }
+
+  @sent = max(@sent, end)
+  source = Source { recalled: @recall_owed(), segment: none }
+  source.write_edited(edit @buffer, @ledger, @rules, start, end, proof_only(@text()))
+  prove 0 <= start <= end <= @history().edited().size
+  prove @buffer == @history().edited()[start..end]
+  start
+}
+
+pub fn Stream.owed_output(self, start: Int) -> Segment { Segment { start, bytes: @buffer } }
+
+// Whether `forward` would leave out owed bytes that should go with a segment, since bytes that
+// aren't at hand lie between the two.
+pub fn Stream.owes_bytes_before(self, segment: Segment) -> Bool {
+  @owes_bytes() and segment.start <= @received() and not @leads_into(segment)
+}
+
+// Whether bytes are owed while the sender has no room for a payload that they could go with.
+pub fn Stream.owes_bytes_without_room(self) -> Bool { @owes_bytes() and @offered_end <= @told }
 
 // Takes in the receiver's acknowledgment of all that comes before an edited offset, and the window
 // that follows it.
@@ -343,6 +371,15 @@ fn Stream.produced(self) -> Int { @settled() + @ledger.shift }
 // The original offset after all that has been taken in, including the end of the stream.
 pub fn Stream.next_needed(self) -> Int { @received() + Int(@has_ended) }
 
+// The edited offsets of what some original bytes became, as far as that's settled, unacknowledged
+// and inside the receiver's window. The sender will repeat whatever the receiver has no room for.
+fn Stream.sendable(self, start: Int, end: Int) -> (Int, Int) {
+  settled_end = min(end, @settled())
+  new_end = min(@ledger.edited_end(settled_end), @window_end)
+  if start >= settled_end { return (new_end, new_end) }
+  (max(@ledger.edited_start(start), @acked), new_end)
+}
+
 fn Stream.owes_bytes(self) -> Bool { @confirmed < @told }
 
 fn Stream.recall_owed(self) -> Recalled {
@@ -372,7 +409,6 @@ fn Stream.read(edit self, segment: Segment) {
   proved require segment.start <= @search.position
 
   claim @has_taken_in(old self, segment)
-  claim if segment.is_blank() { identical(self, old self) }
   claim @history().follows((old self).history()) and (old self).text().is_prefix_of(@text())
   claim every whole: List<u8> {
     if (old self).may_be(whole) and segment.is_part_of(whole, @told) { @may_be(whole) }
@@ -412,14 +448,12 @@ fn Stream.read_unedited(edit self, segment: Segment) {
   proved require segment.start <= @search.position and @stopped_at is not none and not @has_ended
 
   claim @has_taken_in(old self, segment)
-  claim if segment.is_blank() { identical(self, old self) }
   claim @history().follows((old self).history()) and (old self).text().is_prefix_of(@text())
   claim every whole: List<u8> {
     if (old self).may_be(whole) and segment.is_part_of(whole, @told) { @may_be(whole) }
   }
 
-  // An empty segment only asks for owed bytes, as a probe does, and mustn't release held ones.
-  if segment.end() < @received() or (segment.bytes.is_empty() and not segment.is_last) { return }
+  if segment.end() < @received() { return }
 
   if not @held().is_empty() {
     spec before = @history()
@@ -474,9 +508,10 @@ fn record(edit ledger: Ledger, rules: Rules, found: [Match], change: ProofOnly<C
 // they were undecided in this search, and their text is read from the name that they begin.
 data Recalled { start: Int, end: Int, search: Search }
 
-// The original bytes that are at hand: some that are recalled, and after those a segment's. That's
-// never read at offsets that the sender has been told of, since a keepalive may have junk there.
-data Source { recalled: Recalled, segment: Segment }
+// The original bytes that are at hand: some that are recalled, and after those any segment's.
+// That's never read at offsets that the sender has been told of, since a keepalive may have junk
+// there.
+data Source { recalled: Recalled, segment: Segment? }
 
 fn Source.copy_to(
   self,
@@ -501,7 +536,8 @@ fn Source.copy_to(
   }
 
   if split < end {
-    buffer.extend(@segment.bytes[split - @segment.start..end - @segment.start])
+    segment = @segment else panic("without a segment, only recalled bytes go out")
+    buffer.extend(segment.bytes[split - segment.start..end - segment.start])
   }
 }
 

@@ -104,6 +104,14 @@ test "owed bytes go out with a segment that repeats them or follows them" {
   expect stream.send(13, "late") == ""
 }
 
+test "owed bytes can go out alone, but that releases none that are held" {
+  var stream = owing()
+  stream.stop_editing()
+  expect stream.forward_owed() is none and stream.held() == "old.ex"
+  _ = stream.send(10, "it")
+  expect stream.forward_owed() == 4 and stream.owed_output(4).bytes == "old.ex"
+}
+
 test "a name that starts in owed bytes goes out with any part of it, or with what follows it" {
   var stream = owing()
   expect stream.send(10, "am") == ""

@@ -49,7 +49,7 @@ spec fn Segment.repeats(self, text: [u8], first: Int) -> Bool {
 spec fn Source.repeats(self, rules: Rules, text: [u8]) -> Bool {
   rules.can_resume(@recalled.search)
     and @recalled.search.text.is_prefix_of(text)
-    and @segment.repeats(text, @recalled.end)
+    and if @segment is some(segment) { segment.repeats(text, @recalled.end) }
 }
 
 // What a search has just added to a stream's history.

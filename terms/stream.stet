@@ -14,8 +14,6 @@ pub spec fn has_bytes_of(whole: [u8], bytes: [u8], start: Int, told: Int) -> Boo
   }
 }
 
-pub spec fn Segment.is_blank(self) -> Bool { @bytes.is_empty() and not @is_last }
-
 pub spec fn Stream.list(self) -> [Rule] { @rules.list() }
 
 // The sender's bytes that have been taken in.
@@ -175,11 +173,10 @@ pub spec fn Stream.has_taken_in(self, before: Stream, segment: Segment) -> Bool 
     }
 }
 
-// Whether a segment has left a stop where it was. After one, a payload or a FIN that reaches the
-// end of what's known leaves nothing held, and any other segment releases nothing.
+// Whether a segment has left a stop where it was. After one, a segment that reaches the end of
+// what's known leaves nothing held, and any other releases nothing.
 pub spec fn Stream.has_kept_to_stop(self, before: Stream, segment: Segment) -> Bool {
-  reaches_end = not segment.is_blank()
-    and segment.start <= before.text().size <= segment.start + segment.bytes.size
+  reaches_end = segment.start <= before.text().size <= segment.start + segment.bytes.size
   @stopped_at == before.stopped_at
     and if @stopped_at is not none {
       @history().settled == if reaches_end { @text().size } else { before.history().settled }
