@@ -373,7 +373,7 @@ pub fn Stream.next_needed(self) -> Int { @received() + Int(@has_ended) }
 
 // The edited offsets of what some original bytes became, as far as that's settled, unacknowledged
 // and inside the receiver's window. The sender will repeat whatever the receiver has no room for.
-fn Stream.sendable(self, start: Int, end: Int) -> (Int, Int) {
+inline fn Stream.sendable(self, start: Int, end: Int) -> (Int, Int) {
   settled_end = min(end, @settled())
   new_end = min(@ledger.edited_end(settled_end), @window_end)
   if start >= settled_end { return (new_end, new_end) }
@@ -388,7 +388,7 @@ fn Stream.recall_owed(self) -> Recalled {
 
 // The held bytes that a segment doesn't repeat. It may release them, so this has to be called
 // before it's read.
-fn Stream.recall_held_before(self, segment: Segment) -> Recalled {
+inline fn Stream.recall_held_before(self, segment: Segment) -> Recalled {
   start = max(min(segment.start, @settled()), @confirmed)
   Recalled { start, end: max(segment.start, @told), search: @search }
 }
@@ -404,7 +404,8 @@ fn Stream.is_ended_by(self, segment: Segment) -> Bool {
   segment.is_last and @has_ended and segment.end() == @received()
 }
 
-// Searches the bytes of a segment that haven't been seen before, and records their edits.
+// Takes in the bytes of a segment that haven't been seen before, and the end of the stream if that
+// follows them.
 fn Stream.read(edit self, segment: Segment) {
   proved require segment.start <= @search.position
 
@@ -414,66 +415,61 @@ fn Stream.read(edit self, segment: Segment) {
     if (old self).may_be(whole) and segment.is_part_of(whole, @told) { @may_be(whole) }
   }
 
-  if @has_ended { return }
-  if @stopped_at is not none { return @read_unedited(segment) }
+  if @has_ended or segment.end() < @received() { return }
+  is_editing = @stopped_at is none
+  if not is_editing and not @held().is_empty() { @find_edits(:stop) }
 
   // A sender that ignored its window could otherwise make the ledger as large as it liked.
   end = min(segment.end(), @offered_end)
   if end > @received() {
     fresh = segment.bytes[@received() - segment.start..end - segment.start]
-    spec before = @history()
-    @rules.scan(edit @search, fresh, edit @found)
-    @matches = proof_only(@matches + @found)
-    spec after = history_of(@rules, @search, @matches)
-    spec change = Change { before, after, confirmed: @confirmed, acked: @acked }
-    proof replacing.add_matches(before, after, false, @found)
-    record(edit @ledger, @rules, @found, proof_only(change))
+    if is_editing { @find_edits(:bytes(fresh)) } else { @pass_over(fresh) }
   }
 
   if segment.is_last and segment.end() == @received() {
-    spec before = @history()
-    @rules.finish(edit @search, edit @found)
-    @matches = proof_only(@matches + @found)
-    spec after = history_of(@rules, @search, @matches)
-    spec change = Change { before, after, confirmed: @confirmed, acked: @acked }
-    proof replacing.add_matches(before, after, true, @found)
-    record(edit @ledger, @rules, @found, proof_only(change))
-    @has_ended = true
+    if is_editing { @find_edits(:end_of_stream) } else { @has_ended = true }
   }
 }
 
-// Takes in the new bytes of a segment as they are. If it reaches the end of the bytes that were
-// held when editing stopped, those are settled first, as the stream's end would settle them.
-fn Stream.read_unedited(edit self, segment: Segment) {
-  proved require segment.start <= @search.position and @stopped_at is not none and not @has_ended
+// What the search meets next. The end of the stream and a stop both decide all the held bytes.
+type SearchInput = bytes([u8]) | end_of_stream | stop
 
-  claim @has_taken_in(old self, segment)
-  claim @history().follows((old self).history()) and (old self).text().is_prefix_of(@text())
-  claim every whole: List<u8> {
-    if (old self).may_be(whole) and segment.is_part_of(whole, @told) { @may_be(whole) }
+// Moves the search on, and records an edit for each match that's then certain.
+inline fn Stream.find_edits(edit self, input: SearchInput) {
+  proved require not @has_ended
+  proved require if @stopped_at is some(at) {
+    input is :stop and @history().settled < at
+  } else {
+    input is not :stop
   }
 
-  if segment.end() < @received() { return }
-
-  if not @held().is_empty() {
-    spec before = @history()
-    @rules.finish(edit @search, edit @found)
-    @matches = proof_only(@matches + @found)
-    spec after = history_of(@rules, @search, @matches)
-    spec change = Change { before, after, confirmed: @confirmed, acked: @acked }
-    proof replacing.add_matches(before, after, true, @found)
-    record(edit @ledger, @rules, @found, proof_only(change))
-    @held_edits = Ledger.new()
+  spec before = @history()
+  match input {
+    :bytes(fresh) => @rules.scan(edit @search, fresh, edit @found)
+    :end_of_stream => {
+      @rules.finish(edit @search, edit @found)
+      @has_ended = true
+    }
+    :stop => {
+      @rules.finish(edit @search, edit @found)
+      @held_edits = Ledger.new()
+    }
   }
 
-  end = min(segment.end(), @offered_end)
-  if end > @received() {
-    spec before = @history()
-    @rules.pass_over(edit @search, segment.bytes[@received() - segment.start..end - segment.start])
-    proof text_grows(@ledger, before, history_of(@rules, @search, @matches), @confirmed, @acked)
-  }
+  @matches = proof_only(@matches + @found)
+  spec after = history_of(@rules, @search, @matches)
+  spec change = Change { before, after, confirmed: @confirmed, acked: @acked }
+  proof replacing.add_matches(before, after, input is not :bytes(_), @found)
+  record(edit @ledger, @rules, @found, proof_only(change))
+}
 
-  @has_ended = segment.is_last and segment.end() == @received()
+// Takes in some bytes as they are, once editing has stopped and nothing is held.
+inline fn Stream.pass_over(edit self, fresh: [u8]) {
+  proved require not @has_ended and @stopped_at is not none and @history().settled == @text().size
+
+  spec before = @history()
+  @rules.pass_over(edit @search, fresh)
+  proof text_grows(@ledger, before, history_of(@rules, @search, @matches), @confirmed, @acked)
 }
 
 fn record(edit ledger: Ledger, rules: Rules, found: [Match], change: ProofOnly<Change>) {
