@@ -11,7 +11,7 @@ pub type Ledger {
   edits: List<Edit> = [],
   first: Size = 0,
   // What to add to an original offset that's past the last edit.
-  pub readonly shift: Int = 0,
+  pub readonly shift: Int,
 } where first <= edits.size
   claim every each in @edits { each.start < each.end and each.new_start <= each.new_end }
   claim every j in 0..@edits.size {
@@ -27,7 +27,8 @@ pub type Ledger {
 
   claim if @edits.last() is some(last) { @shift == last.new_end - last.end }
 
-pub fn Ledger.new() -> Ledger { Ledger {} }
+// A ledger that carries on from another starts with that one's shift.
+pub fn Ledger.new(shift: Int = 0) -> Ledger { Ledger { shift } }
 
 // The edits that haven't been forgotten.
 pub fn Ledger.pending(self) -> [Edit] { @edits[@first..] }

@@ -7,7 +7,7 @@
 //
 // Held bytes can be acknowledged before the receiver has them. The sender won't repeat those, so
 // the stream owes them to the receiver. They're the start of a name, so the rules have their text.
-part terms/stream, proofs/stream
+part offer, terms/stream, proofs/stream
 
 import ./ledger { Ledger, Origin }
 import ./replacing {
@@ -29,9 +29,9 @@ pub type Stream {
   pub readonly has_ended: Bool = false,
   // The original offset from which names are left as they are, if editing has stopped.
   pub readonly stopped_at: Int? = none,
-  // The edits in the bytes that were held then, until those are released. They're only for sizing
-  // the offer, and leave out the ledger's shift.
-  held_edits: Ledger = Ledger.new(),
+  // The edits in the bytes that were held then, until those are released and the ledger has them.
+  // They're numbered as they will be there, and are only for sizing the offer.
+  held_edits: Ledger? = none,
   // The edited offsets up to which the receiver has been sent bytes, and has acknowledged them.
   pub readonly sent: Int = 0,
   pub readonly acked: Int = 0,
@@ -68,8 +68,7 @@ pub type Stream {
   claim @rules.can_resume(@owed_search) and @owed_search.text.is_prefix_of(@text())
 
   // There are only held edits from a stop until their bytes are released.
-  claim (@stopped_at is some(at) and @history().settled < at)
-    or (@held_edits.pending().is_empty() and @held_edits.shift == 0)
+  claim @held_edits is none or (@stopped_at is some(at) and @history().settled < at)
 
 // Consecutive bytes of a stream, and whether it ends after them.
 pub data Segment { start: Int, bytes: [u8], is_last: Bool = false }
@@ -97,9 +96,6 @@ pub fn Stream.held(self) -> [u8] {
 
 pub fn Stream.pending_edits(self) -> Size { @ledger.pending().size }
 
-// The window that the sender is told, which counts from `told`.
-pub fn Stream.offered_window(self) -> Window { max(@offered_end - @told, 0) }
-
 // Whether the receiver has acknowledged the end of the stream.
 pub fn Stream.is_finished(self) -> Bool {
   claim result == @is_delivered()
@@ -113,14 +109,7 @@ pub fn Stream.stop_editing(edit self) {
 
   if @stopped_at is not none { return }
   @stopped_at = @received()
-
-  // The bytes stay held for now, so it's a copy of the search that's finished.
-  var search = copy @search, found = List<Match>()
-  @rules.finish(edit search, edit found)
-  for each in found {
-    rule = @rules.rule(each.rule)
-    @held_edits.record(each.start, rule.name.size, rule.replacement.size, each.rule)
-  }
+  if not @held().is_empty() { @held_edits = @foresee_held_edits() }
 }
 
 // Takes in one of the sender's segments. If the receiver should get something for it, `output`
@@ -294,23 +283,14 @@ pub fn Stream.acknowledge(edit self, ack: Int, window: Window) {
   }
 
   if ack < @acked { return }  // A later one has overtaken it.
-  is_waiting = ack == @acked
-  is_duplicate = is_waiting and ack + window == @window_end and ack < @sent
-  may_keep_offer = @received() < @offered_end and @stopped_at is none
-  told_before = @told
-  @acked = ack
-  @confirmed = @ledger.original(ack)
+
+  report = Report { acked: ack, window_end: ack + window, confirmed: @ledger.original(ack) }
+  @offered_end = @offered_end_after(report)
+  @acked = report.acked
+  @window_end = report.window_end
+  @confirmed = report.confirmed
   @told = max(@told, @confirmed)
   @ledger.forget(ack)
-
-  // A duplicate keeps its window, unless that's used up or no longer has to allow for growth.
-  if is_duplicate and may_keep_offer and @told == told_before { return }
-
-  // An offer is only taken back if the receiver has taken back its own.
-  @offered_end = if ack + window < @window_end { @confirmed } else { max(@offered_end, @confirmed) }
-  @window_end = ack + window
-  wanted = max(@safe_end(), @end_for_progress(is_waiting))
-  @offered_end = min(max(@offered_end, wanted), @confirmed + max_window)
 }
 
 // Acknowledges the held bytes, if the stream was made to and all before them is confirmed. It stops
@@ -339,27 +319,6 @@ pub fn Stream.position_of_reset(self, offset: Int) -> Int {
   if offset <= @told { return @acked - (@told - offset) }
   if offset >= next { return @sent + (offset - next) }
   @ledger.edited_start(offset).clamp(@acked, @sent)
-}
-
-// The original offset up to which the edited bytes are sure to fit in the receiver's window. The
-// ledger has the answer for settled bytes, and until editing stops, any others might all be names.
-fn Stream.safe_end(self) -> Int {
-  room = @window_end - @produced()
-  if room < 0 { return @ledger.original(@window_end) }
-  if @stopped_at is not none { return @held_edits.original(@settled() + room) }
-  @settled() + @rules.sure_to_fit(room)
-}
-
-// The least that the sender has to be offered if the stream is to move. Without this, a name whose
-// replacement is larger than the receiver's window could never be sent.
-//
-// A receiver that has acknowledged nothing new may be another box, which holds what it has until it
-// gets more. Only then is its whole window worth filling, since a replacement that's cut off at the
-// end of it has to be retransmitted.
-fn Stream.end_for_progress(self, is_waiting: Bool) -> Int {
-  if @window_end == @acked { return @confirmed }
-  needed = if is_waiting { @window_end - 1 } else { @acked }
-  if needed < @produced() { @ledger.original(needed) + 1 } else { @received() + 1 }
 }
 
 // The original bytes are known up to `received`, and their edited form is known up to `settled`.
@@ -452,7 +411,7 @@ inline fn Stream.find_edits(edit self, input: SearchInput) {
     }
     :stop => {
       @rules.finish(edit @search, edit @found)
-      @held_edits = Ledger.new()
+      @held_edits = none
     }
   }
 
@@ -491,13 +450,17 @@ fn record(edit ledger: Ledger, rules: Rules, found: [Match], change: ProofOnly<C
     invariant ledger_agrees(ledger, history, change.confirmed) and history.follows(change.before)
 
     spec earlier = ledger
-    rule = rules.rule(each.rule)
-    ledger.record(each.start, rule.name.size, rule.replacement.size, each.rule)
+    record_match(edit ledger, rules, each)
     proof match_is_recorded(earlier, ledger, history, each, change.confirmed, change.acked)
     spec history = history.with_match(each)
   }
 
   proof text_grows(ledger, history, change.after, change.confirmed, change.acked)
+}
+
+inline fn record_match(edit ledger: Ledger, rules: Rules, found: Match) {
+  rule = rules.rule(found.rule)
+  ledger.record(found.start, rule.name.size, rule.replacement.size, found.rule)
 }
 
 // The original bytes at start..end, which go out ahead of a segment's own. They're held or owed, so
