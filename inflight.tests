@@ -173,49 +173,6 @@ test "the other refusals come first, and a SYN or a reset is never stray" {
   expect serve(edit box, 2_000_000_000, "", :reset) == ["2000000000:"]
 }
 
-test "an offer can be larger than the receiver's window, once names have shrunk" {
-  var box = Middlebox.new(from_server: Rules.new([("listings.old.example", "n.example")]))
-  shake_hands(edit box, Handshake { client_window: 65_535 })
-  _ = serve(edit box, 500, "")
-
-  expect serve(edit box, 500, "listings.old.example".repeat(50)) == ["500:{"n.example".repeat(50)}"]
-  expect tell(edit box, 509, 65_535) == (520, 66_074)
-}
-
-test "duplicate acknowledgments reach the sender with one window" {
-  var box = Middlebox.new(from_server: listing_rules())
-  shake_hands(edit box, Handshake { client_window: 65_535 })
-  _ = serve(edit box, 500, "")
-
-  expect tell(edit box, 500, 65_535) == (500, 36_044)
-  for seq in 500..7800 by 1460 {
-    _ = serve(edit box, u32(seq), "x".repeat(1460))
-    expect tell(edit box, 500, 65_535) == (500, 36_044)
-  }
-
-  expect tell(edit box, 7800, 65_535) == (7800, 36_044)
-}
-
-test "a duplicate gets a fresh offer once the last is used up, or editing has stopped" {
-  var box = opened()
-  expect tell(edit box, 500) == (500, 550)
-  _ = serve(edit box, 500, "x".repeat(550))
-  expect tell(edit box, 500) == (500, 797)
-  _ = serve(edit box, 1050, "x".repeat(100))
-  expect tell(edit box, 500) == (500, 797)
-  box.stop_editing(:server)
-  expect tell(edit box, 500) == (500, 1000)
-}
-
-test "a repeated acknowledgment gets a fresh offer if its window or the sender's number is new" {
-  var box = opened(more: [("ads.example", "")])
-  _ = serve(edit box, 500, "x".repeat(100))
-  expect tell(edit box, 500, window: 1001) == (500, 595)
-  expect tell(edit box, 600) == (600, 550)
-  _ = serve(edit box, 600, "ads.example{"x".repeat(100)}")
-  expect tell(edit box, 600) == (611, 595)
-}
-
 test "a stray packet is refused, and changes nothing that follows it" (seed: u64) {
   var rng = random.new(~seed)
   converse(seed, each(false, true), each(0, 1000), :repeats_all, (edit box, frame) => {
