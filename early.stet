@@ -1,5 +1,8 @@
 // The bytes and the FIN that have arrived ahead of a gap in one stream. The stream knows nothing of
 // them until they're joined to the segment that fills the gap.
+//
+// Every packet comes through `reassemble` or `fit_offer`, though most boxes keep nothing. So those
+// are inline and test the limit first, which saves such a box about 100 instructions a packet.
 part terms/early
 
 import ./sparse { SparseBytes }
@@ -35,9 +38,7 @@ pub fn Early.count(self) -> Size { @bytes.size }
 
 // Looks at a segment before its stream does. One that follows a gap is kept. One that reaches
 // what's kept is returned with that joined on, and the stream should be given the result instead.
-pub fn Early.reassemble(edit self, stream: Stream, segment: Segment) -> Joined? {
-  proved require @limit > 0
-
+pub inline fn Early.reassemble(edit self, stream: Stream, segment: Segment) -> Joined? {
   claim @limit == old @limit and @has_reassembled(old self, stream, segment)
   claim if result is some(joined) {
     (old self).extends(stream, segment, joined.segment())
@@ -52,7 +53,7 @@ pub fn Early.reassemble(edit self, stream: Stream, segment: Segment) -> Joined? 
     }
   }
 
-  if stream.has_ended or segment.end() < stream.received() { return none }
+  if @limit == 0 or stream.has_ended or segment.end() < stream.received() { return none }
   if segment.start > stream.received() {
     @keep(segment, stream.offered_end)
   } else if segment.is_last {
@@ -65,9 +66,10 @@ pub fn Early.reassemble(edit self, stream: Stream, segment: Segment) -> Joined? 
 }
 
 // Drops whatever is outside the sender's offer.
-pub fn Early.fit_offer(edit self, offered_end: Int) {
+pub inline fn Early.fit_offer(edit self, offered_end: Int) {
   claim @has_fitted(old self, offered_end)
 
+  if @limit == 0 { return }
   @bytes.drop_from(offered_end)
   if @fin is some(fin) and fin > offered_end { @fin = none }
 }

@@ -287,7 +287,7 @@ fn translate<E>(
   own.last_told = (header.ack, header.window)
 
   segment = Segment { start, bytes: packet.payload, is_last: packet.kind is :fin }
-  if own.early.limit > 0 and own.early.reassemble(own.stream, segment) is some(joined) {
+  if own.early.reassemble(own.stream, segment) is some(joined) {
     return own.forward(joined.segment(), header, has_news, max_payload, send)
   }
 
@@ -341,7 +341,7 @@ fn Direction.take_acknowledgment(edit self, packet: Packet, ack: Int) {
   }
 
   @largest_offer = max(@largest_offer, @stream.offered_window())
-  if @early.limit > 0 { @early.fit_offer(@stream.offered_end) }
+  @early.fit_offer(@stream.offered_end)
 }
 
 fn Direction.forward<E>(
