@@ -302,9 +302,9 @@ fn Direction.check_handshake(self, packet: Packet) fails Refusal {
   }
 }
 
-// Returns the edited offset that a packet from this direction's receiver acknowledges, or else 0.
-fn Direction.check_acknowledgment(self, packet: Packet) -> Int fails Refusal {
-  seq = packet.ack else return 0
+// Returns the edited offset that a packet from this direction's receiver acknowledges, if any.
+fn Direction.check_acknowledgment(self, packet: Packet) -> Int? fails Refusal {
+  seq = try packet.ack
   if @first_seq is none { fail :no_handshake }
   ack = @offset_of(seq, near: @stream.acked)
   if not 0 <= ack <= @stream.sent { fail :ack_of_unsent_bytes }
@@ -323,19 +323,23 @@ fn Direction.check_reach(self, packet: Packet) fails Refusal {
 }
 
 // Takes in what a packet from this direction's receiver says.
-fn Direction.take_acknowledgment(edit self, packet: Packet, ack: Int) {
-  proved require ack == (@acknowledged_by(packet) else 0)
+fn Direction.take_acknowledgment(edit self, packet: Packet, ack: Int?) {
+  proved require (ack is none) == (packet.ack is none)
+  proved require if ack is some(acked) {
+    @acknowledged_by(packet) is some(right) and acked == right
+  }
 
   claim @has_heard(old self, packet)
   claim if (old self).keeps_only_early() { @keeps_only_early() }
 
   // The sender ignores the window on a late SYN or a reset, and keeps to the offer that it has.
   match packet.kind {
-    :syn => if not @is_established { @stream.acknowledge(ack, packet.window) }
+    // If a SYN acknowledges nothing, its window counts from the start of the stream.
+    :syn => if not @is_established { @stream.acknowledge(ack else 0, packet.window) }
     :reset => {}
-    :plain | :fin => if packet.ack is not none {
+    :plain | :fin => if ack is some(acked) {
       @is_established = true
-      @stream.acknowledge(ack, packet.window)
+      @stream.acknowledge(acked, packet.window)
       @stream.acknowledge_held()
     }
   }
