@@ -64,8 +64,8 @@ type Direction {
   first_seq: u32? = none,
   // Whether the receiver has acknowledged anything in a packet that isn't a SYN or a reset.
   is_established: Bool = false,
-  // The last acknowledgment and window that went this way, not counting those on a SYN, a reset or
-  // a probe, which the receiver may ignore.
+  // The last acknowledgment and window that the sender was given, not counting those on a SYN, a
+  // reset or a probe, which it may ignore. They can lag behind the stream's `told` and its offer.
   last_told: (u32?, Int) = (none, 0),
   // The largest window that the sender has been offered.
   largest_offer: Window = 0,
@@ -148,7 +148,9 @@ pub fn Middlebox.pass<E>(edit self, sender: Side, packet: Packet, send: fn(Packe
   claim every note_sent(out) returned _ { out.has_kind_for(packet) } except [send]
 
   // A new acknowledgment or window goes out in a packet that isn't a probe.
-  claim if succeeds { @direction(sender).has_told_news(before, packet) } except [send]
+  claim if succeeds {
+    @direction(sender).has_told_news(before, packet, opposite_before, @opposite(sender))
+  } except [send]
 
   // All that's due or owed goes out.
   claim if succeeds {
@@ -237,7 +239,7 @@ fn translate<E>(
   claim (fails Refusal(_)) == must_refuse(old own, old opposite, packet)
   claim if succeeds { note_sent called and own.has_sent_all(old own, packet) }
   claim if succeeds { own.has_counted_sent(old own) } except [send]
-  claim if succeeds { own.has_told_news(old own, packet) } except [send]
+  claim if succeeds { own.has_told_news(old own, packet, old opposite, opposite) } except [send]
   claim fails Refusal(_) or own.has_read(old own, packet)
   claim fails Refusal(_) or own.has_reassembled(old own, packet)
   claim fails Refusal(_) or opposite.has_heard(old opposite, packet)
@@ -254,44 +256,14 @@ fn translate<E>(
   own.check_handshake(packet)
   ack = opposite.check_acknowledgment(packet)
   own.check_reach(packet)
+
   opposite.take_acknowledgment(packet, ack)
-  header = Packet {
-    kind: packet.kind,
-    seq: packet.seq,
-    ack: if packet.ack is none { none } else { opposite.seq_at(opposite.stream.told) },
-    window: opposite.stream.offered_window(),
+  header = opposite.header_for(packet)
+  match packet.kind {
+    :syn => own.pass_syn(header, send)
+    :reset => own.pass_reset(header, send)
+    :plain | :fin => pass_ordinary(edit own, edit opposite, packet, header, max_payload, send)
   }
-
-  // A SYN's payload is left out, which TCP allows. The sender sends it again after the handshake.
-  if packet.kind is :syn { own.first_seq = packet.seq +% 1 }
-
-  // A side that refuses a connection sends a reset without ever having sent a SYN.
-  if packet.kind is :syn or own.first_seq is none { return deliver(header, send) }
-
-  start = own.offset_of(packet.seq, near: own.stream.confirmed)
-  if packet.kind is :reset {
-    return deliver(Packet { ..header, seq: own.seq_at(own.stream.position_of_reset(start)) }, send)
-  }
-
-  if packet.kind is :plain and packet.payload.is_empty() {
-    position = own.stream.position_of_ack(start)
-
-    // A sender with no room only probes, and might get none until the owed bytes have arrived.
-    is_heard = position != own.stream.position_of_probe()
-      or (own.stream.owes_bytes_without_room() and own.send_owed(header, max_payload, send))
-    if is_heard { own.last_told = (header.ack, header.window) }
-    return deliver(Packet { ..header, seq: own.seq_at(position) }, send)
-  }
-
-  has_news = header.ack is not none and own.last_told != (header.ack, header.window)
-  own.last_told = (header.ack, header.window)
-
-  segment = Segment { start, bytes: packet.payload, is_last: packet.kind is :fin }
-  if own.early.reassemble(own.stream, segment) is some(joined) {
-    return own.forward(joined.segment(), header, has_news, max_payload, send)
-  }
-
-  own.forward(segment, header, has_news, max_payload, send)
 }
 
 fn Direction.check_handshake(self, packet: Packet) fails Refusal {
@@ -348,6 +320,77 @@ fn Direction.take_acknowledgment(edit self, packet: Packet, ack: Int?) {
   @early.fit_offer(@stream.offered_end)
 }
 
+// A packet from this direction's receiver, with the acknowledgment and the window that the sender
+// should get, and no payload. Its sequence number has yet to be translated.
+fn Direction.header_for(self, packet: Packet) -> Packet {
+  from constants
+
+  Packet {
+    kind: packet.kind,
+    seq: packet.seq,
+    ack: if packet.ack is none { none } else { @seq_at(@stream.told) },
+    window: @stream.offered_window(),
+  }
+}
+
+// A SYN's payload is left out, which TCP allows. The sender sends it again after the handshake.
+fn Direction.pass_syn<E>(edit self, header: Packet, send: fn(Packet) fails E) fails E {
+  @first_seq = header.seq +% 1
+  deliver(header, send)
+}
+
+fn Direction.pass_reset<E>(self, header: Packet, send: fn(Packet) fails E) fails E {
+  // A side that refuses a connection sends a reset without ever having sent a SYN.
+  if @first_seq is none { return deliver(header, send) }
+
+  start = @offset_of(header.seq, near: @stream.confirmed)
+  deliver(Packet { ..header, seq: @seq_at(@stream.position_of_reset(start)) }, send)
+}
+
+// What a plain packet or a FIN is for.
+type Purpose = probe | acknowledgment | data
+
+// TCP probes its peer with an empty packet whose number has already been acknowledged.
+fn Direction.purpose_of(self, segment: Segment) -> Purpose {
+  if segment.is_last or not segment.bytes.is_empty() { return :data }
+  if segment.start < @stream.told { :probe } else { :acknowledgment }
+}
+
+// Passes on a plain packet or a FIN.
+fn pass_ordinary<E>(
+  edit own: Direction,
+  edit opposite: Direction,
+  packet: Packet,
+  header: Packet,
+  max_payload: PayloadLimit,
+  send: fn(Packet) fails E,
+) fails E {
+  start = own.offset_of(packet.seq, near: own.stream.confirmed)
+  segment = Segment { start, bytes: packet.payload, is_last: packet.kind is :fin }
+  purpose = own.purpose_of(segment)
+
+  // A sender with no room only probes, and might get none until the owed bytes have arrived.
+  var has_sent_owed = false
+  if purpose is :probe and own.stream.owes_bytes_without_room() {
+    has_sent_owed = own.send_owed(header, max_payload, send)
+  }
+
+  // A host ignores the acknowledgment on a probe, but not on owed bytes that come ahead of one.
+  has_news = header.ack is not none and opposite.last_told != (header.ack, header.window)
+  if purpose is not :probe or has_sent_owed { opposite.last_told = (header.ack, header.window) }
+
+  match purpose {
+    :probe => own.send_probe(header, send)
+    :acknowledgment => own.send_acknowledgment(header, send)
+    :data => if own.early.reassemble(own.stream, segment) is some(joined) {
+      own.forward(joined.segment(), header, has_news, max_payload, send)
+    } else {
+      own.forward(segment, header, has_news, max_payload, send)
+    }
+  }
+}
+
+// Takes in a segment, and sends all that's due or owed for it, or else a probe.
 fn Direction.forward<E>(
   edit self,
   segment: Segment,
@@ -378,16 +421,22 @@ fn Direction.forward<E>(
   claim @stream.has_taken_in(old @stream, segment) or @stream.differs_only_in_sent(old @stream)
   claim @stream.sent >= (old @stream).sent
 
-  has_sent_owed = @stream.owes_bytes_before(segment) and @send_owed(header, max_payload, send)
-  if @send_edited(segment, header, max_payload, send) or has_sent_owed { return }
+  var has_sent_owed = false
+  if @stream.owes_bytes_before(segment) { has_sent_owed = @send_owed(header, max_payload, send) }
+  has_sent_edited = @send_edited(segment, header, max_payload, send)
+  if has_sent_owed or has_sent_edited { return }
 
   // The sender is waiting for an answer, so a probe draws one from the receiver. But a receiver
   // ignores the acknowledgment on a probe, so a new one needs a packet of its own.
-  if has_news {
-    seq = @seq_at(@stream.position_of_ack(@stream.told))
-    deliver(Packet { ..header, kind: :plain, seq }, send)
-  }
+  if has_news { @send_acknowledgment(header, send) }
+  @send_probe(header, send)
+}
 
+fn Direction.send_acknowledgment<E>(self, header: Packet, send: fn(Packet) fails E) fails E {
+  deliver(Packet { ..header, kind: :plain, seq: @seq_at(@stream.position_of_ack()) }, send)
+}
+
+fn Direction.send_probe<E>(self, header: Packet, send: fn(Packet) fails E) fails E {
   deliver(Packet { ..header, kind: :plain, seq: @seq_at(@stream.position_of_probe()) }, send)
 }
 

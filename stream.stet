@@ -303,11 +303,8 @@ pub fn Stream.acknowledge_held(edit self) {
   @told = max(@told, @confirmed + @rules.name_free_size(@search))
 }
 
-// The edited offset for an acknowledgment that travels alone. One that's too old stays too old,
-// since that's how TCP probes its peer. Any other has to be one that the receiver will accept.
-pub fn Stream.position_of_ack(self, offset: Int) -> Int {
-  if offset < @told { @position_of_probe() } else { min(@sent, @window_end) }
-}
+// The edited offset for an acknowledgment that travels alone, which the receiver has to accept.
+pub fn Stream.position_of_ack(self) -> Int { min(@sent, @window_end) }
 
 // A receiver answers an empty packet at this edited offset with its acknowledgment and window.
 pub fn Stream.position_of_probe(self) -> Int { @acked - 1 }

@@ -96,15 +96,22 @@ spec fn Direction.is_told_in(self, out: Packet, packet: Packet) -> Bool {
     and if packet.ack is none { out.ack is none } else { out.ack == @number(@stream.told) }
 }
 
-// Whether `last_told` is up to date, unless a packet is a SYN, a reset or a probe that brought no
-// owed bytes, and has only changed to what a packet in the receiver's window has carried.
-spec fn Direction.has_told_news(self, before: Direction, packet: Packet) -> Bool {
+// Whether the opposite direction's `last_told` is up to date, unless a packet is a SYN, a reset or
+// a probe that brought no owed bytes, and has only changed to what a packet in this direction's
+// window has carried.
+spec fn Direction.has_told_news(
+  self,
+  before: Direction,
+  packet: Packet,
+  opposite_before: Direction,
+  opposite: Direction,
+) -> Bool {
   is_bare_probe = before.is_probe(packet) and not (before.is_shut_out() and has_sent_data())
   if packet.kind is :syn | :reset or is_bare_probe {
-    @last_told == before.last_told
+    opposite.last_told == opposite_before.last_told
   } else {
-    (packet.ack is none or @last_told == before.last_told or @has_sent_in_window())
-      and every note_sent(out) returned _ { @last_told == (out.ack, out.window) }
+    (packet.ack is none or opposite.last_told == opposite_before.last_told or @has_sent_in_window())
+      and every note_sent(out) returned _ { opposite.last_told == (out.ack, out.window) }
   }
 }
 
@@ -137,6 +144,7 @@ spec fn Direction.has_read(self, before: Direction, packet: Packet) -> Bool {
     and @stream.offered_end == before.stream.offered_end
     and @early.limit == before.early.limit
     and @is_established == before.is_established
+    and @last_told == before.last_told
     and @largest_offer == before.largest_offer
     and @first_seq == (if packet.kind is :syn { some(packet.seq +% 1) } else { before.first_seq })
     and every whole: List<u8> {
@@ -151,7 +159,6 @@ spec fn Direction.has_heard(self, before: Direction, packet: Packet) -> Bool {
   counts = is_ordinary or (packet.kind is :syn and not before.is_established)
   @is_established == (before.is_established or is_ordinary)
     and @first_seq == before.first_seq
-    and @last_told == before.last_told
     and @largest_offer == max(before.largest_offer, @stream.offered_end - @stream.told)
     and @early.has_fitted(before.early, @stream.offered_end)
     and @stream.acknowledges_held == before.stream.acknowledges_held
