@@ -116,7 +116,7 @@ pub fn Middlebox.pass<E>(edit self, sender: Side, packet: Packet, send: fn(Packe
   // That holds whatever it sends at numbers that have been acknowledged.
   claim every note_sent(out) returned _ {
     every whole: List<u8> {
-      if before.may_be(whole, packet) { @direction(sender).is_edited_part(whole, out) }
+      if before.may_be_with(whole, packet) { @direction(sender).is_edited_part(whole, out) }
     }
   } except [send]
 
@@ -249,7 +249,7 @@ fn translate<E>(
       and own.has_room_for(out)
       and out.payload.size <= max_payload
       and every whole: List<u8> {
-        if (old own).may_be(whole, packet) { own.is_edited_part(whole, out) }
+        if (old own).may_be_with(whole, packet) { own.is_edited_part(whole, out) }
       }
   } except [send]
 

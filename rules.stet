@@ -12,7 +12,8 @@ import ./replacing {
   may_start, miss_none,
 }
 
-// A name has to fit in the largest window, since the sender hears nothing until it has sent it all.
+// A name has to fit in the largest window. Unless held bytes are acknowledged, the sender has to
+// send all of a name before any of it is.
 const max_total_size = 1 << 30
 
 pub data Rule { name: List<u8>, replacement: List<u8> }
@@ -86,7 +87,7 @@ type Machine {
   claim branches_agree(@nodes, @words, @branches)
   claim is_trie(@nodes, @words, @chain_bytes, @branches)
   claim every node in @nodes[1..] {
-    node.settled_start <= node.settled_end <= @matches[node.rule].size
+    node.matches_start <= node.matches_end <= @matches[node.rule].size
   }
 
 // No text grows by a larger factor than to/from when it's edited.
@@ -103,8 +104,8 @@ type Node {
   // If the stream doesn't go on to a child, this range of the rule's matches is settled, and the
   // bytes that are still undecided are those of the fallback. Those matches' offsets count from the
   // first byte that the node spells.
-  settled_start: u32 = 0,
-  settled_end: u32 = 0,
+  matches_start: u32 = 0,
+  matches_end: u32 = 0,
   fallback: NodeId = root,
 }
 
@@ -361,16 +362,16 @@ inline fn Machine.fall_back(self, id: NodeId, end: Int, edit found: List<Match>)
     return root
   }
 
-  for each in @settled(id) {
+  for each in @settled_matches(id) {
     found.push(Match { ..each, start: end - node.depth + each.start })
   }
 
   node.fallback
 }
 
-inline fn Machine.settled(self, id: NodeId) -> [Match] {
+inline fn Machine.settled_matches(self, id: NodeId) -> [Match] {
   node = @nodes[id]
-  @matches[node.rule][node.settled_start..node.settled_end]
+  @matches[node.rule][node.matches_start..node.matches_end]
 }
 
 fn Machine.add_name(edit self, rule: u32) fails InvalidRules {
@@ -395,7 +396,7 @@ fn Machine.add_name(edit self, rule: u32) fails InvalidRules {
   if @nodes[node].is_whole_name { fail :repeated_name(rule) }
   @nodes[node].rule = rule
   @nodes[node].is_whole_name = true
-  @set_settled(node, [Match { start: 0, rule }])
+  @set_settled_matches(node, [Match { start: 0, rule }])
 
   replacement_size = @rules[rule].replacement.size
   if replacement_size * @max_growth.from > @max_growth.to * name.size {
@@ -561,15 +562,15 @@ fn Machine.link_fallback(edit self, parent: NodeId, byte: u8, child: NodeId) {
   @nodes[child].fallback = @child(node, byte)
 
   rule = @nodes[child].rule
-  if @nodes[parent].rule == rule and @nodes[parent].settled_end == @matches[rule].size {
-    @set_settled(child, added, reused: @settled(parent).size)
+  if @nodes[parent].rule == rule and @nodes[parent].matches_end == @matches[rule].size {
+    @set_settled_matches(child, added, reused: @settled_matches(parent).size)
   } else {
-    @set_settled(child, @settled(parent) + added)
+    @set_settled_matches(child, @settled_matches(parent) + added)
   }
 }
 
 // Has a node settle the last `reused` of its rule's matches, and then some new ones.
-fn Machine.set_settled(edit self, id: NodeId, added: [Match], reused: Size = 0) {
+fn Machine.set_settled_matches(edit self, id: NodeId, added: [Match], reused: Size = 0) {
   proved require 0 < id < @nodes.size
 
   spec all = (old @matches)[(old @nodes)[id].rule]
@@ -580,14 +581,14 @@ fn Machine.set_settled(edit self, id: NodeId, added: [Match], reused: Size = 0) 
 
   claim @nodes == (old @nodes).with_item_at(id, Node {
     ..(old @nodes)[id],
-    settled_start: @nodes[id].settled_start,
-    settled_end: @nodes[id].settled_end,
+    matches_start: @nodes[id].matches_start,
+    matches_end: @nodes[id].matches_end,
   })
 
   edit matches = @matches[@nodes[id].rule]
-  @nodes[id].settled_start = u32(matches.size - reused)
+  @nodes[id].matches_start = u32(matches.size - reused)
   matches.extend(added)
-  @nodes[id].settled_end = u32(matches.size)
+  @nodes[id].matches_end = u32(matches.size)
 }
 
 fn Machine.measure_names(edit self) {
@@ -638,7 +639,7 @@ fn Machine.spells_any_name(self, id: NodeId) -> Bool {
   claim result != @is_name_free(id)
 
   var node = id
-  while node != root and @settled(node).is_empty() {
+  while node != root and @settled_matches(node).is_empty() {
     invariant node < @nodes.size and @is_name_free(node) == @is_name_free(id)
 
     proof names_settle(self, node)

@@ -4,8 +4,8 @@ part of rules
 spec fn Machine.matches_of(self, id: Int) -> [Match] {
   node = @nodes.get(id) else return []
   all = @matches.get(node.rule) else return []
-  if node.settled_start <= node.settled_end <= all.size {
-    all[node.settled_start..node.settled_end]
+  if node.matches_start <= node.matches_end <= all.size {
+    all[node.matches_start..node.matches_end]
   } else {
     []
   }
@@ -135,7 +135,7 @@ proof fn is_no_name(machine: Machine, id: Int) {
 
 spec fn Machine.has_no_links(self) -> Bool {
   @names_settle_as_themselves() and every node in @nodes {
-    node.is_whole_name or (node.fallback == root and node.settled_end == 0)
+    node.is_whole_name or (node.fallback == root and node.matches_end == 0)
   }
 }
 

@@ -15,11 +15,11 @@ spec fn Direction.is_unused(self) -> Bool {
     and @stream.window_end == 0
     and @stream.stopped_at is none
     and @early.is_empty()
-    and every whole: List<u8> { @agrees_with(whole) }
+    and every whole: List<u8> { @may_be(whole) }
 }
 
 // Whether the sender's stream could be this one, given what has been taken in and what's kept.
-spec fn Direction.agrees_with(self, whole: [u8]) -> Bool {
+spec fn Direction.may_be(self, whole: [u8]) -> Bool {
   @stream.may_be(whole) and @early.is_part_of(whole)
 }
 
@@ -54,10 +54,10 @@ spec fn Direction.end_of(self, out: Packet) -> Int {
 
 // Whether the sender's stream could be this one, given its packets so far and one more. What that
 // has at acknowledged numbers says nothing of the stream.
-spec fn Direction.may_be(self, whole: [u8], packet: Packet) -> Bool {
+spec fn Direction.may_be_with(self, whole: [u8], packet: Packet) -> Bool {
   start = @arrives_at(packet)
   has_bytes = has_bytes_of(whole, packet.payload, start, @stream.told)
-  @agrees_with(whole) and match packet.kind {
+  @may_be(whole) and match packet.kind {
     :syn | :reset => true
     :plain => has_bytes
     :fin => has_bytes and start + packet.payload.size == whole.size
@@ -148,7 +148,7 @@ spec fn Direction.has_read(self, before: Direction, packet: Packet) -> Bool {
     and @largest_offer == before.largest_offer
     and @first_seq == (if packet.kind is :syn { some(packet.seq +% 1) } else { before.first_seq })
     and every whole: List<u8> {
-      if before.may_be(whole, packet) { @agrees_with(whole) }
+      if before.may_be_with(whole, packet) { @may_be(whole) }
     }
 }
 
