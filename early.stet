@@ -39,6 +39,17 @@ pub fn Early.count(self) -> Size { @bytes.size }
 // Looks at a segment before its stream does. One that follows a gap is kept. One that reaches
 // what's kept is returned with that joined on, and the stream should be given the result instead.
 pub inline fn Early.reassemble(edit self, stream: Stream, segment: Segment) -> Joined? {
+  if @limit > 0 { @keep_or_join(stream, segment) } else { none }
+}
+
+// Drops whatever is outside the sender's offer.
+pub inline fn Early.fit_offer(edit self, offered_end: Int) {
+  if @limit > 0 { @drop_outside(offered_end) }
+}
+
+fn Early.keep_or_join(edit self, stream: Stream, segment: Segment) -> Joined? {
+  proved require @limit > 0
+
   claim @limit == old @limit and @has_reassembled(old self, stream, segment)
   claim if result is some(joined) {
     (old self).extends(stream, segment, joined.segment())
@@ -53,7 +64,7 @@ pub inline fn Early.reassemble(edit self, stream: Stream, segment: Segment) -> J
     }
   }
 
-  if @limit == 0 or stream.has_ended or segment.end() < stream.received() { return none }
+  if stream.has_ended or segment.end() < stream.received() { return none }
   if segment.start > stream.received() {
     @keep(segment, stream.offered_end)
   } else if segment.is_last {
@@ -65,11 +76,9 @@ pub inline fn Early.reassemble(edit self, stream: Stream, segment: Segment) -> J
   none
 }
 
-// Drops whatever is outside the sender's offer.
-pub inline fn Early.fit_offer(edit self, offered_end: Int) {
+fn Early.drop_outside(edit self, offered_end: Int) {
   claim @has_fitted(old self, offered_end)
 
-  if @limit == 0 { return }
   @bytes.drop_from(offered_end)
   if @fin is some(fin) and fin > offered_end { @fin = none }
 }
