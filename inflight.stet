@@ -66,9 +66,16 @@ type Direction {
   is_established: Bool = false,
   // The last acknowledgment and window that the sender was given, not counting those on a SYN, a
   // reset or a probe, which it may ignore. They can lag behind the stream's `told` and its offer.
-  last_told: (u32?, Int) = (none, 0),
+  last_told: Header = Header { ack: none, window: 0 },
   // The largest window that the sender has been offered.
   largest_offer: Window = 0,
+}
+
+// The acknowledgment and the window that go on every packet that one call sends.
+data Header { ack: u32?, window: Window }
+
+fn Header.packet(self, kind: Kind, seq: u32, payload: [u8] = []) -> Packet {
+  Packet { kind, seq, ack: @ack, window: @window, payload }
 }
 
 // Takes the rules for what each side sends. A packet that would have more than `max_payload` bytes
@@ -260,8 +267,8 @@ fn translate<E>(
   opposite.take_acknowledgment(packet, ack)
   header = opposite.header_for(packet)
   match packet.kind {
-    :syn => own.pass_syn(header, send)
-    :reset => own.pass_reset(header, send)
+    :syn => own.pass_syn(packet.seq, header, send)
+    :reset => own.pass_reset(packet.seq, header, send)
     :plain | :fin => pass_ordinary(edit own, edit opposite, packet, header, max_payload, send)
   }
 }
@@ -320,31 +327,26 @@ fn Direction.take_acknowledgment(edit self, packet: Packet, ack: Int?) {
   @early.fit_offer(@stream.offered_end)
 }
 
-// A packet from this direction's receiver, with the acknowledgment and the window that the sender
-// should get, and no payload. Its sequence number has yet to be translated.
-fn Direction.header_for(self, packet: Packet) -> Packet {
-  from constants
-
-  Packet {
-    kind: packet.kind,
-    seq: packet.seq,
+// What this direction's sender should be told in place of what a packet from its receiver says.
+fn Direction.header_for(self, packet: Packet) -> Header {
+  Header {
     ack: if packet.ack is none { none } else { @seq_at(@stream.told) },
     window: @stream.offered_window(),
   }
 }
 
 // A SYN's payload is left out, which TCP allows. The sender sends it again after the handshake.
-fn Direction.pass_syn<E>(edit self, header: Packet, send: fn(Packet) fails E) fails E {
-  @first_seq = header.seq +% 1
-  deliver(header, send)
+fn Direction.pass_syn<E>(edit self, seq: u32, header: Header, send: fn(Packet) fails E) fails E {
+  @first_seq = seq +% 1
+  deliver(header.packet(:syn, seq), send)
 }
 
-fn Direction.pass_reset<E>(self, header: Packet, send: fn(Packet) fails E) fails E {
+fn Direction.pass_reset<E>(self, seq: u32, header: Header, send: fn(Packet) fails E) fails E {
   // A side that refuses a connection sends a reset without ever having sent a SYN.
-  if @first_seq is none { return deliver(header, send) }
+  if @first_seq is none { return deliver(header.packet(:reset, seq), send) }
 
-  start = @offset_of(header.seq, near: @stream.confirmed)
-  deliver(Packet { ..header, seq: @seq_at(@stream.position_of_reset(start)) }, send)
+  start = @offset_of(seq, near: @stream.confirmed)
+  deliver(header.packet(:reset, @seq_at(@stream.position_of_reset(start))), send)
 }
 
 // What a plain packet or a FIN is for.
@@ -361,7 +363,7 @@ fn pass_ordinary<E>(
   edit own: Direction,
   edit opposite: Direction,
   packet: Packet,
-  header: Packet,
+  header: Header,
   max_payload: PayloadLimit,
   send: fn(Packet) fails E,
 ) fails E {
@@ -376,31 +378,41 @@ fn pass_ordinary<E>(
   }
 
   // A host ignores the acknowledgment on a probe, but not on owed bytes that come ahead of one.
-  has_news = header.ack is not none and opposite.last_told != (header.ack, header.window)
-  if purpose is not :probe or has_sent_owed { opposite.last_told = (header.ack, header.window) }
+  has_news = header.ack is not none and opposite.last_told != header
+  if purpose is not :probe or has_sent_owed { opposite.last_told = header }
 
   match purpose {
     :probe => own.send_probe(header, send)
     :acknowledgment => own.send_acknowledgment(header, send)
-    :data => if own.early.reassemble(own.stream, segment) is some(joined) {
-      own.forward(joined.segment(), header, has_news, max_payload, send)
-    } else {
-      own.forward(segment, header, has_news, max_payload, send)
-    }
+    :data => own.pass_data(segment, header, has_news, max_payload, send)
   }
+}
+
+// Forwards a segment, with any early bytes that it reaches joined on.
+fn Direction.pass_data<E>(
+  edit self,
+  segment: Segment,
+  header: Header,
+  has_news: Bool,
+  max_payload: PayloadLimit,
+  send: fn(Packet) fails E,
+) fails E {
+  if @early.reassemble(@stream, segment) is some(joined) {
+    return @forward(joined.segment(), header, has_news, max_payload, send)
+  }
+
+  @forward(segment, header, has_news, max_payload, send)
 }
 
 // Takes in a segment, and sends all that's due or owed for it, or else a probe.
 fn Direction.forward<E>(
   edit self,
   segment: Segment,
-  header: Packet,
+  header: Header,
   has_news: Bool,
   max_payload: PayloadLimit,
   send: fn(Packet) fails E,
 ) fails E {
-  proved require header.payload.is_empty()
-
   claim every whole: List<u8> {
     if (old @stream).may_be(whole) and segment.is_part_of(whole, @stream.told) {
       @stream.may_be(whole)
@@ -432,18 +444,18 @@ fn Direction.forward<E>(
   @send_probe(header, send)
 }
 
-fn Direction.send_acknowledgment<E>(self, header: Packet, send: fn(Packet) fails E) fails E {
-  deliver(Packet { ..header, kind: :plain, seq: @seq_at(@stream.position_of_ack()) }, send)
+fn Direction.send_acknowledgment<E>(self, header: Header, send: fn(Packet) fails E) fails E {
+  deliver(header.packet(:plain, @seq_at(@stream.position_of_ack())), send)
 }
 
-fn Direction.send_probe<E>(self, header: Packet, send: fn(Packet) fails E) fails E {
-  deliver(Packet { ..header, kind: :plain, seq: @seq_at(@stream.position_of_probe()) }, send)
+fn Direction.send_probe<E>(self, header: Header, send: fn(Packet) fails E) fails E {
+  deliver(header.packet(:plain, @seq_at(@stream.position_of_probe())), send)
 }
 
 // Sends what the owed bytes became, and returns whether there was any of that to send.
 fn Direction.send_owed<E>(
   edit self,
-  header: Packet,
+  header: Header,
   max_payload: PayloadLimit,
   send: fn(Packet) fails E,
 ) -> Bool fails E {
@@ -467,7 +479,7 @@ fn Direction.send_owed<E>(
 fn Direction.send_edited<E>(
   edit self,
   segment: Segment,
-  header: Packet,
+  header: Header,
   max_payload: PayloadLimit,
   send: fn(Packet) fails E,
 ) -> Bool fails E {
@@ -505,7 +517,7 @@ fn Direction.send_edited<E>(
 fn Direction.send_in_parts<E>(
   self,
   edited: Segment,
-  header: Packet,
+  header: Header,
   max_payload: PayloadLimit,
   send: fn(Packet) fails E,
 ) fails E {
@@ -527,16 +539,13 @@ fn Direction.send_in_parts<E>(
     invariant seq == @number(edited.start + at) and @has_sent_parts_of(edited, header, max_payload)
     invariant every offset in edited.start..edited.start + at { @has_sent(offset) }
 
-    deliver(Packet { ..header, kind: :plain, seq, payload: rest[..max_payload] }, send)
+    deliver(header.packet(:plain, seq, rest[..max_payload]), send)
     seq = seq +% u32.wrap(max_payload)
     rest = rest[max_payload..]
     spec at += max_payload
   }
 
-  deliver(
-    Packet { ..header, kind: if edited.is_last { :fin } else { :plain }, seq, payload: rest },
-    send,
-  )
+  deliver(header.packet(if edited.is_last { :fin } else { :plain }, seq, rest), send)
 }
 
 // Every packet leaves through here. Claims can't name a callback's calls, so they use `note_sent`.

@@ -10,7 +10,7 @@ spec fn Middlebox.opposite(self, sender: Side) -> Direction {
 spec fn Direction.is_unused(self) -> Bool {
   @first_seq is none
     and not @is_established
-    and @last_told.0 is none
+    and @last_told.ack is none
     and @largest_offer == 0
     and @stream.window_end == 0
     and @stream.stopped_at is none
@@ -111,7 +111,9 @@ spec fn Direction.has_told_news(
     opposite.last_told == opposite_before.last_told
   } else {
     (packet.ack is none or opposite.last_told == opposite_before.last_told or @has_sent_in_window())
-      and every note_sent(out) returned _ { opposite.last_told == (out.ack, out.window) }
+      and every note_sent(out) returned _ {
+        opposite.last_told == Header { ack: out.ack, window: out.window }
+      }
   }
 }
 
@@ -290,7 +292,7 @@ spec fn has_sent_end() -> Bool {
 spec fn Direction.has_sent_parts_of(
   self,
   edited: Segment,
-  header: Packet,
+  header: Header,
   max_payload: Int,
 ) -> Bool {
   every note_sent(out) returned _ {
@@ -302,7 +304,7 @@ spec fn Direction.has_sent_parts_of(
 }
 
 // Whether a packet has a header's acknowledgment and window, and keeps to the limits.
-spec fn Direction.is_sent_under(self, header: Packet, max_payload: Int, out: Packet) -> Bool {
+spec fn Direction.is_sent_under(self, header: Header, max_payload: Int, out: Packet) -> Bool {
   (out.ack, out.window) == (header.ack, header.window)
     and out.payload.size <= max_payload
     and out.kind is :plain | :fin
