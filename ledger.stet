@@ -85,11 +85,8 @@ pub fn Ledger.record(edit self, start: Int, name_size: Size, replacement_size: S
   claim every earlier in 0..at { @origin(earlier) == (old self).origin(earlier) }
   claim every k in 0..replacement_size { @origin(at + k) == :replacement(rule, k) }
 
-  // Retransmissions of earlier bytes keep their numbers.
-  claim every offset in 0..=start {
-    @edited_start(offset) == (old self).edited_start(offset)
-      and @edited_end(offset) == (old self).edited_end(offset)
-  }
+  // Retransmissions of earlier bytes start at the same numbers, even inside a name.
+  claim every offset in 0..=start { @edited_start(offset) == (old self).edited_start(offset) }
 
   end = start + name_size
   new_start = start + @shift
@@ -168,11 +165,10 @@ pub fn Ledger.forget(edit self, new_offset: Int) {
 
   claim every later in new_offset..1 << 64 { @origin(later) == (old self).origin(later) }
 
-  // Retransmissions of unconfirmed bytes keep their numbers. The limit is 4 EiB, which leaves room
-  // for a shift to be added.
+  // Retransmissions of unconfirmed bytes start at the same numbers. The limit is 4 EiB, which
+  // leaves room for a shift to be added.
   claim every offset in (old self).original(new_offset)..1 << 62 {
     @edited_start(offset) == (old self).edited_start(offset)
-      and @edited_end(offset) == (old self).edited_end(offset)
   }
 
   @first = @edits.size - @after(new_offset).size

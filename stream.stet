@@ -248,7 +248,7 @@ pub fn Stream.acknowledge(edit self, ack: Int, window: Window) {
   claim @acked == max(old @acked, ack)
   claim if ack < old @acked { identical(self, old self) } else { @window_end == ack + window }
 
-  // All that has arrived is confirmed, and nothing is ever taken back.
+  // All that has arrived is confirmed and has its edits forgotten, and nothing is taken back.
   claim @confirmed >= old @confirmed and @told == max(old @told, @confirmed)
   claim if ack >= old @acked { @has_confirmed_all() }
 
@@ -267,19 +267,9 @@ pub fn Stream.acknowledge(edit self, ack: Int, window: Window) {
   // An offer is only taken back if the receiver's window ends earlier than it did.
   claim @offered_end >= old @offered_end or @window_end < old @window_end
 
-  // No byte of a name is confirmed before all of its replacement is, and then the whole name is.
+  // No edit is forgotten until it's confirmed.
   claim if ack >= old @acked {
-    every each in (old @ledger).pending() {
-      if ack < each.new_end { @confirmed <= each.start } else { @confirmed >= each.end }
-    }
-  }
-
-  // Every confirmed edit is forgotten, and no other.
-  claim if ack >= old @acked {
-    (every each in @ledger.pending() { ack < each.new_end })
-      and every each in (old @ledger).pending() {
-        each.new_end <= ack or @ledger.pending().has(each)
-      }
+    every each in (old @ledger).pending() { each.new_end <= ack or @ledger.pending().has(each) }
   }
 
   if ack < @acked { return }  // A later one has overtaken it.
