@@ -35,11 +35,10 @@ fn Stream.standing_end(self, report: Report) -> Int {
 // How far the bytes are sure to fit in the receiver's window once they're edited. The ledger has
 // the answer for settled bytes, and until editing stops, any others might all be names.
 fn Stream.safe_end(self, report: Report) -> Int {
-  settled = @settled()
-  room = report.window_end - (settled + @ledger.shift)
+  room = report.window_end - @produced()
   if room < 0 { return @ledger.original(report.window_end) }
-  if @stopped_at is none { return settled + @rules.sure_to_fit(room) }
-  if @held_edits is some(edits) { edits.original(report.window_end) } else { settled + room }
+  if @stopped_at is none { return @settled() + @rules.sure_to_fit(room) }
+  if @held_edits is some(edits) { edits.original(report.window_end) } else { @settled() + room }
 }
 
 // The least that the sender has to be offered if the stream is to move. Without this, a name whose

@@ -190,6 +190,9 @@ internal fn Rules.undecided(self, search: Search) -> [u8] {
   if node.depth == 0 { [] } else { @rule(node.rule).name[..node.depth] }
 }
 
+// The number of undecided bytes, without the cost of looking up their text.
+internal fn Rules.undecided_size(self, search: Search) -> Int { @machine.nodes[search.node].depth }
+
 // How many of the undecided bytes come before the last byte of the first whole name to end in them.
 // That's all of them, unless one name holds another.
 internal fn Rules.name_free_size(self, search: Search) -> Int {

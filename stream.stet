@@ -311,7 +311,7 @@ pub fn Stream.position_of_reset(self, offset: Int) -> Int {
 // The original bytes are known up to `received`, and their edited form is known up to `settled`.
 // That form ends at the edited offset `produced`.
 pub fn Stream.received(self) -> Int { @search.position }
-fn Stream.settled(self) -> Int { @received() - @held().size }
+fn Stream.settled(self) -> Int { @received() - @rules.undecided_size(@search) }
 fn Stream.produced(self) -> Int { @settled() + @ledger.shift }
 
 // The original offset after all that has been taken in, including the end of the stream.
