@@ -263,6 +263,7 @@ fn translate<E>(
   own.check_handshake(packet)
   ack = opposite.check_acknowledgment(packet)
   own.check_reach(packet)
+  prove not must_refuse(own, opposite, packet)
 
   opposite.take_acknowledgment(packet, ack)
   header = opposite.header_for(packet)
@@ -283,6 +284,13 @@ fn Direction.check_handshake(self, packet: Packet) fails Refusal {
 
 // Returns the edited offset that a packet from this direction's receiver acknowledges, if any.
 fn Direction.check_acknowledgment(self, packet: Packet) -> Int? fails Refusal {
+  claim succeeds
+    == (packet.ack is none
+      or (@first_seq is not none
+        and @acknowledged_by(packet) is some(at)
+        and 0 <= at <= @stream.sent))
+  claim if succeeds { @is_ack_of(result, packet) }
+
   seq = try packet.ack
   if @first_seq is none { fail :no_handshake }
   ack = @offset_of(seq, near: @stream.acked)
@@ -303,10 +311,7 @@ fn Direction.check_reach(self, packet: Packet) fails Refusal {
 
 // Takes in what a packet from this direction's receiver says.
 fn Direction.take_acknowledgment(edit self, packet: Packet, ack: Int?) {
-  proved require (ack is none) == (packet.ack is none)
-  proved require if ack is some(acked) {
-    @acknowledged_by(packet) is some(right) and acked == right
-  }
+  proved require @is_ack_of(ack, packet)
 
   claim @has_heard(old self, packet)
   claim if (old self).keeps_only_early() { @keeps_only_early() }
@@ -329,6 +334,9 @@ fn Direction.take_acknowledgment(edit self, packet: Packet, ack: Int?) {
 
 // What this direction's sender should be told in place of what a packet from its receiver says.
 fn Direction.header_for(self, packet: Packet) -> Header {
+  claim result.window == max(@stream.offered_end - @stream.told, 0)
+  claim if packet.ack is none { result.ack is none } else { result.ack == @number(@stream.told) }
+
   Header {
     ack: if packet.ack is none { none } else { @seq_at(@stream.told) },
     window: @stream.offered_window(),
@@ -342,6 +350,9 @@ fn Direction.pass_syn<E>(edit self, seq: u32, header: Header, send: fn(Packet) f
 }
 
 fn Direction.pass_reset<E>(self, seq: u32, header: Header, send: fn(Packet) fails E) fails E {
+  claim every note_sent(out) returned _ { out == header.packet(:reset, out.seq) } except [send]
+  claim note_sent called
+
   // A side that refuses a connection sends a reset without ever having sent a SYN.
   if @first_seq is none { return deliver(header.packet(:reset, seq), send) }
 
@@ -367,6 +378,20 @@ fn pass_ordinary<E>(
   max_payload: PayloadLimit,
   send: fn(Packet) fails E,
 ) fails E {
+  proved require packet.kind is :plain | :fin and (header.ack is none) == (packet.ack is none)
+
+  claim if (old own).keeps_only_early() { own.keeps_only_early() }
+  claim identical(opposite, Direction { ..old opposite, last_told: opposite.last_told })
+  claim own.has_read(old own, packet) and own.has_reassembled(old own, packet)
+  claim if succeeds { note_sent called and own.has_sent_all(old own, packet) }
+  claim if succeeds { own.has_counted_sent(old own) } except [send]
+  claim if succeeds { own.has_told_news(old own, packet, old opposite, opposite) } except [send]
+  claim every note_sent(out) returned _ {
+    own.is_sent_under(header, max_payload, out) and every whole: List<u8> {
+      if (old own).may_be_with(whole, packet) { own.is_edited_part(whole, out) }
+    }
+  } except [send]
+
   start = own.offset_of(packet.seq, near: own.stream.confirmed)
   segment = Segment { start, bytes: packet.payload, is_last: packet.kind is :fin }
   purpose = own.purpose_of(segment)

@@ -194,6 +194,11 @@ spec fn Direction.acknowledged_by(self, packet: Packet) -> Int? {
   if packet.kind is :syn { 0 } else { none }
 }
 
+// Whether this is the edited offset that a packet acknowledges, or none if it has no such number.
+spec fn Direction.is_ack_of(self, ack: Int?, packet: Packet) -> Bool {
+  ack == if packet.ack is none { none } else { @acknowledged_by(packet) }
+}
+
 // Whether a packet needs a SYN that hasn't passed, is the SYN of another connection,
 // acknowledges bytes that were never sent, or is stray.
 spec fn must_refuse(own: Direction, opposite: Direction, packet: Packet) -> Bool {
