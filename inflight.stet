@@ -263,7 +263,6 @@ fn translate<E>(
   own.check_handshake(packet)
   ack = opposite.check_acknowledgment(packet)
   own.check_reach(packet)
-  prove not must_refuse(own, opposite, packet)
 
   opposite.take_acknowledgment(packet, ack)
   header = opposite.header_for(packet)

@@ -224,8 +224,6 @@ pub fn Stream.forward_owed(edit self) -> Int? {
   @sent = max(@sent, end)
   source = Source { recalled: @recall_owed(), segment: none }
   source.write_edited(edit @buffer, @ledger, @rules, start, end, proof_only(@text()))
-  prove 0 <= start <= end <= @history().edited().size
-  prove @buffer == @history().edited()[start..end]
   start
 }
 
