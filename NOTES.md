@@ -16,7 +16,7 @@ These are the rules that must always hold, and the others that neither SPEC.md n
 11. A stray packet changes nothing and sends nothing.
 
 ## Packets
-- A packet is refused if it needs a SYN that hasn't passed, is the SYN of another connection, acknowledges bytes that were never sent, or is stray. Stray is only given as the reason if no other applies.
+- A packet is refused if it needs a SYN that hasn't passed, is the SYN of another connection, acknowledges bytes that were never sent, or is stray. Stray is only given as the reason if no other applies. Bytes count as sent even if `send` failed.
 - A side's reach is 65,535 plus its largest offer. A plain packet or FIN is stray if it starts more than that after the next byte to be taken in, or its payload ends more than that before it. An empty packet ends where it starts. After a FIN, the reach counts from the number that follows it.
 - The box doesn't take an acknowledgment or its window if a higher one has overtaken it, or from a reset, or from a SYN whose sender has already sent an ordinary acknowledgment. Those packets are still passed on.
 - A reset doesn't release held bytes or close the box. One whose number is outside the bytes in flight stays as far outside them.
@@ -31,7 +31,7 @@ These are the rules that must always hold, and the others that neither SPEC.md n
 - An empty replacement deletes its name, which is acknowledged along with the bytes before it.
 
 ## The offer
-The offer only changes when the box takes a window from the receiver. Of two with the same acknowledgment, the last to arrive counts, even if it's the older one. The offer then ends at the furthest of these three places, but at most 1 GiB past the confirmed bytes:
+The end of the offer only moves when the box takes a window from the receiver. Of two with the same acknowledgment, the last to arrive counts, even if it's the older one. The offer then ends at the furthest of these three places, but at most 1 GiB past the confirmed bytes:
 - **What's sure to fit the receiver's window.** While the side is edited, every byte that's held or unseen might belong to the name that grows most. After a stop, unseen bytes don't grow, and held ones count as just what they'll become.
 - **What the stream needs to move,** if that window is open at all. That's the next byte that's needed. But a receiver that acknowledges nothing new may be another box, waiting for the rest of a name. The offer then covers the first byte of every name whose replacement starts in the window, and one new byte if the edited bytes so far don't fill it.
 - **Where the last offer ended,** unless the receiver's window ends earlier than it did.
@@ -42,13 +42,13 @@ Acknowledging held bytes doesn't move the offer's end. If the acknowledgment is 
 
 ## With `acknowledge_held` on
 - If the held bytes contain whole names, the acknowledgment stops before the last byte of the first one to end.
-- A SYN or a reset covers no more held bytes than were already acknowledged. Nor does an overtaken acknowledgment, if it would have to cover a deleted name too.
+- The sender's acknowledgment never goes backward. A SYN or a reset covers no more held bytes than were already acknowledged. Nor does an overtaken acknowledgment, if it would have to cover a deleted name too.
 - What acknowledged bytes became goes out as far as it's decided, even with a repeated packet or one whose own bytes are held. If other bytes lie between the two, it goes first, in a packet of its own. It also goes ahead of a probe, but only while the offer is zero, since a sender with no room has nothing else to send (rule 7).
 - No more is stored for that than the longest name's length.
 
 ## With `max_early` above 0
 - Part of a packet may be kept, and each byte counts once toward the limit. Kept bytes aren't held bytes.
-- An early FIN is kept if it's numbered no later than the end of the offer, even if its packet's bytes are dropped. It doesn't count toward the limit, and does nothing until every byte before it has been taken in.
+- An early FIN, which a limit of 0 drops, is kept if it's numbered no later than the end of the offer, even if its packet's bytes are dropped. It doesn't count toward the limit, and does nothing until every byte before it has been taken in.
 - When an offer is taken back, the kept bytes outside it are dropped, and so is a FIN past its end.
 - Nothing is kept from a SYN or a reset, or once the stream has ended.
 - A payload that doesn't follow a gap is treated as if it also carried the kept bytes that it reaches or overlaps, up to the next gap, and the FIN if it or they reach that. They're then no longer kept, even if the receiver has no room for them or `send` fails.

@@ -101,7 +101,7 @@ var box = Middlebox.new(from_server: rules, acknowledge_held: true)
 
 With it on, each side's held bytes are acknowledged once all before them is confirmed. The sender won't repeat them, so the box sends whatever they became with each later payload or FIN that follows no gap, while the receiver lacks it and has room. The last byte of a name still waits for its entire replacement.
 
-The cost is that those bytes may be sent several times over. The sender may also believe that they've arrived while they're still held, and they're lost if the connection is then reset or goes quiet. That's always less than the longest name.
+The cost is that those bytes may be sent several times over. The sender may also believe that they've arrived while they're still held, and they're lost if the connection is then reset or goes quiet. They're always fewer than the longest name has, but the setting doesn't release them any sooner.
 
 **Such a sender can still stall if one name holds another before its own last byte,** as `old.example.org` holds `old.example`. If a packet ends in "old.example.o", the acknowledgment has to stop before the shorter name's last byte.
 
@@ -160,7 +160,7 @@ A box stores no payload for retransmissions. It has scratch space for one packet
 These hold for any names, packets, cuts, order and settings, and for a stop at any time. The numbers are those of the rules in [NOTES.md](NOTES.md), which also says which acknowledgments and windows the box doesn't take.
 
 - **The receiver gets the right bytes (1, 2, 10).** Each payload and FIN is where it would be if the names were replaced in the whole stream, up to any stop. This supposes that the sender doesn't contradict itself at unacknowledged numbers, and numbers each packet within 2 GiB of the last confirmed byte.
-- **A name's last byte is never acknowledged before its entire replacement is (3).** Only confirmed bytes are acknowledged, except that with `acknowledge_held` on, held bytes are acknowledged and later sent as that section says.
+- **A name's last byte is never acknowledged before its entire replacement is (3).** Only confirmed bytes are acknowledged, except that with `acknowledge_held` on, held bytes are acknowledged and later sent as "Acknowledging held bytes" says.
 - **Only the start of a longer name is held (4),** and nothing is once the FIN is taken in.
 - **Other bytes don't wait.** If they're inside the offer and follow no gap, they're sent at once, provided that the receiver lacks them and has room. That goes for retransmissions too, in which a name's first byte brings its replacement.
 - **Confirmed edits are forgotten (5).**
