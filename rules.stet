@@ -217,7 +217,9 @@ internal fn Rules.name_free_size(self, search: Search) -> Int {
 
 // Reads the next piece of the stream, and fills `found` with the matches that are now certain.
 // Where names overlap, the one that starts first wins, and then the longest.
-internal fn Rules.scan(self, edit search: Search, piece: [u8], edit found: List<Match>) {
+//
+// The benchmark takes 5% more instructions unless this is inline all the way into `Stream.forward`.
+internal inline fn Rules.scan(self, edit search: Search, piece: [u8], edit found: List<Match>) {
   proved require @can_resume(search)
 
   spec text = (old search).text + piece

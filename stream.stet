@@ -350,7 +350,7 @@ fn Stream.is_ended_by(self, segment: Segment) -> Bool {
 
 // Takes in the bytes of a segment that haven't been seen before, and the end of the stream if that
 // follows them.
-fn Stream.read(edit self, segment: Segment) {
+inline fn Stream.read(edit self, segment: Segment) {
   proved require segment.start <= @search.position
 
   claim @has_taken_in(old self, segment)
